@@ -1,0 +1,134 @@
+import ./trials { Outcome }
+
+// A made-up program. It fails if it has every add-on of one of the `clashes`, or has the first of a
+// pair in `needs` without the second. It also fails in the trials that `glitches` numbers, and in
+// every trial from `broken_from` on.
+data Program {
+  clashes: List<List<Text>> = [],
+  needs: List<(Text, Text)> = [],
+  glitches: List<Int> = [],
+  broken_from: Int? = none,
+}
+
+fn Program.accepts(self, addons: Addons) -> Bool {
+  not @clashes.any(clash => clash.all(addon => addons.has(addon)))
+    and @needs.all(((addon, needed)) => not addons.has(addon) or addons.has(needed))
+}
+
+fn Program.outcome(self, number: Int, addons: Addons) -> Outcome {
+  is_broken = @glitches.has(number) or (@broken_from is some(first) and number >= first)
+  if @accepts(addons) and not is_broken { :started } else { :ended_before_ready(:killed(11)) }
+}
+
+// `plan` is none if no add-on was blamed.
+data Search { history: List<Trial>, plan: Plan? }
+
+fn search(ranked: [Text], program: Program) -> Search {
+  var history = List<Trial>()
+  loop {
+    match next_step(ranked, history) {
+      :run_trial(addons) => {
+        number = history.size + 1
+        history.push(Trial { number, addons, outcome: program.outcome(number, addons) })
+      }
+      :blame_none(_) => return Search { history, plan: none }
+      :finish(plan) => return Search { history, plan }
+    }
+  }
+}
+
+fn omitted(ranked: [Text], program: Program) -> List<Text>? {
+  plan = try search(ranked, program).plan
+  plan.omissions.map(omission => omission.addon)
+}
+
+const abcd: List<Text> = ["a", "b", "c", "d"]
+
+test "a healthy program is started once" {
+  expect omitted(abcd, Program {}) == []
+  expect search(abcd, Program {}).history.size == 1
+  expect search([], Program {}).history.size == 1
+}
+
+test "a program that fails with no add-ons blames none" {
+  found = search(abcd, Program { broken_from: 1 })
+  expect found.plan is none and found.history.size == 2
+  expect search([], Program { broken_from: 1 }).plan is none
+}
+
+test "broken add-ons are left out, even if that's all of them" {
+  expect omitted(abcd, Program { clashes: [["c"]] }) == ["c"]
+  expect omitted(abcd, Program { clashes: [["a"], ["b"], ["c"], ["d"]] }) == abcd
+}
+
+test "a clash costs the add-on that the user likes least" {
+  expect omitted(abcd, Program { clashes: [["a", "c"]] }) == ["c"]
+  expect omitted(["d", "c", "b", "a"], Program { clashes: [["a", "c"]] }) == ["a"]
+  expect omitted(abcd, Program { clashes: [["a", "b", "d"]] }) == ["d"]
+}
+
+test "one favorite outweighs several others" {
+  expect omitted(abcd, Program { clashes: [["a", "b"], ["a", "c"], ["a", "d"]] }) == ["b", "c", "d"]
+}
+
+test "an add-on that needs a less preferred one is restored after it" {
+  expect omitted(abcd, Program { clashes: [["b"]], needs: [("a", "c"), ("c", "d")] }) == ["b"]
+}
+
+test "a program that breaks during the search blames none" {
+  healthy = Program { clashes: [["a", "c"]] }
+  trial_count = search(abcd, healthy).history.size
+  expect omitted(abcd, Program { ..healthy, broken_from: each(1..=trial_count) }) is none
+}
+
+type Pick = Int where 0 <= it <= 7
+type Clash = List<Pick> where 1 <= it.size <= 3
+type Clashes = List<Clash> where it.size <= 6
+type Needs = List<(Pick, Pick)> where it.size <= 4
+type Glitch = Int where 1 <= it <= 40
+type Glitches = List<Glitch> where it.size <= 6
+
+fn numbered(count: Size) -> List<Text> { List.filled_by(count, at => "{at}") }
+
+fn program_with(clashes: Clashes, needs: Needs = [], glitches: Glitches = []) -> Program {
+  Program {
+    clashes: clashes.map(clash => clash.map(pick => "{pick}")),
+    needs: needs.map(((addon, needed)) => ("{addon}", "{needed}")),
+    glitches: glitches.map(number => Int(number)),
+  }
+}
+
+// Goes through all 256 sets from the best to the worst. The favorite is the highest bit.
+fn best_by_brute_force(program: Program) -> Addons {
+  for bits in reverse 0..256 {
+    addons =
+      Set.of(List.filled_by(8, at => at).filter(at => (bits & (128 >> at)) != 0).map(at => "{at}"))
+    if program.accepts(addons) { return addons }
+  }
+
+  panic("every clash has an add-on, so the empty set starts")
+}
+
+test "keeps the best set that there is" (clashes: Clashes) {
+  program = program_with(clashes)
+  expect search(numbered(8), program).plan?.launch.addons == best_by_brute_force(program)
+}
+
+test "the search ends, with evidence, even if add-ons need others and the program is erratic" (
+  clashes: Clashes,
+  needs: Needs,
+  glitches: Glitches,
+) {
+  found = search(numbered(8), program_with(clashes, needs, glitches))
+  failed = found.history.filter(trial => not trial.has_started()).map(trial => trial.addons)
+  expect (found.plan is none) == failed.has(Set())
+
+  plan = found.plan else return
+  kept = plan.launch.addons
+  expect found.history.last() == plan.launch and not failed.has(kept)
+  for addon in numbered(8) { expect kept.has(addon) or failed.has(plus(kept, addon)) }
+}
+
+test "one broken add-on among forty takes few trials" {
+  expect search(numbered(40), Program { clashes: [["{each(0..40)}"]] }).history.size <= 16
+}

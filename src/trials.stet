@@ -1,0 +1,25 @@
+// A trial is one start of the program with one set of add-ons. The list of trials is all that the
+// search knows about the program.
+
+// Add-ons, by their names in the installed folder.
+pub type Addons = Set<Text>
+
+pub type Ending = exited(code: Int) | killed(signal: Int)
+
+pub type Outcome =
+  | started
+  | ended_before_ready(Ending)
+  | ended_while_settling(Ending)
+  | never_ready
+  | never_quiet
+
+// Trials are numbered from 1, in the order that they ran.
+pub data Trial { number: Size, addons: Addons, outcome: Outcome }
+
+pub fn Trial.has_started(self) -> Bool { @outcome is :started }
+
+pub fn plus(addons: Addons, addon: Str) -> Addons {
+  var more = addons
+  more.add(addon)
+  more
+}
