@@ -19,8 +19,45 @@ pub data Omission { addon: Text, rejection: Trial }
 // The search can't go on until this set has been tried.
 data Untried { addons: Addons }
 
+// Every installed add-on is either kept or explained, and each explanation cites a recorded trial
+// that failed with exactly the kept add-ons and that one.
+spec fn is_justified(
+  omissions: [Omission],
+  kept: Addons,
+  ranked: [Text],
+  history: [Trial],
+) -> Bool {
+  (every addon in ranked {
+    kept.has(addon) or any omission in omissions { omission.addon == addon }
+  }) and every omission in omissions { is_evidence(omission, kept, history) }
+}
+
+spec fn is_evidence(omission: Omission, kept: Addons, history: [Trial]) -> Bool {
+  not kept.has(omission.addon)
+    and history.has(omission.rejection)
+    and omission.rejection.outcome is not :started
+    and adds_only(omission.rejection.addons, kept, omission.addon)
+}
+
+spec fn adds_only(larger: Addons, smaller: Addons, addon: Text) -> Bool {
+  every other: Text { larger.has(other) == (smaller.has(other) or other == addon) }
+}
+
 // `ranked` has every installed add-on, with the user's favorite first.
 pub fn next_step(ranked: [Text], history: [Trial]) -> Step {
+  // The set that the user is left with started, in the latest trial.
+  claim if result is :finish(plan) {
+    history.last() == plan.launch and plan.launch.outcome is :started
+  }
+
+  claim if result is :finish(plan) {
+    is_justified(plan.omissions, plan.launch.addons, ranked, history)
+  }
+
+  // No add-on is blamed if the program has ever failed with none, and it gives up only then.
+  claim (result is :blame_none(_))
+    == any trial in history { trial.addons.size == 0 and trial.outcome is not :started }
+
   if history.first_where(trial => trial.addons.is_empty() and not trial.has_started())
       is some(bare) {
     return :blame_none(bare)
@@ -30,6 +67,15 @@ pub fn next_step(ranked: [Text], history: [Trial]) -> Step {
 }
 
 fn make_plan(ranked: [Text], history: [Trial]) -> Plan {
+  proved require every trial in history { trial.addons.size > 0 or trial.outcome is :started }
+  claim if succeeds {
+    history.last() == result.launch and result.launch.outcome is :started
+  }
+
+  claim if succeeds {
+    is_justified(result.omissions, result.launch.addons, ranked, history)
+  }
+
   everything = trial_of(history, Set.of(ranked))
   if everything.has_started() {
     return Plan { launch: running(history, everything), omissions: [] }
@@ -38,14 +84,17 @@ fn make_plan(ranked: [Text], history: [Trial]) -> Plan {
   bare = trial_of(history, Set())
   if is_relapse(history) { fail Untried { addons: Set() } }
 
-  best = restore_stragglers(history, restore(history, bare, ranked), ranked)
-  var omissions = List<Omission>()
-  for addon in ranked {
-    if best.addons.has(addon) { continue }
-    omissions.push(Omission { addon, rejection: trial_of(history, plus(best.addons, addon)) })
-  }
+  // An add-on may have failed only because it needs another that was restored after it. So each one
+  // that's left out is tried again, until none of them can be added.
+  var best = restore(history, bare, ranked)
+  loop {
+    invariant best.outcome is :started
 
-  Plan { launch: running(history, best), omissions }
+    match retry_each(history, best, ranked) {
+      :restored(larger) => best = larger
+      :all_rejected(omissions) => return Plan { launch: running(history, best), omissions }
+    }
+  }
 }
 
 // Returns the latest trial of exactly these add-ons. A set that has failed is never tried again, so
@@ -72,29 +121,34 @@ fn is_relapse(history: [Trial]) -> Bool {
 // Adds as much of `group` to a working set as it can, and returns the trial of the result. A group
 // that fails is split in two, and the half that the user prefers gets the first chance.
 fn restore(history: [Trial], working: Trial, group: [Text]) -> Trial {
-  trial = trial_of(history, working.addons.union(Set.of(group)))
+  claim if succeeds and working.outcome is :started { result.outcome is :started }
+
+  trial = trial_of(history, Set.of(group).union(working.addons))
   if trial.has_started() { return trial }
-  if group.size <= 1 { return working }
+  if group.size <= 1 { return copy working }
 
   half = group.size / 2
   restore(history, restore(history, working, group[..half]), group[half..])
 }
 
-// An add-on may have failed only because it needs another that was restored after it. So each one
-// that's left out is tried again, until none of them can be added.
-fn restore_stragglers(history: [Trial], working: Trial, ranked: [Text]) -> Trial {
-  var best = working
-  while add_one(history, best.addons, ranked) is some(larger) { best = larger }
-  best
-}
+type Retry = restored(Trial) | all_rejected(List<Omission>)
 
-// Returns the trial of the most preferred add-on that starts beside `kept`, if there is one.
-fn add_one(history: [Trial], kept: Addons, ranked: [Text]) -> Trial? {
-  for addon in ranked {
-    if kept.has(addon) { continue }
-    trial = trial_of(history, plus(kept, addon))
-    if trial.has_started() { return trial }
+// Tries each add-on that a working set lacks beside it, and stops at the first that starts.
+fn retry_each(history: [Trial], working: Trial, ranked: [Text]) -> Retry {
+  claim if succeeds and result is :restored(larger) { larger.outcome is :started }
+  claim if succeeds and result is :all_rejected(omissions) {
+    is_justified(omissions, working.addons, ranked, history)
   }
 
-  none
+  var omissions = List<Omission>()
+  for at, addon in ranked {
+    invariant is_justified(omissions, working.addons, ranked[..at], history)
+
+    if working.addons.has(addon) { continue }
+    trial = trial_of(history, plus(working.addons, addon))
+    if trial.has_started() { return :restored(trial) }
+    omissions.push(Omission { addon, rejection: trial })
+  }
+
+  :all_rejected(omissions)
 }
