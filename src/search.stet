@@ -13,8 +13,13 @@ pub type Step =
 // `launch` is the latest trial, so its program is still running. It has the add-ons that are kept.
 pub data Plan { launch: Trial, omissions: List<Omission> }
 
-// In `rejection`, the program failed with the kept add-ons and this one.
-pub data Omission { addon: Text, rejection: Trial }
+// In `rejection`, the program failed with the kept add-ons and this one. `clash` shows the same
+// with as few of the kept ones as were needed.
+pub data Omission { addon: Text, rejection: Trial, clash: Clash }
+
+// Two trials that differ by one add-on. If `control` has no add-ons, that one fails on its own.
+// Without the control, a failure might only mean that one of the others lacked something it needs.
+pub data Clash { control: Trial, failure: Trial }
 
 // The search can't go on until this set has been tried.
 data Untried { addons: Addons }
@@ -37,6 +42,17 @@ spec fn is_evidence(omission: Omission, kept: Addons, history: [Trial]) -> Bool 
     and history.has(omission.rejection)
     and omission.rejection.outcome is not :started
     and adds_only(omission.rejection.addons, kept, omission.addon)
+    and shows_clash(omission.clash, omission.addon, kept, history)
+}
+
+// Some of the kept add-ons started without `addon`, and failed with it.
+spec fn shows_clash(clash: Clash, addon: Text, kept: Addons, history: [Trial]) -> Bool {
+  history.has(clash.control)
+    and history.has(clash.failure)
+    and clash.control.outcome is :started
+    and clash.failure.outcome is not :started
+    and adds_only(clash.failure.addons, clash.control.addons, addon)
+    and every partner in clash.control.addons { kept.has(partner) }
 }
 
 spec fn adds_only(larger: Addons, smaller: Addons, addon: Text) -> Bool {
@@ -88,11 +104,14 @@ fn make_plan(ranked: [Text], history: [Trial]) -> Plan {
   // that's left out is tried again, until none of them can be added.
   var best = restore(history, bare, ranked)
   loop {
-    invariant best.outcome is :started
+    invariant history.has(best) and best.outcome is :started
 
     match retry_each(history, best, ranked) {
       :restored(larger) => best = larger
-      :all_rejected(omissions) => return Plan { launch: running(history, best), omissions }
+      :all_rejected(rejected) => {
+        omissions = narrow_each(history, rejected, best.addons, ranked)
+        return Plan { launch: running(history, best), omissions }
+      }
     }
   }
 }
@@ -121,7 +140,8 @@ fn is_relapse(history: [Trial]) -> Bool {
 // Adds as much of `group` to a working set as it can, and returns the trial of the result. A group
 // that fails is split in two, and the half that the user prefers gets the first chance.
 fn restore(history: [Trial], working: Trial, group: [Text]) -> Trial {
-  claim if succeeds and working.outcome is :started { result.outcome is :started }
+  proved require history.has(working) and working.outcome is :started
+  claim if succeeds { history.has(result) and result.outcome is :started }
 
   trial = trial_of(history, Set.of(group).union(working.addons))
   if trial.has_started() { return trial }
@@ -135,7 +155,11 @@ type Retry = restored(Trial) | all_rejected(List<Omission>)
 
 // Tries each add-on that a working set lacks beside it, and stops at the first that starts.
 fn retry_each(history: [Trial], working: Trial, ranked: [Text]) -> Retry {
-  claim if succeeds and result is :restored(larger) { larger.outcome is :started }
+  proved require history.has(working) and working.outcome is :started
+  claim if succeeds and result is :restored(larger) {
+    history.has(larger) and larger.outcome is :started
+  }
+
   claim if succeeds and result is :all_rejected(omissions) {
     is_justified(omissions, working.addons, ranked, history)
   }
@@ -147,8 +171,67 @@ fn retry_each(history: [Trial], working: Trial, ranked: [Text]) -> Retry {
     if working.addons.has(addon) { continue }
     trial = trial_of(history, plus(working.addons, addon))
     if trial.has_started() { return :restored(trial) }
-    omissions.push(Omission { addon, rejection: trial })
+    omissions.push(Omission {
+      addon,
+      rejection: trial,
+      clash: Clash { control: working, failure: trial },
+    })
   }
 
   :all_rejected(omissions)
+}
+
+fn narrow_each(
+  history: [Trial],
+  omissions: [Omission],
+  kept: Addons,
+  ranked: [Text],
+) -> List<Omission> {
+  proved require is_justified(omissions, kept, ranked, history)
+  claim if succeeds { is_justified(result, kept, ranked, history) }
+
+  omissions.map(omission => Omission { ..omission, clash: narrow(history, omission, ranked) })
+}
+
+// Narrows an omission's clash until it can't do without any one of its add-ons. That may take
+// several passes, since an add-on can't be dropped while another that needs it is still there.
+fn narrow(history: [Trial], omission: Omission, ranked: [Text]) -> Clash {
+  proved require shows_clash(omission.clash, omission.addon, omission.clash.control.addons, history)
+  claim if succeeds {
+    shows_clash(result, omission.addon, omission.clash.control.addons, history)
+  }
+
+  var clash = omission.clash
+  loop {
+    invariant shows_clash(clash, omission.addon, omission.clash.control.addons, history)
+
+    partners = ranked.filter(addon => clash.control.addons.has(addon))
+    narrower = drop_bystanders(history, clash, omission.addon, partners)
+    if narrower.control.addons == clash.control.addons { return clash }
+    clash = narrower
+  }
+}
+
+// Drops as much of `group` from a clash as it can. It tries the less preferred half first, so that
+// if `addon` clashes with several others, the one that's named is the user's favorite.
+fn drop_bystanders(history: [Trial], clash: Clash, addon: Text, group: [Text]) -> Clash {
+  proved require shows_clash(clash, addon, clash.control.addons, history)
+  claim if succeeds { shows_clash(result, addon, clash.control.addons, history) }
+
+  rest = clash.control.addons.difference(Set.of(group))
+  failure = trial_of(history, plus(rest, addon))
+  if not failure.has_started() {
+    control = trial_of(history, rest)
+    if control.has_started() { return Clash { control, failure } }
+  }
+
+  if group.size <= 1 { return copy clash }
+
+  half = group.size / 2
+  drop_bystanders(
+    history,
+    drop_bystanders(history, clash, addon, group[half..]),
+    addon,
+    group[..half],
+  )
 }

@@ -75,6 +75,27 @@ test "an add-on that needs a less preferred one is restored after it" {
   expect omitted(abcd, Program { clashes: [["b"]], needs: [("a", "c"), ("c", "d")] }) == ["b"]
 }
 
+// Returns the add-ons that the last omitted one is said to clash with.
+fn partners(ranked: [Text], program: Program) -> List<Text>? {
+  plan = try search(ranked, program).plan
+  (try plan.omissions.last()).clash.control.addons.keys().sorted()
+}
+
+test "a failure is narrowed down to one add-on, a pair or a larger combination" {
+  expect partners(abcd, Program { clashes: [["c"]] }) == []
+  expect partners(abcd, Program { clashes: [["b", "d"]] }) == ["b"]
+  expect partners(abcd, Program { clashes: [["a", "c", "d"]] }) == ["a", "c"]
+}
+
+test "of several add-ons that it clashes with, the favorite is named" {
+  expect partners(abcd, Program { clashes: [["c", "d"], ["a", "d"], ["b", "d"]] }) == ["a"]
+}
+
+test "an add-on isn't named in a clash just because it fails without one that it needs" {
+  needs: List<(Text, Text)> = [each(("a", "b"), ("b", "a"))]
+  expect partners(abcd, Program { clashes: [["c", "d"]], needs }) == ["c"]
+}
+
 test "a program that breaks during the search blames none" {
   healthy = Program { clashes: [["a", "c"]] }
   trial_count = search(abcd, healthy).history.size
@@ -82,8 +103,8 @@ test "a program that breaks during the search blames none" {
 }
 
 type Pick = Int where 0 <= it <= 7
-type Clash = List<Pick> where 1 <= it.size <= 3
-type Clashes = List<Clash> where it.size <= 6
+type Picks = List<Pick> where 1 <= it.size <= 3
+type Clashes = List<Picks> where it.size <= 6
 type Needs = List<(Pick, Pick)> where it.size <= 4
 type Glitch = Int where 1 <= it <= 40
 type Glitches = List<Glitch> where it.size <= 6
@@ -114,6 +135,14 @@ test "keeps the best set that there is" (clashes: Clashes) {
   expect search(numbered(8), program).plan?.launch.addons == best_by_brute_force(program)
 }
 
+test "each reported clash is one of the program's own" (clashes: Clashes) {
+  program = program_with(clashes)
+  plan = search(numbered(8), program).plan else panic("the empty set starts")
+  for omission in plan.omissions {
+    expect program.clashes.any(clash => Set.of(clash) == omission.clash.failure.addons)
+  }
+}
+
 test "the search ends, with evidence, even if add-ons need others and the program is erratic" (
   clashes: Clashes,
   needs: Needs,
@@ -131,4 +160,9 @@ test "the search ends, with evidence, even if add-ons need others and the progra
 
 test "one broken add-on among forty takes few trials" {
   expect search(numbered(40), Program { clashes: [["{each(0..40)}"]] }).history.size <= 16
+}
+
+test "a pair that clashes among forty takes few trials" {
+  clash: List<Text> = ["{each(0, 7, 19)}", "{each(20, 31, 39)}"]
+  expect search(numbered(40), Program { clashes: [clash] }).history.size <= 32
 }
