@@ -1,0 +1,65 @@
+// Judges one start of the program by what it prints, and when. Times count from that start.
+import ./trials { Ending, Outcome }
+
+// The program has to print `ready`, and then nothing at all for `settle`. That silence has to begin
+// within `timeout`, but may end after it.
+pub data Criteria { ready: Text, settle: Duration, timeout: Duration }
+
+pub type Startup {
+  criteria: Criteria,
+  is_ready: Bool = false,
+  last_output_at: Duration = 0s,
+  // The end of the output so far, since the ready message may arrive in pieces.
+  recent: List<u8> = [],
+  heard: ProofOnly<List<u8>> = proof_only([]),
+}
+  claim if @is_ready { @heard.contains(@criteria.ready) } else { @heard.ends_with(@recent) }
+
+pub fn Startup.new(criteria: Criteria) -> Startup { Startup { criteria } }
+
+pub fn Startup.hear(edit self, output: [u8], now: Duration) {
+  claim @heard == old @heard + output and @last_output_at == now
+
+  proof contains_in_longer([], @heard, output, @criteria.ready)
+  @heard = proof_only(@heard + output)
+  @last_output_at = now
+  if @is_ready { return }
+
+  @recent.extend(output)
+  proof contains_in_longer(@heard[..@heard.size - @recent.size], @recent, [], @criteria.ready)
+  @is_ready = @recent.contains(@criteria.ready)
+  @recent = copy @recent.last_items(@criteria.ready.size)
+}
+
+// When there will be an outcome, if the program prints nothing more.
+pub fn Startup.deadline(self) -> Duration {
+  if @is_ready { @last_output_at + @criteria.settle } else { @criteria.timeout }
+}
+
+// Returns the outcome for a program that's still running, or none if it's too soon to tell.
+pub fn Startup.outcome(self, now: Duration) -> Outcome? {
+  claim if result is some(:started) {
+    @heard.contains(@criteria.ready) and now >= @last_output_at + @criteria.settle
+  }
+
+  claim if now >= @deadline() { result is not none }
+
+  if @is_ready and @last_output_at > @criteria.timeout { return :never_quiet }
+  if now < @deadline() { return none }
+  if @is_ready { :started } else { :never_ready }
+}
+
+// A program that ends has failed to start, even if its exit code is 0.
+pub fn Startup.outcome_after(self, ending: Ending) -> Outcome {
+  claim result is not :started
+
+  if @is_ready { :ended_while_settling(ending) } else { :ended_before_ready(ending) }
+}
+
+proof fn contains_in_longer(before: [u8], middle: [u8], after: [u8], part: [u8]) {
+  claim if middle.contains(part) { (before + middle + after).contains(part) }
+
+  if middle.find_bytes(part) is some(at) {
+    prove (before + middle + after)[before.size + at..before.size + at + part.size] == part
+  }
+}

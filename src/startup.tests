@@ -1,0 +1,49 @@
+fn after_hearing(pieces: [(Str, Duration)]) -> Startup {
+  var startup = Startup.new(Criteria { ready: "Ready", settle: 3s, timeout: 10s })
+  for (output, time) in pieces { startup.hear(output, time) }
+  startup
+}
+
+test "a start needs the ready message, and then a whole settling period" {
+  startup = after_hearing([("Loading\nReady\n", 1s)])
+  expect startup.outcome(3999ms) is none
+  expect startup.outcome(4s) == :started
+}
+
+test "silence without the ready message isn't a start" {
+  startup = after_hearing([("Loading\nready\n", 1s)])
+  expect startup.outcome(9999ms) is none
+  expect startup.outcome(10s) == :never_ready
+}
+
+test "more output begins the settling period again" {
+  startup = after_hearing([("Ready\n", 1s), ("Loading brushes\n", 3s)])
+  expect startup.outcome(5999ms) is none
+  expect startup.outcome(6s) == :started
+}
+
+test "the settling period may run past the timeout, but not begin after it" {
+  expect after_hearing([("Ready\n", 10s)]).outcome(11s) is none
+  expect after_hearing([("Ready\n", 10s)]).outcome(13s) == :started
+  expect after_hearing([("Ready\n", 9s), ("error\n", 11s)]).outcome(11s) == :never_quiet
+}
+
+test "an ending says whether the program had been ready" {
+  expect after_hearing([]).outcome_after(:exited(0)) == :ended_before_ready(:exited(0))
+  expect after_hearing([("Ready", 1s)]).outcome_after(:killed(11))
+    == :ended_while_settling(:killed(11))
+}
+
+table Piece | text: Str {
+  r         | "R"
+  re        | "Re"
+  e         | "e"
+  ady       | "ady"
+  a         | "a"
+  dy        | "dy\n"
+}
+
+test "the ready message is found however the output is cut up" (pieces: List<Piece>) {
+  startup = after_hearing(pieces.map(piece => (piece.text, 1s)))
+  expect startup.is_ready == pieces.map(piece => piece.text).join("").contains("Ready")
+}
