@@ -1,0 +1,166 @@
+// Starts the user's program, watches it and stops it.
+import exec
+import io
+import net
+import system
+import tasks
+import ./startup { Criteria, Startup }
+import ./trials { Ending, Outcome }
+
+// In an argument, this stands for the temporary add-on folder.
+pub const placeholder = "\{addons}"
+
+// How long the program has to clean up, between SIGTERM and SIGKILL.
+pub const grace = 5s
+
+// A failing add-on can print without end, and it's the last words that explain a crash.
+pub const kept_output_bytes = 1 << 20
+
+// `variable` names an environment variable to set to the temporary add-on folder.
+pub data Invocation { program: Setting, arguments: List<Text>, variable: Setting? }
+
+// The program couldn't be run at all, which says nothing about any add-on.
+pub data CannotRun { reason: Text }
+
+// The launcher was told to stop, so what the program did next says nothing either.
+pub data Interrupted {}
+
+pub data Observation { outcome: Outcome, output: List<u8> }
+
+// Dropping this kills the program, and everything that it started.
+pub type Running { child: exec.Child, terminal: net.ConnId, is_terminal_open: Bool = true }
+
+pub fn start(invocation: Invocation, addon_folder: Str) -> Running {
+  var modes = exec.TerminalModes {}
+  modes.set([:opost], false)  // This keeps "\n" from becoming "\r\n".
+
+  // Most programs hold back what they print to a pipe, so the ready message would never arrive.
+  var options = exec.Start {
+    input: :terminal,
+    output: :terminal,
+    error: :terminal,
+    terminal_modes: modes,
+    rows: 24,
+    columns: 80,
+    // Helpers die at once with the program. If they were given time, the program would count as
+    // running until they had gone, and a crash late in the settling period would be missed.
+    group: :tree(0s),
+    limits: [exec.ResourceLimit { resource: :core, soft: 0, hard: 0 }],
+  }
+
+  if invocation.variable is some(name) {
+    options.env.push(exec.Variable { name, value: addon_folder })
+  }
+
+  arguments = invocation.arguments.map(argument => argument.replace(placeholder, addon_folder))
+  child = match exec.start(exec.any_program(invocation.program, arguments), options) {
+    :started(started) => started
+    :not_runnable => fail CannotRun { reason: "it isn't a program" }
+    :failed(:canceled) => fail Interrupted {}
+    :failed(cause) => fail CannotRun { reason: "{cause}" }
+  }
+
+  terminal = Exec.stream(child, :input) else panic("the input is a terminal")
+  Running { child, terminal }
+}
+
+// Watches the program until it has started or failed. It may still be running either way.
+pub fn Running.watch(edit self, criteria: Criteria) -> Observation {
+  began = Clock.monotonic()
+  var progress = Startup.new(criteria), output = List<u8>()
+  loop {
+    piece = @read(progress.deadline() - (Clock.monotonic() - began))
+    if tasks.is_canceled() { fail Interrupted {} }
+
+    now = Clock.monotonic() - began
+    if not piece.is_empty() { progress.hear(piece, now) }
+    output.extend(piece)
+    if output.size > 2 * kept_output_bytes { output = copy output.last_items(kept_output_bytes) }
+
+    outcome = if not Exec.has_ended(@child) {
+      progress.outcome(now) else continue
+    } else {
+      last_words = @read_to_end()
+      progress.hear(last_words, now)
+      output.extend(last_words)
+      progress.outcome_after(@ending())
+    }
+
+    return Observation { outcome, output: copy output.last_items(kept_output_bytes) }
+  }
+}
+
+// Passes on what the program prints, until it ends.
+pub fn Running.follow(edit self) -> Ending {
+  while not Exec.has_ended(@child) {
+    pass_on(@read(forever))
+    if tasks.is_canceled() { fail Interrupted {} }
+  }
+
+  pass_on(@read_to_end())
+  @ending()
+}
+
+// The user may have unsaved work in the program, so it runs on even if nobody takes its output.
+fn pass_on(output: [u8]) {
+  io.write_stdout(output) catch _ {}
+}
+
+// Returns once the program and all that it started have gone, even in a canceled task.
+pub fn Running.stop(self) {
+  // A program that prints as it shuts down would block if its terminal weren't read.
+  tasks.uncanceled(forever, () => {
+    _ = tasks.all(() => { _ = exec.stop(@child, :term, grace) }, () => discard(@terminal))
+    _ = exec.wait_for_end(@child)  // A large program can take a while to die, even by SIGKILL.
+  })
+}
+
+fn discard(terminal: net.ConnId) {
+  var piece = List<u8>()
+  tasks.limit_waits(grace, () => {
+    while Net.read(terminal, edit piece, piece_bytes) is :ok(_) { piece.clear() }
+  })
+}
+
+const piece_bytes = 1 << 16
+
+// Returns the next piece of output, which is empty if the time runs out or the program ends first.
+fn Running.read(edit self, wait: Duration) -> List<u8> {
+  var piece = List<u8>()
+  if not @is_terminal_open {
+    _ = tasks.limit_waits(wait, () => Exec.wait_without_reaping(@child))
+    return piece
+  }
+
+  (answer, _) = tasks.limit_waits(wait, () => {
+    tasks.race(
+      () => Net.read(@terminal, edit piece, piece_bytes),
+      () => Exec.wait_without_reaping(@child),
+    )
+  })
+
+  match answer {
+    :ok(_) => {}
+    :closed | :malformed => @is_terminal_open = false
+    // Output that's already waiting mustn't be taken for silence.
+    :timed_out | :canceled => _ = Net.read_some(@terminal, edit piece, piece_bytes)
+  }
+
+  piece
+}
+
+// Returns what a program that has ended left in its terminal.
+fn Running.read_to_end(self) -> List<u8> {
+  var rest = List<u8>()
+  while Net.read_some(@terminal, edit rest, piece_bytes) is :ok(count) and count > 0 {}
+  rest
+}
+
+fn Running.ending(self) -> Ending {
+  match exec.wait_for_end(@child) {
+    :exited(code) => :exited(code)
+    :killed(signal) => :killed(signal)
+    :timed_out => fail Interrupted {}
+    :gone => panic("the program is only waited for once")
+  }
+}
