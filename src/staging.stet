@@ -1,0 +1,139 @@
+// Builds the add-on folder for each trial, out of links. A program can write through a link, so the
+// links lead to a copy of the installed add-ons, and never to the originals.
+//
+//     WORKSPACE/copies/NAME    a copy of each installed add-on
+//     WORKSPACE/addons/NAME    a link to that copy, if the add-on is in this trial
+import file_details
+import io
+import system
+import unix
+import ./trials { Addons }
+
+pub type Stage {
+  installed: Path,
+  workspace: Path,
+  // The same two folders, as absolute paths that have no links in them.
+  real_installed: Text,
+  real_workspace: Text,
+  // How each add-on's copy looked when it was fresh.
+  fresh: Map<Text, Fingerprint> = Map(),
+  // What the copies lack, such as an unreadable file or a broken link, and why.
+  pub readonly uncopied: Map<Text, system.FsError> = Map(),
+}
+
+// Each path in an add-on, with its size and modification time.
+type Fingerprint = List<(Text, io.Stat)>
+
+// `workspace` is an empty folder, and `names` are the installed add-ons.
+pub fn Stage.new(installed: Path, workspace: Path, names: [Text]) -> Stage {
+  var stage = Stage {
+    installed,
+    workspace,
+    real_installed: io.real_path(installed),
+    real_workspace: io.real_path(workspace),
+  }
+
+  io.make_folders(stage.own("copies"), durable: false)
+  for name in names { stage.copy_addon(name) }
+  stage
+}
+
+// Returns the path of a folder that has just these add-ons, as they were installed. The program of
+// the trial before has to have ended.
+pub fn Stage.prepare(edit self, addons: Addons) -> Text {
+  @undo_changes()
+  io.remove_tree(@own("addons"), durable: false)
+  io.make_folders(@own("addons"), durable: false)
+
+  // Some disks list a folder in the order that it was filled, and that may be the load order.
+  for name in addons.keys().sorted() { @link("addons/{name}", "{@real_workspace}/copies/{name}") }
+  "{@real_workspace}/addons"
+}
+
+// Keeps what one trial did to the copies from deciding the next.
+fn Stage.undo_changes(edit self) {
+  for name in io.list_names(@own("copies")) {
+    if not @fresh.has(name) { io.remove_tree(@own("copies/{name}"), durable: false) }
+  }
+
+  for name in @fresh.keys() {
+    if @fresh.get(name) == @fingerprint(name) { continue }
+    io.remove_tree(@own("copies/{name}"), durable: false)
+    @copy_addon(name)
+  }
+}
+
+fn Stage.fingerprint(self, name: Str) -> Fingerprint {
+  path = @own("copies/{name}")
+  top = io.stat_no_follow(path) else return []
+  below = if top.kind is :folder { io.walk(path, _ => true) } else { [] }
+  [("", top)] + below.map(entry => (entry.name, entry.stat))
+}
+
+fn Stage.copy_addon(edit self, name: Str) {
+  var waiting: List<Text> = [name]
+  while waiting.pop() is some(path) {
+    original = @examine(path) catch e {
+      if e.reason is not :denied | :missing | :invalid | :not_folder | :not_file { fail e }
+      @uncopied[path] = e.reason
+      continue
+    }
+
+    match original {
+      :file => {
+        file_details.copy_with_times(below(@installed, path), @own("copies/{path}"), durable: false)
+      }
+      :folder(names) => {
+        io.make_folders(@own("copies/{path}"), durable: false)
+        for inner in names { waiting.push("{path}/{inner}") }
+      }
+      :link(target) => @link("copies/{path}", @redirect(target))
+    }
+  }
+
+  @fresh[name] = @fingerprint(name)
+}
+
+type Original = file | folder(names: List<Text>) | link(real_target: Text)
+
+// Fails unless this path in the installed folder can be read.
+fn Stage.examine(self, path: Str) -> Original {
+  original = below(@installed, path)
+  stat = io.stat_no_follow(original) else fail io.error(original, :missing)
+  match stat.kind {
+    :folder => :folder(io.list_names(original))
+    :link => :link(io.real_path(original.any_links()))
+    else => {
+      _ = file_details.open_regular_file(original)
+      :file
+    }
+  }
+}
+
+// A link into the installed folder has to lead to the same place among the copies.
+fn Stage.redirect(self, target: Str) -> Text {
+  if target.strip_prefix(@real_installed) is some(rest) and (rest == "" or rest.starts_with("/")) {
+    "{@real_workspace}/copies{rest}"
+  } else {
+    target
+  }
+}
+
+fn Stage.link(self, path: Str, target: Str) {
+  io.Folder.open_to_edit(@workspace).with_parent(path, (parent, name) => {
+    match FileControl.any_link_in(
+      system.raw_name_bytes(target),
+      parent.handle,
+      system.raw_name_bytes(name),
+    ) {
+      :done => {}
+      :failed(reason) => fail parent.error(name, reason)
+    }
+  })
+}
+
+fn Stage.own(self, path: Str) -> Path { below(@workspace, path) }
+
+fn below(folder: Path, path: Str) -> Path {
+  folder.inside(path) else panic("the path is made of names from a listing")
+}
