@@ -13,8 +13,9 @@ pub type Outcome =
   | never_ready
   | never_quiet
 
-// Trials are numbered from 1, in the order that they ran.
-pub data Trial { number: Size, addons: Addons, outcome: Outcome }
+// Trials are numbered from 1, in the order that they ran. `last_line` ends what the program
+// printed.
+pub data Trial { number: Size, addons: Addons, outcome: Outcome, last_line: Text = "" }
 
 pub fn Trial.has_started(self) -> Bool { @outcome is :started }
 

@@ -1,0 +1,136 @@
+// Puts trials and conclusions into words. File names and the program's output are other people's
+// text, so their control characters are replaced.
+import printf { replace_control_chars }
+import system
+import unix
+import ./search { Omission, Plan }
+import ./trials { Addons, Ending, Outcome, Trial }
+
+pub fn describe_ending(ending: Ending) -> Text {
+  match ending {
+    :exited(code) => "exited with code {code}"
+    :killed(number) => {
+      signal = unix.SignalKind.of_number(number) else return "was killed by signal {number}"
+      "was killed by SIG{signal.name.upper_ascii()}"
+    }
+  }
+}
+
+fn describe(outcome: Outcome) -> Text {
+  match outcome {
+    :started => "started"
+    :ended_before_ready(ending) => "{describe_ending(ending)} before it was ready"
+    :ended_while_settling(ending) => "{describe_ending(ending)} just after it was ready"
+    :never_ready => "didn't print its ready message in time"
+    :never_quiet => "was ready, but didn't go quiet in time"
+  }
+}
+
+pub fn summary(trial: Trial) -> Text {
+  "Trial {trial.number}, with {count(trial.addons.size)}: the program {describe(trial.outcome)}."
+}
+
+// The start of a trial's record, which the program's output follows.
+pub fn record_heading(trial: Trial) -> Text {
+  addons = names(trial.addons).map(name => "  {name}\n").join("")
+  "{summary(trial)}\n\nAdd-ons:\n{addons}\nOutput:\n"
+}
+
+pub fn explain_plan(plan: Plan, history: [Trial]) -> Text {
+  kept = plan.launch.addons.size
+  var text =
+    "Started with {kept} of {count(kept + plan.omissions.size)} (trial {plan.launch.number}).\n"
+  for omission in plan.omissions { text.add("\n{explain_omission(omission)}") }
+  text + warn_if_erratic(history)
+}
+
+fn explain_omission(omission: Omission) -> Text {
+  control = omission.clash.control
+  failure = omission.clash.failure
+  name = replace_control_chars(omission.addon)
+  partners = in_prose(names(control.addons))
+  var text = match control.addons.size {
+    0 => "Left out {name}, which fails on its own.\n"
+    1 => "Left out {name}, which clashes with {partners}.\n"
+    else => "Left out {name}, which clashes with {partners} together.\n"
+  }
+
+  text.add(cite(failure, if control.addons.is_empty() { "only {name}" } else { "only these" }))
+  if not control.addons.is_empty() { text.add(cite(control, "only {partners}")) }
+  if omission.rejection.number != failure.number {
+    text.add(cite(omission.rejection, "{name} and all that were kept"))
+  }
+
+  text
+}
+
+pub fn explain_bare_failure(bare: Trial, history: [Trial]) -> Text {
+  "The program fails with no add-ons, so none is blamed.\n{cite(bare, "no add-ons")}"
+    + warn_if_erratic(history)
+}
+
+fn cite(trial: Trial, contents: Str) -> Text {
+  line = "  Trial {trial.number}, with {contents}: the program {describe(trial.outcome)}.\n"
+  if trial.has_started() or trial.last_line.is_empty() { return line }
+  "{line}    It last printed: {trial.last_line}\n"
+}
+
+fn warn_if_erratic(history: [Trial]) -> Text {
+  for failure in history {
+    if failure.has_started() { continue }
+    success = history.first_where(trial => trial.has_started() and trial.addons == failure.addons)
+      else continue
+    return "\nThe same add-ons started in trial {success.number} and failed in trial {failure.number}, "
+      + "so another run may come out differently.\n"
+  }
+
+  ""
+}
+
+pub fn explain_uncopied(uncopied: Map<Text, system.FsError>) -> Text {
+  if uncopied.is_empty() { return "" }
+  lines = uncopied.map((path, reason) => "  {replace_control_chars(path)}: {reason}\n")
+  "\nThese couldn't be read, so the trials ran without them:\n{lines.sorted().join("")}"
+}
+
+// As much of a line as is worth quoting. The trial's record has the rest.
+const quoted_bytes = 200
+
+// Returns the last line that has any text in it, without its colors.
+pub fn last_line(output: [u8]) -> Text {
+  for line in reverse output.utf8_lossy().split_in(line_ends).list() {
+    text = without_colors(line)
+    if not text.is_blank() {
+      return replace_control_chars(text.trim().first_bytes(quoted_bytes))
+    }
+  }
+
+  ""
+}
+
+const line_ends = ascii_set("\r\n")
+const escape_parameters = ascii_set("0123456789;:?")
+
+// A color, like a cursor movement, is ESC [ and some numbers, and then a letter.
+fn without_colors(line: Str) -> Text {
+  var text = "", is_first = true
+  for piece in line.split_text("\u{1b}[") {
+    end = piece.skip(0, escape_parameters)
+    is_sequence = not is_first and piece.get(end) is some(letter) and letter.is_letter()
+    text.add(if is_sequence { piece[end + 1..] } else { piece })
+    is_first = false
+  }
+
+  text
+}
+
+fn count(addons: Int) -> Text { addons.with_noun("add-on", "add-ons") }
+
+fn names(addons: Addons) -> List<Text> {
+  addons.keys().sorted().map(name => replace_control_chars(name))
+}
+
+fn in_prose(words: [Text]) -> Text {
+  if words.size <= 1 { return words.join("") }
+  "{words[..words.size - 1].join(", ")} and {words[words.size - 1]}"
+}

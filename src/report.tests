@@ -1,0 +1,69 @@
+import ./search { Clash }
+
+const crash: Outcome = :ended_before_ready(:killed(11))
+
+fn trial(number: Size, addons: [Text], outcome: Outcome = :started) -> Trial {
+  Trial { number, addons: Set.of(addons), outcome }
+}
+
+test "each omission is explained, with its trials" {
+  kept = trial(20, ["clay", "wax", "wire"])
+  fur = Omission {
+    addon: "fur",
+    rejection: trial(9, ["clay", "wax", "wire", "fur"], :never_ready),
+    clash: Clash {
+      control: trial(2, []),
+      failure: Trial { ..trial(11, ["fur"], crash), last_line: "loading fur" },
+    },
+  }
+
+  glaze = Omission {
+    addon: "glaze",
+    rejection: trial(10, ["clay", "wax", "wire", "glaze"], :never_quiet),
+    clash: Clash {
+      control: trial(15, ["wax", "clay"]),
+      failure: trial(14, ["clay", "wax", "glaze"], :ended_while_settling(:exited(3))),
+    },
+  }
+
+  expect explain_plan(Plan { launch: kept, omissions: [fur, glaze] }, []) == """
+    Started with 3 of 5 add-ons (trial 20).
+
+    Left out fur, which fails on its own.
+      Trial 11, with only fur: the program was killed by SIGSEGV before it was ready.
+        It last printed: loading fur
+      Trial 9, with fur and all that were kept: the program didn't print its ready message in time.
+
+    Left out glaze, which clashes with clay and wax together.
+      Trial 14, with only these: the program exited with code 3 just after it was ready.
+      Trial 15, with only clay and wax: the program started.
+      Trial 10, with glaze and all that were kept: the program was ready, but didn't go quiet in time.
+
+    """
+}
+
+test "the user is told if the same add-ons both started and failed" {
+  bare = trial(3, [], crash)
+  expect explain_bare_failure(bare, [trial(1, ["fur"], crash), trial(2, []), bare]) == """
+    The program fails with no add-ons, so none is blamed.
+      Trial 3, with no add-ons: the program was killed by SIGSEGV before it was ready.
+
+    The same add-ons started in trial 2 and failed in trial 3, so another run may come out differently.
+
+    """
+}
+
+test "a name can't forge a line of a record" {
+  expect record_heading(trial(1, ["b\nc", "a"]))
+    == "Trial 1, with 2 add-ons: the program started.\n\nAdd-ons:\n  a\n  b\u{fffd}c\n\nOutput:\n"
+}
+
+test "the last line is quoted without its colors" {
+  expect last_line("one\n50%\r\u{1b}[1;31mtwo\u{1b}[0m\n\u{1b}[0m\n \n") == "two"
+  expect last_line("a\u{1b}[é\u{7}") == "aé\u{fffd}"
+  expect last_line("") == ""
+}
+
+test "any output gives a line that's safe to show" (output: List<u8>) {
+  expect last_line(output).chars.all(char => not char.is_unsafe_to_print())
+}
