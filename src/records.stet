@@ -1,0 +1,52 @@
+// The folder where the launcher keeps its own files. Several launchers may use it at once.
+//
+//     run-N/trial-M.txt     a trial's add-ons, outcome and output
+//     run-N/report.txt      what that run concluded
+//     temporary-addons/     a workspace for each run that's going on
+import file_changes
+import file_details
+import io
+import ./report
+import ./trials { Trial }
+
+// One run's records. `location` is for the user to read.
+pub type Records { folder: Path, pub readonly location: Text }
+
+pub fn Records.create(top: Path) -> Records {
+  io.make_folders(top)
+  numbers =
+    io.list_names(top).filter_map(name => u32.of(try (try name.strip_prefix("run-")).to_int()))
+  var number = Int(numbers.max() else 0)
+  loop {
+    number += 1
+    folder: Path = "{top}/run-{number}"
+
+    // Another launcher may have just taken this number.
+    file_details.make_folder(folder, 0o700) catch io.Error { reason: :exists, .. } { continue }
+    return Records { folder, location: io.real_path(folder) }
+  }
+}
+
+pub fn Records.save_trial(self, trial: Trial, output: [u8]) {
+  name = "trial-{trial.number.zero_pad(3)}.txt"
+  io.save("{@folder}/{name}", concat([report.record_heading(trial), output]))
+}
+
+pub fn Records.save_report(self, text: Str) { io.save("{@folder}/report.txt", text) }
+
+// Calls `work` with an empty folder, and removes that afterward. It isn't in /tmp, which may be
+// too small for the add-ons, or mounted so that their libraries can't be loaded.
+pub fn with_workspace<T: Owned, E>(top: Path, work: fn(Path) -> T fails E | io.Error) -> T {
+  place: Path = "{top}/temporary-addons"
+  io.make_folders(place)
+  remove_abandoned_workspaces(place)
+
+  _in_use = io.lock("{place}/", shared: true)
+  file_changes.with_temp_folder_in(place, (name, _) => work("{place}/{name}"))
+}
+
+// A launcher that was killed leaves its workspace behind. One that's running holds a shared lock.
+fn remove_abandoned_workspaces(place: Path) {
+  _alone = io.lock("{place}/", 0s) catch io.Error { reason: :busy, .. } { return }
+  for name in io.list_names(place) { io.remove_tree("{place}/{name}", durable: false) }
+}
