@@ -7,6 +7,7 @@ import settings
 import sockets
 import system
 import tasks
+import ./favorites
 import ./program { Invocation }
 import ./records { Records }
 import ./report
@@ -17,12 +18,13 @@ import ./startup { Criteria }
 // Starts PROGRAM with as many of its add-ons as work, and explains each one that's left out.
 // Write {addons} in an ARGUMENT where PROGRAM takes its add-on folder, or use --env.
 data Options {
-  addons: cli.File,     // the installed add-on folder, which is only read
-  ready: ReadyMessage,  // what the program prints once it has started
-  env: cli.Setting?,    // a variable that tells the program where its add-ons are
-  settle: Wait = 3s,    // how long the program then has to stay alive and silent
-  timeout: Wait = 60s,  // how long it may take to get ready and fall silent
-  records: cli.File?,   // where to keep the records, in place of ~/.local/state/safe-mode
+  addons: cli.File,      // the installed add-on folder, which is only read
+  ready: ReadyMessage,   // what the program prints once it has started
+  env: cli.Setting?,     // a variable that tells the program where its add-ons are
+  favorites: cli.File?,  // a list of add-ons, one to a line, with the most wanted first
+  settle: Wait = 3s,     // how long the program then has to stay alive and silent
+  timeout: Wait = 60s,   // how long it may take to get ready and fall silent
+  records: cli.File?,    // where to keep the records, in place of ~/.local/state/safe-mode
   program: cli.Setting,
   arguments: cli.Rest,
 }
@@ -31,6 +33,7 @@ Options is cli.Cli {
   addons as "--addons FOLDER"
   ready as "--ready TEXT"
   env as "--env NAME"
+  favorites as "--favorites FILE"
   records as "--records FOLDER"
   program as "PROGRAM"
   arguments as "ARGUMENT"
@@ -70,6 +73,18 @@ fn invocation(options: Options) -> Invocation {
   Invocation { program: options.program.setting(), arguments, variable: options.env?.setting() }
 }
 
+fn ranked_addons(installed: Path, favorites_file: Path?) -> List<Text> {
+  names = io.list_names(installed)
+  wanted = favorites.parse(io.read(favorites_file else return names))
+
+  // An update may have removed a favorite, which is no reason not to start.
+  for name in wanted {
+    if not names.has(name) { Log.line("safe-mode: the favorite {name} isn't installed") }
+  }
+
+  favorites.rank(names, wanted)
+}
+
 fn overlaps(records_top: Path, installed: Path) -> Bool {
   // `is_within` only reads, but the limits count it as a write to any path that they can trace, and
   // `installed` has to stay off their `may edit` line.
@@ -82,7 +97,7 @@ fn run(options: Options) -> session.Conclusion {
   job = Job {
     invocation: invocation(options),
     criteria: Criteria { ready: options.ready, settle: options.settle, timeout: options.timeout },
-    ranked: io.list_names(installed),
+    ranked: ranked_addons(installed, options.favorites?.path()),
   }
 
   // Everything that the launcher writes is in this folder.

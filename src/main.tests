@@ -1,7 +1,7 @@
 // These tests run the real main on a simulated machine, whose programs follow a script. A program
 // that really loads its add-ons is in test/.
 import exec { Script }
-import server/scenarios { CommandResult, read_file, run_command, start_command }
+import server/scenarios { CommandResult, read_file, run_command, start_command, write_file }
 
 with scenarios
 
@@ -48,6 +48,16 @@ test "a broken add-on is left out, explained and recorded" {
     expect result.exit_code == 0 and result.stdout.starts_with(explanation)
     expect read_file("records/run-1/report.txt") == explanation
     expect read_file("records/run-1/trial-004.txt")?.ends_with("  fur\n\nOutput:\noops\n") == true
+  })
+}
+
+test "a clash keeps the favorite" {
+  // The trials have both, neither, fur, clay and then fur again.
+  with_tool([crashes(), works(), works(), works(), works()], () => {
+    write_file("favorites", "gone\nfur\n")
+    result = run_command("--favorites favorites {launch}")
+    expect result.stdout.contains("Left out clay, which clashes with fur.\n")
+    expect result.stderr.starts_with("safe-mode: the favorite gone isn't installed\n")
   })
 }
 

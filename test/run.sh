@@ -52,6 +52,12 @@ expect_text out 'Left out glaze, which clashes with clay.'
 number=$(sed -n 's/^  Trial \([0-9]*\), with only fur.*/\1/p' out)
 expect_text "state/safe-mode/run-1/trial-$(printf %03d "$number").txt" 'killed by SIGSEGV'
 
+echo "the same clash, for a user who prefers the other add-on"
+rm addons/tool*
+echo glaze > favorites
+launch 0 --settle 200ms --favorites favorites "$modeler" '{addons}'
+expect_text out 'Left out clay, which clashes with glaze.'
+
 echo "a program that fails with no add-ons"
 begin
 add clay
