@@ -20,10 +20,10 @@ import ./startup { Criteria }
 data Options {
   addons: cli.File,      // the installed add-on folder, which is only read
   ready: ReadyMessage,   // what the program prints once it has started
-  env: cli.Setting?,     // a variable that tells the program where its add-ons are
-  favorites: cli.File?,  // a list of add-ons, one to a line, with the most wanted first
   settle: Wait = 3s,     // how long the program then has to stay alive and silent
   timeout: Wait = 60s,   // how long it may take to get ready and fall silent
+  env: cli.Setting?,     // a variable that tells the program where its add-ons are
+  favorites: cli.File?,  // a list of add-ons, one to a line, with the most wanted first
   records: cli.File?,    // where to keep the records, in place of ~/.local/state/safe-mode
   program: cli.Setting,
   arguments: cli.Rest,
@@ -100,6 +100,9 @@ fn run(options: Options) -> session.Conclusion {
     ranked: ranked_addons(installed, options.favorites?.path()),
   }
 
+  // Copying the add-ons can take a while, so a mistyped program is reported first.
+  program.check_exists(job.invocation)
+
   // Everything that the launcher writes is in this folder.
   top = records_folder(options)
   if overlaps(top, installed) {
@@ -109,6 +112,7 @@ fn run(options: Options) -> session.Conclusion {
   }
 
   records.with_workspace(top, workspace => {
+    io.print_error("Making a temporary copy of the add-ons.")
     session.run(job, Stage.new(installed, workspace, job.ranked), Records.create(top))
   })
 }

@@ -30,6 +30,12 @@ pub data Observation { outcome: Outcome, output: List<u8> }
 // Dropping this kills the program, and everything that it started.
 pub type Running { child: exec.Child, terminal: net.ConnId, is_terminal_open: Bool = true }
 
+pub fn check_exists(invocation: Invocation) {
+  exec.check_exists(exec.any_program(invocation.program, invocation.arguments)) catch cause {
+    fail CannotRun { reason: "{cause}" }
+  }
+}
+
 pub fn start(invocation: Invocation, addon_folder: Str) -> Running {
   var modes = exec.TerminalModes {}
   modes.set([:opost], false)  // This keeps "\n" from becoming "\r\n".

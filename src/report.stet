@@ -38,8 +38,7 @@ pub fn record_heading(trial: Trial) -> Text {
 
 pub fn explain_plan(plan: Plan, history: [Trial]) -> Text {
   kept = plan.launch.addons.size
-  var text =
-    "Started with {kept} of {count(kept + plan.omissions.size)} (trial {plan.launch.number}).\n"
+  var text = "Started with {kept.with_commas()} of {count(kept + plan.omissions.size)} (trial {plan.launch.number}).\n"
   for omission in plan.omissions { text.add("\n{explain_omission(omission)}") }
   text + warn_if_erratic(history)
 }
