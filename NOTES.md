@@ -7,6 +7,10 @@
 - **What should the links lead to?** A program can write through a link, so links to the installed
   add-ons couldn't keep the promise that their folder never changes. Here they lead to a temporary
   copy. That takes disk space, and what an add-on saves in its own folder is lost at the end.
+- **Can add-ons need one another?** The spec only has clashes, and a trial can't tell a broken add-on
+  from one that lacks another. Here an add-on is tried again after the others are restored, which
+  brings it back once what it needs is there. But two that need each other may both be left out,
+  and one that needs a less preferred add-on may lose a clash, unless that one is listed before it.
 
 ## Rules that must always hold
 1. The set of add-ons that I'm left with really started: the program said that it was ready, and
@@ -17,3 +21,28 @@
 4. My installed add-on folder is never changed.
 5. When add-ons clash, I keep the ones that I like better.
 6. Nothing from one trial is still running, or left in the add-on folder, when the next begins.
+
+## Other rules
+- Hidden files in the add-on folder are add-ons too.
+- The ready message counts anywhere in standard output or standard error, even inside a longer
+  line or word, and case matters.
+- A program that ends before it has settled has failed, even with exit code 0. So a wrapper script
+  has to wait for the real program.
+- The program gets a terminal of its own, so that it doesn't hold back its output. Nothing that the
+  user types reaches it. Once it has started, its output goes on to the launcher's.
+- A trial is ended by SIGTERM, and by SIGKILL 5 seconds later. Ctrl-C, SIGTERM or SIGHUP to the
+  launcher does the same, and an interrupted trial isn't recorded.
+- Whatever the program started is killed when it ends, and none of it writes a core dump. That goes
+  for the final session too.
+- One favorite outweighs any number of less preferred add-ons. A favorite that isn't installed gets
+  a warning, and one that's listed twice has its first place.
+- A set that has failed is never tried again. If it had started earlier, the program is tried with
+  no add-ons again, the search goes on, and the report says that the results didn't repeat.
+- The add-on folder is the only thing that's reset between trials. The program's own settings and
+  caches aren't.
+- A link among the add-ons that leads out of the installed folder still leads there, and its target
+  isn't copied or protected. An unreadable file, a broken link, a pipe or a socket is missing from
+  the trials, and the report lists it.
+- A trial's record keeps the last mebibyte of its output. Records are never removed. They go under
+  $XDG_STATE_HOME if that's set. The temporary copy is kept beside them, and if the launcher is
+  killed, a later run removes it.

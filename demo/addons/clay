@@ -1,0 +1,1 @@
+# This add-on works, but glaze clashes with it.

@@ -1,0 +1,1 @@
+crash "fur: undefined symbol: mesh_v1"

@@ -1,0 +1,1 @@
+# This add-on works.

@@ -1,0 +1,2 @@
+glaze
+fur
