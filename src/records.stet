@@ -28,6 +28,8 @@ pub fn Records.create(top: Path) -> Records {
 }
 
 pub fn Records.save_trial(self, trial: Trial, output: [u8]) {
+  claim if succeeds { io.save returned _ }
+
   name = "trial-{trial.number.zero_pad(3)}.txt"
   io.save("{@folder}/{name}", concat([report.record_heading(trial), output]))
 }

@@ -15,10 +15,14 @@ pub type Startup {
 }
   claim if @is_ready { @heard.contains(@criteria.ready) } else { @heard.ends_with(@recent) }
 
-pub fn Startup.new(criteria: Criteria) -> Startup { Startup { criteria } }
+pub fn Startup.new(criteria: Criteria) -> Startup {
+  claim result.criteria == criteria and result.heard.size == 0
+
+  Startup { criteria }
+}
 
 pub fn Startup.hear(edit self, output: [u8], now: Duration) {
-  claim @heard == old @heard + output and @last_output_at == now
+  claim @heard == old @heard + output and @last_output_at == now and @criteria == old @criteria
 
   proof contains_in_longer([], @heard, output, @criteria.ready)
   @heard = proof_only(@heard + output)
