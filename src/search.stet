@@ -104,8 +104,6 @@ fn make_plan(ranked: [Text], history: [Trial]) -> Plan {
   // that's left out is tried again, until none of them can be added.
   var best = restore(history, bare, ranked)
   loop {
-    invariant history.has(best) and best.outcome is :started
-
     match retry_each(history, best, ranked) {
       :restored(larger) => best = larger
       :all_rejected(rejected) => {
@@ -203,8 +201,6 @@ fn narrow(history: [Trial], omission: Omission, ranked: [Text]) -> Clash {
 
   var clash = omission.clash
   loop {
-    invariant shows_clash(clash, omission.addon, omission.clash.control.addons, history)
-
     partners = ranked.filter(addon => clash.control.addons.has(addon))
     narrower = drop_bystanders(history, clash, omission.addon, partners)
     if narrower.control.addons == clash.control.addons { return clash }

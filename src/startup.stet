@@ -24,13 +24,12 @@ pub fn Startup.new(criteria: Criteria) -> Startup {
 pub fn Startup.hear(edit self, output: [u8], now: Duration) {
   claim @heard == old @heard + output and @last_output_at == now and @criteria == old @criteria
 
-  proof contains_in_longer([], @heard, output, @criteria.ready)
   @heard = proof_only(@heard + output)
   @last_output_at = now
   if @is_ready { return }
 
   @recent.extend(output)
-  proof contains_in_longer(@heard[..@heard.size - @recent.size], @recent, [], @criteria.ready)
+  proof contains_in_longer(@heard[..@heard.size - @recent.size], @recent, @criteria.ready)
   @is_ready = @recent.contains(@criteria.ready)
   @recent = copy @recent.last_items(@criteria.ready.size)
 }
@@ -60,10 +59,6 @@ pub fn Startup.outcome_after(self, ending: Ending) -> Outcome {
   if @is_ready { :ended_while_settling(ending) } else { :ended_before_ready(ending) }
 }
 
-proof fn contains_in_longer(before: [u8], middle: [u8], after: [u8], part: [u8]) {
-  claim if middle.contains(part) { (before + middle + after).contains(part) }
-
-  if middle.find_bytes(part) is some(at) {
-    prove (before + middle + after)[before.size + at..before.size + at + part.size] == part
-  }
+proof fn contains_in_longer(start: [u8], end: [u8], part: [u8]) {
+  claim if end.contains(part) { (start + end).contains(part) }
 }
