@@ -7,6 +7,7 @@ import file_details
 import io
 import system
 import unix
+import ./fingerprints { Fingerprint }
 import ./trials { Addons }
 
 pub type Stage {
@@ -20,9 +21,6 @@ pub type Stage {
   // What the copies lack, such as an unreadable file or a broken link, and why.
   pub readonly uncopied: Map<Text, system.FsError> = Map(),
 }
-
-// Each path in an add-on, with its size and modification time.
-type Fingerprint = List<(Text, io.Stat)>
 
 // `workspace` is an empty folder, and `names` are the installed add-ons.
 pub fn Stage.new(installed: Path, workspace: Path, names: [Text]) -> Stage {
@@ -47,6 +45,7 @@ pub fn Stage.prepare(edit self, addons: Addons) -> Text {
 
   // Some disks list a folder in the order that it was filled, and that may be the load order.
   for name in addons.keys().sorted() { @link("addons/{name}", "{@real_workspace}/copies/{name}") }
+  fingerprints.wait_for_tick(@own("clock"))
   "{@real_workspace}/addons"
 }
 
@@ -63,12 +62,7 @@ fn Stage.undo_changes(edit self) {
   }
 }
 
-fn Stage.fingerprint(self, name: Str) -> Fingerprint {
-  path = @own("copies/{name}")
-  top = io.stat_no_follow(path) else return []
-  below = if top.kind is :folder { io.walk(path, _ => true) } else { [] }
-  [("", top)] + below.map(entry => (entry.name, entry.stat))
-}
+fn Stage.fingerprint(self, name: Str) -> Fingerprint { fingerprints.of(@own("copies/{name}")) }
 
 fn Stage.copy_addon(edit self, name: Str) {
   var waiting: List<Text> = [name]

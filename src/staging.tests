@@ -16,7 +16,24 @@ fn new_stage() -> Stage {
   Stage.new("installed", "work", io.list_names("installed"))
 }
 
-fn installed_now() -> Fingerprint {
+// What a program can see of one file or folder.
+data Seen { path: Text, mode: Int, contents: List<u8>? }
+
+// Describes all that's below a folder, as a program that follows links finds it.
+fn seen_in(folder: Str, prefix: Str = "") -> List<Seen> {
+  var seen = List<Seen>()
+  for name in io.list_names(system.any_path(folder)) {
+    path = system.any_path("{folder}/{name}")
+    found = file_details.metadata(path, follow: true) else panic("{folder}/{name} is a broken link")
+    contents = if found.kind is :file { some(io.read(path)) } else { none }
+    seen.push(Seen { path: prefix + name, mode: found.mode, contents })
+    if found.kind is :folder { seen += seen_in("{folder}/{name}", "{prefix}{name}/") }
+  }
+
+  seen
+}
+
+fn installed_now() -> List<(Text, io.Stat)> {
   io.walk("installed", _ => true).map(entry => (entry.name, entry.stat))
 }
 
@@ -50,6 +67,75 @@ test "what a trial writes reaches neither the installed add-ons nor the next tri
   expect io.list_names("work/addons/fur") == ["data", "main.py"]
   expect io.list_names("work/addons") == ["clay.so", "fur"]
   expect io.list_names("work/copies") == ["clay.so", "fur"]
+}
+
+table Victim | path: Str {
+  top_file   | "clay.so"
+  inner_file | "fur/main.py"
+  deep_file  | "fur/data/tips"
+  top_folder | "fur"
+  subfolder  | "fur/data"
+}
+
+type Damage = append | forge | change_mode | remove | add_file | swap_for_link
+
+// Does what an add-on might, as far as the damage before it allows.
+fn inflict(damage: Damage, victim: Victim) {
+  path = system.any_path(io.real_path(system.any_path("work/addons/{victim.path}")))
+  before = file_details.metadata(path, follow: false) else return
+  match damage {
+    :append => io.open_to_write(path).add("more")
+    :forge => {
+      io.open_to_write(path).write_at(0, "X")
+      file_details.set_times(path, before.modified, before.accessed)
+    }
+    :change_mode => file_details.chmod(path, before.mode ^ 0o011)
+    :remove => io.remove_tree(path)
+    :add_file => io.save("{path}/cache", "")
+    :swap_for_link => {
+      io.remove_tree(path)
+      file_details.make_symlink("/here/work/nowhere", path)
+    }
+  }
+}
+
+// Runs a trial for each list of deeds.
+fn expect_fresh_addons_after(trials: [List<(Damage, Victim)>]) {
+  installed = seen_in("installed")
+  both: Addons = Set.of(["fur", "clay.so"])
+  var stage = new_stage()
+  _ = stage.prepare(both)
+  for deeds in trials {
+    for (damage, victim) in deeds {
+      inflict(damage, victim) catch _ {}
+    }
+
+    expect seen_in(stage.prepare(both)) == installed and seen_in("installed") == installed
+  }
+}
+
+test "each kind of damage is undone, every time" {
+  deed = (each(Damage.all), each(Victim.all))
+  expect_fresh_addons_after([[deed], [deed]])
+}
+
+type Deeds = List<(Damage, Victim)> where it.size <= 4
+type Trials = List<Deeds> where it.size <= 3
+
+test "whatever the trials do, the next finds the add-ons as they're installed" (trials: Trials) {
+  expect_fresh_addons_after(trials.map(deeds => copy deeds[..]))
+}
+
+test "an add-on that a trial left alone isn't copied again" {
+  var stage = new_stage()
+  _ = stage.prepare(Set.of(["fur", "clay.so"]))
+  before = io.stat("work/copies/fur/main.py")
+  _ = seen_in("work/addons")
+  inflict(:forge, :top_file)
+  Fs.denied = ["installed/fur/main.py"]
+
+  _ = stage.prepare(Set.of(["fur", "clay.so"]))
+  expect io.stat("work/copies/fur/main.py") == before and stage.uncopied.is_empty()
 }
 
 test "no link leads back into the installed folder" {

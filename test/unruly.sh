@@ -45,3 +45,24 @@ add vandal 'echo "crash damaged" | tee "$addons/wax" "$addons/clay/shortcut"
 launch 0 --settle 200ms "$modeler" '{addons}'
 expect_text out 'Started with 2 of 3 add-ons'
 expect_text out 'Left out vandal, which fails on its own.'
+
+echo "so does one that takes away the right to run another's helper"
+begin
+mkdir addons/tool
+add tool/main.sh '"$addon/helper" || crash "no helper"'
+add tool/helper '#!/bin/sh'
+chmod +x addons/tool/helper
+add vandal 'chmod -x "$addons/tool/helper"; crash vandal'
+launch 0 --settle 200ms "$modeler" '{addons}'
+expect_text out 'Started with 1 of 2 add-ons'
+expect_text out 'Left out vandal, which fails on its own.'
+
+echo "and one that rewrites another, but keeps its size and its time"
+begin
+add tool ': healthy'
+add vandal 'if has tool; then
+    touch -r "$addons/tool" time; echo "crash bad" > "$addons/tool"; touch -r time "$addons/tool"
+  fi; crash vandal'
+launch 0 --settle 200ms "$modeler" '{addons}'
+expect_text out 'Started with 1 of 2 add-ons'
+expect_text out 'Left out vandal, which fails on its own.'

@@ -1,0 +1,58 @@
+// Tells whether a file or a folder has changed, without reading its contents.
+import file_details
+import file_trees
+import io
+import system { FileTime }
+import tasks
+import unix { Metadata }
+
+// A mark for a path, and for each one below it.
+pub type Fingerprint = List<Mark>
+
+// The system sets `changed` at every change, even of the mode, and no program can set it back as it
+// can `modified`. The other fields are for a disk that doesn't keep that time.
+pub data Mark {
+  path: List<u8>,
+  inode: Int,
+  size: Int,
+  mode: Int,
+  modified: FileTime,
+  changed: FileTime,
+}
+
+pub fn of(path: Path) -> Fingerprint {
+  var marks = Fingerprint()
+  if io.stat_no_follow(path) is none { return marks }
+
+  file_trees.walk_file_or_folder(path, entry => {
+    if entry.event is :failed(reason) { fail file_trees.error_at(entry, reason) }
+    if entry.event is :found(_) and file_trees.metadata_of(entry) is some(found) {
+      Metadata { inode, size, mode, modified, changed, .. } = found
+      marks.push(Mark { path: entry.relative_path, inode, size, mode, modified, changed })
+    }
+
+    :enter
+  })
+
+  marks
+}
+
+// Longer than a tick of any disk's clock. The slowest count in steps of 2 seconds.
+const longest_tick = 3s
+
+// A change in the same tick of the disk's clock as the one before it leaves `changed` as it was. So
+// fingerprints only show the changes that come after this has returned. It makes and removes a file
+// at `probe`, to read that clock.
+pub fn wait_for_tick(probe: Path) {
+  began = Clock.monotonic()
+  first = disk_time(probe)
+  while disk_time(probe) == first and Clock.monotonic() - began < longest_tick {
+    if tasks.sleep(1ms) is not :woke { fail io.error(probe, :canceled) }
+  }
+}
+
+fn disk_time(probe: Path) -> FileTime {
+  time = file_details.metadata_of(io.open_to_write(probe, durable: false)).changed
+  io.remove(probe, durable: false)
+  time
+}
