@@ -20,6 +20,7 @@ pub data Mark {
   changed: FileTime,
 }
 
+// Fails with `denied` if there's a folder that can't be looked into.
 pub fn of(path: Path) -> Fingerprint {
   var marks = Fingerprint()
   if io.stat_no_follow(path) is none { return marks }

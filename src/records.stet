@@ -6,6 +6,8 @@
 import file_changes
 import file_details
 import io
+import tasks
+import ./leftovers
 import ./report
 import ./trials { Trial }
 
@@ -44,11 +46,26 @@ pub fn with_workspace<T: Owned, E>(top: Path, work: fn(Path) -> T fails E | io.E
   remove_abandoned_workspaces(place)
 
   _in_use = io.lock("{place}/", shared: true)
-  file_changes.with_temp_folder_in(place, (name, _) => work("{place}/{name}"))
+  file_changes.with_temp_folder_in(place, (name, _) => {
+    workspace: Path = "{place}/{name}"
+    answer = work(workspace) catch e {
+      discard(workspace)
+      fail e
+    }
+
+    discard(workspace)
+    answer
+  })
+}
+
+// `with_temp_folder_in` can't remove a folder that the program has locked. It does log what's left,
+// so a failure here needs no report.
+fn discard(workspace: Path) {
+  tasks.uncanceled(forever, () => leftovers.remove(workspace)) catch _ {}
 }
 
 // A launcher that was killed leaves its workspace behind. One that's running holds a shared lock.
 fn remove_abandoned_workspaces(place: Path) {
   _alone = io.lock("{place}/", 0s) catch io.Error { reason: :busy, .. } { return }
-  for name in io.list_names(place) { io.remove_tree("{place}/{name}", durable: false) }
+  for name in io.list_names(place) { leftovers.remove("{place}/{name}") }
 }

@@ -1,5 +1,4 @@
 import system { FakeDisk }
-import tasks
 import unix { FakeProcess }
 
 with Fs, Disk, FileInfo, FileControl = FakeDisk.new(), Process = FakeProcess.new()
@@ -20,6 +19,20 @@ test "a workspace is removed afterward, and so is one that a killed launcher lef
     io.save("{workspace}/file", "")
     expect io.list_names("top/temporary-addons").size == 1
   })
+
+  expect io.list_names("top/temporary-addons") == []
+}
+
+test "a workspace is removed even if the program has locked a folder in it" {
+  mode = each(0, 0o555)
+  does_work_fail = each(false, true)
+  io.make_folders("top/temporary-addons/abandoned/copies/fur")
+  file_details.chmod("top/temporary-addons/abandoned/copies", mode)
+  with_workspace("top", workspace => {
+    io.make_folders("{workspace}/copies/fur")
+    file_details.chmod("{workspace}/copies", mode)
+    if does_work_fail { fail io.error(workspace, :full) }
+  }) catch io.Error { reason: :full, .. } {}
 
   expect io.list_names("top/temporary-addons") == []
 }

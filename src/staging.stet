@@ -8,6 +8,7 @@ import io
 import system
 import unix
 import ./fingerprints { Fingerprint }
+import ./leftovers
 import ./trials { Addons }
 
 pub type Stage {
@@ -31,7 +32,7 @@ pub fn Stage.new(installed: Path, workspace: Path, names: [Text]) -> Stage {
     real_workspace: io.real_path(workspace),
   }
 
-  io.make_folders(stage.own("copies"), durable: false)
+  stage.reset_workspace()
   for name in names { stage.copy_addon(name) }
   stage
 }
@@ -39,8 +40,8 @@ pub fn Stage.new(installed: Path, workspace: Path, names: [Text]) -> Stage {
 // Returns the path of a folder that has just these add-ons, as they were installed. The program of
 // the trial before has to have ended.
 pub fn Stage.prepare(edit self, addons: Addons) -> Text {
+  @reset_workspace()
   @undo_changes()
-  io.remove_tree(@own("addons"), durable: false)
   io.make_folders(@own("addons"), durable: false)
 
   // Some disks list a folder in the order that it was filled, and that may be the load order.
@@ -49,17 +50,31 @@ pub fn Stage.prepare(edit self, addons: Addons) -> Text {
   "{@real_workspace}/addons"
 }
 
+// Leaves nothing in the workspace but the folder of copies.
+fn Stage.reset_workspace(self) {
+  leftovers.reclaim_folder(@workspace)
+  leftovers.reclaim_folder(@own("copies"))
+  for name in io.list_names(@workspace) {
+    if name != "copies" { leftovers.remove(@own(name)) }
+  }
+}
+
 // Keeps what one trial did to the copies from deciding the next.
 fn Stage.undo_changes(edit self) {
   for name in io.list_names(@own("copies")) {
-    if not @fresh.has(name) { io.remove_tree(@own("copies/{name}"), durable: false) }
+    if not @fresh.has(name) { leftovers.remove(@own("copies/{name}")) }
   }
 
   for name in @fresh.keys() {
-    if @fresh.get(name) == @fingerprint(name) { continue }
-    io.remove_tree(@own("copies/{name}"), durable: false)
+    if @is_fresh(name) { continue }
+    leftovers.remove(@own("copies/{name}"))
     @copy_addon(name)
   }
+}
+
+fn Stage.is_fresh(self, name: Str) -> Bool {
+  now = @fingerprint(name) catch io.Error { reason: :denied, .. } { return false }
+  @fresh.get(name) == now
 }
 
 fn Stage.fingerprint(self, name: Str) -> Fingerprint { fingerprints.of(@own("copies/{name}")) }

@@ -75,9 +75,20 @@ table Victim | path: Str {
   deep_file  | "fur/data/tips"
   top_folder | "fur"
   subfolder  | "fur/data"
+  all_links  | "."
+  all_copies | "fur/.."
+  workspace  | ".."
 }
 
-type Damage = append | forge | change_mode | remove | add_file | swap_for_link
+type Damage =
+  | append
+  | forge
+  | change_mode
+  | lock
+  | make_read_only
+  | remove
+  | add_file
+  | swap_for_link
 
 // Does what an add-on might, as far as the damage before it allows.
 fn inflict(damage: Damage, victim: Victim) {
@@ -90,6 +101,8 @@ fn inflict(damage: Damage, victim: Victim) {
       file_details.set_times(path, before.modified, before.accessed)
     }
     :change_mode => file_details.chmod(path, before.mode ^ 0o011)
+    :lock => file_details.chmod(path, 0)
+    :make_read_only => file_details.chmod(path, 0o555)
     :remove => io.remove_tree(path)
     :add_file => io.save("{path}/cache", "")
     :swap_for_link => {
@@ -111,6 +124,8 @@ fn expect_fresh_addons_after(trials: [List<(Damage, Victim)>]) {
     }
 
     expect seen_in(stage.prepare(both)) == installed and seen_in("installed") == installed
+    expect io.list_names("work") == ["addons", "copies"]
+    expect io.list_names("work/copies") == ["clay.so", "fur"]
   }
 }
 
