@@ -141,6 +141,34 @@ test "whatever the trials do, the next finds the add-ons as they're installed" (
   expect_fresh_addons_after(trials.map(deeds => copy deeds[..]))
 }
 
+// A disk whose clock only ticks every 2 seconds.
+type SlowClock {}
+
+SlowClock is FileInfo {
+  forward id_of, open_parent, read_folder, read_names, read_link_in, disk_space, get_attribute
+  forward read_attributes, check_access, has_writer_in, real_path_of, take_cause, forget_causes
+  forward are_new_files_private
+
+  fn stat(self, at: system.At, follow: Bool) -> FileInfo.stat {
+    answer = FileInfo.stat(at, follow)
+    if answer is :ok(found) { :ok(at_last_tick(found)) } else { answer }
+  }
+
+  fn stat_of(self, file: system.OpenFile) -> FileInfo.stat_of {
+    answer = FileInfo.stat_of(file)
+    if answer is :ok(found) { :ok(at_last_tick(found)) } else { answer }
+  }
+}
+
+fn at_last_tick(found: unix.Metadata) -> unix.Metadata {
+  unix.Metadata { ..found, changed: system.FileTime.from_seconds(found.changed.seconds / 2 * 2) }
+}
+
+test "damage that comes right after the copying is undone too" {
+  deed = (Damage.forge, Victim.inner_file)
+  with FileInfo = SlowClock {} { expect_fresh_addons_after([[deed], [deed]]) }
+}
+
 test "an add-on that a trial left alone isn't copied again" {
   var stage = new_stage()
   _ = stage.prepare(Set.of(["fur", "clay.so"]))
