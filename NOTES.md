@@ -11,6 +11,9 @@
   from one that lacks another. Here an add-on is tried again after the others are restored, which
   brings it back once what it needs is there. But two that need each other may both be left out,
   and one that needs a less preferred add-on may lose a clash, unless that one is listed before it.
+- **What about an add-on with nothing to load,** such as a broken link or an unreadable file? No
+  trial can have it, so it can't have the failing trial that rule 2 asks for. Here it counts as
+  installed but not as started, it isn't blamed, and the report says why it couldn't be tried.
 
 ## Rules that must always hold
 1. The set of add-ons that I'm left with really started: the program said that it was ready, and
@@ -43,6 +46,8 @@
 - A link among the add-ons that leads out of the installed folder still leads there, and its target
   isn't copied or protected. An unreadable file, a broken link, a pipe or a socket is missing from
   the trials, and the report lists it.
+- An add-on that a trial has changed is copied again. If it has been uninstalled meanwhile, the
+  launcher stops with exit code 2.
 - A trial's record keeps the last mebibyte of its output. Records are never removed. They go under
   $XDG_STATE_HOME if that's set. The temporary copy is kept beside them, and if the launcher is
   killed, a later run removes it.

@@ -51,6 +51,20 @@ test "a broken add-on is left out, explained and recorded" {
   })
 }
 
+test "an add-on that can't be read isn't counted as started, or recorded in a trial" {
+  with_tool([works()], () => {
+    scenarios.main_host().edit_disk(disk => { disk.denied = ["addons/fur"] })
+    expect run_command(launch).stdout.starts_with("""
+      Started with 1 of 2 add-ons (trial 1).
+
+      These couldn't be read, so the trials ran without them:
+        fur: access is denied
+
+      """)
+    expect read_file("records/run-1/trial-001.txt")?.contains("Add-ons:\n  clay\n\n") == true
+  })
+}
+
 test "a clash keeps the favorite" {
   // The trials have both, neither, fur, clay and then fur again.
   with_tool([crashes(), works(), works(), works(), works()], () => {

@@ -36,9 +36,11 @@ pub fn record_heading(trial: Trial) -> Text {
   "{summary(trial)}\n\nAdd-ons:\n{addons}\nOutput:\n"
 }
 
-pub fn explain_plan(plan: Plan, history: [Trial]) -> Text {
+// `installed` also counts the add-ons that couldn't be tried.
+pub fn explain_plan(plan: Plan, installed: Size, history: [Trial]) -> Text {
   kept = plan.launch.addons.size
-  var text = "Started with {kept.with_commas()} of {count(kept + plan.omissions.size)} (trial {plan.launch.number}).\n"
+  var text =
+    "Started with {kept.with_commas()} of {count(installed)} (trial {plan.launch.number}).\n"
   for omission in plan.omissions { text.add("\n{explain_omission(omission)}") }
   text + warn_if_erratic(history)
 }

@@ -26,7 +26,7 @@ test "each omission is explained, with its trials" {
     },
   }
 
-  expect explain_plan(Plan { launch: kept, omissions: [fur, glaze] }, []) == """
+  expect explain_plan(Plan { launch: kept, omissions: [fur, glaze] }, 5, []) == """
     Started with 3 of 5 add-ons (trial 20).
 
     Left out fur, which fails on its own.

@@ -35,15 +35,17 @@ pub fn run(job: Job, take stage: Stage, take records: Records) -> Conclusion {
 }
 
 fn Session.search_and_follow(edit self) -> Conclusion {
+  candidates = @job.ranked.filter(addon => not @stage.absent.has(addon))
   loop {
-    match search.next_step(@job.ranked, @history) {
+    match search.next_step(candidates, @history) {
       :run_trial(addons) => @run_trial(addons)
       :blame_none(bare) => {
         @publish(report.explain_bare_failure(bare, @history))
         return :fails_without_addons
       }
       :finish(plan) => {
-        @publish(report.explain_plan(plan, @history) + report.explain_uncopied(@stage.uncopied))
+        explanation = report.explain_plan(plan, @job.ranked.size, @history)
+        @publish(explanation + report.explain_uncopied(@stage.uncopied))
         io.print_error("The program is running. What it saves in its add-on folder won't be kept.")
         edit running = @running else panic("a plan's launch is the latest trial")
         return :ran(running.follow())

@@ -21,6 +21,8 @@ pub type Stage {
   fresh: Map<Text, Fingerprint> = Map(),
   // What the copies lack, such as an unreadable file or a broken link, and why.
   pub readonly uncopied: Map<Text, system.FsError> = Map(),
+  // The add-ons of which there's nothing to load, so that no trial can have them.
+  pub readonly absent: Addons = Set(),
 }
 
 // `workspace` is an empty folder, and `names` are the installed add-ons.
@@ -34,6 +36,14 @@ pub fn Stage.new(installed: Path, workspace: Path, names: [Text]) -> Stage {
 
   stage.reset_workspace()
   for name in names { stage.copy_addon(name) }
+
+  // One add-on may be a link to another, so this has to wait until all are copied.
+  for name in names {
+    if stage.has_copy(name) { continue }
+    stage.absent.add(name)
+    _ = stage.uncopied.get_or_insert(name, :missing)
+  }
+
   stage
 }
 
@@ -45,9 +55,20 @@ pub fn Stage.prepare(edit self, addons: Addons) -> Text {
   io.make_folders(@own("addons"), durable: false)
 
   // Some disks list a folder in the order that it was filled, and that may be the load order.
-  for name in addons.keys().sorted() { @link("addons/{name}", "{@real_workspace}/copies/{name}") }
+  for name in addons.keys().sorted() { @offer(name) }
   fingerprints.wait_for_tick(@own("clock"))
   "{@real_workspace}/addons"
+}
+
+// An add-on may have been uninstalled by the time that it has to be copied again. A trial without
+// it mustn't pass for one with it.
+fn Stage.offer(self, name: Str) {
+  if not @has_copy(name) { fail io.error(below(@installed, name), :missing) }
+  @link("addons/{name}", "{@real_workspace}/copies/{name}")
+}
+
+fn Stage.has_copy(self, name: Str) -> Bool {
+  io.stat(@own("copies/{name}").any_links()) is not none
 }
 
 // Leaves nothing in the workspace but the folder of copies.

@@ -208,6 +208,28 @@ test "what can't be copied is listed, and the rest is still copied" {
   expect io.list_names("work/addons/fur") == ["main.py"]
   expect stage.uncopied
     == Map.of_pairs([("clay.so", :denied), ("fur/data", :denied), ("fur/broken", :missing)])
+  expect stage.absent == Set.of(["clay.so"])
+}
+
+test "an add-on that leads to nothing among the copies is absent" {
+  file_details.make_symlink("gone", "installed/broken")
+  file_details.make_symlink("loop", "installed/loop")
+  file_details.make_pipe("installed/pipe", 0o644)
+  file_details.chmod("installed/clay.so", 0)
+  file_details.make_symlink("clay.so", "installed/alias-of-clay")
+  file_details.make_symlink("fur", "installed/alias-of-fur")
+  stage = new_stage()
+
+  expect stage.absent == Set.of(["broken", "loop", "pipe", "clay.so", "alias-of-clay"])
+  expect Set.of(stage.uncopied.keys()) == stage.absent
+}
+
+test "a trial can't have an add-on that was damaged and then uninstalled" {
+  var stage = new_stage()
+  _ = stage.prepare(Set.of(["clay.so"]))
+  inflict(:append, :top_file)
+  io.remove("installed/clay.so")
+  expect stage.prepare(Set.of(["clay.so"])) fails io.Error { reason: :missing, .. }
 }
 
 test "a full disk is an error, and not a smaller add-on" {

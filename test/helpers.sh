@@ -8,7 +8,9 @@ expect_text() { grep -qF -- "$2" "$1" || fail "expected '$2' in $1"; }
 # Starts a case with an empty add-on folder.
 begin() { rm -rf addons state pids; mkdir addons; }
 add() { printf '%s\n' "${2:-}" > "addons/$1"; }
-snapshot() { (cd addons; ls -lAR --full-time; cat ./* 2> /dev/null || true); }
+snapshot() {
+  (cd addons; ls -lAR --full-time; ls -lcAR --full-time; find . -type f -exec cksum {} +)
+}
 
 # launch EXIT-CODE ARGUMENT... also checks what has to hold after any run.
 launch() {

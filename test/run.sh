@@ -36,3 +36,16 @@ add "$(printf 'not-utf8-\377')" 'crash oops'
 launch 0 --settle 200ms --env ADDONS bash -o pipefail -c '"$0" "$ADDONS" | sed ""' "$modeler"
 expect_text out 'Started with 1 of 2 add-ons'
 expect_text out 'Left out not-utf8-'
+
+echo "add-ons with nothing to load"
+begin
+add clay
+ln -s gone addons/fur
+mkdir addons/wax
+add wax/main.sh
+mkfifo addons/wax/pipe
+ln -s wax/pipe addons/wire
+launch 0 --settle 200ms sh -c 'ls -A "$1" > loaded; exec "$0" "$1"' "$modeler" '{addons}'
+expect_text out 'Started with 2 of 4 add-ons'
+expect_text out 'fur: no such file or folder'
+[ "$(paste -sd " " loaded)" = 'clay wax' ] || fail "the trial's folder had $(cat loaded)"
