@@ -44,8 +44,12 @@
 - The add-on folder is the only thing that's reset between trials. The program's own settings and
   caches aren't.
 - A link among the add-ons that leads out of the installed folder still leads there, and its target
-  isn't copied or protected. An unreadable file, a broken link, a pipe or a socket is missing from
-  the trials, and the report lists it.
+  isn't copied or protected. But if the installed folder can be reached from that target, by names
+  or links, the trials get a stand-in: a folder of links to the same things, in which each way back
+  leads to the copy. A file that's made in a stand-in is lost, like one in the add-on folder.
+- Such a link is missing from the trials if it leads to more than 10,000 folders, as one to / would,
+  or if a disk error hides where it leads. So is an unreadable file, a broken link, a pipe or a
+  socket. The report lists them all.
 - An add-on that a trial has changed is copied again. If it has been uninstalled meanwhile, the
   launcher stops with exit code 2.
 - A trial's record keeps the last mebibyte of its output. Records are never removed. They go under

@@ -94,6 +94,12 @@ pub fn explain_uncopied(uncopied: Map<Text, system.FsError>) -> Text {
   "\nThese couldn't be read, so the trials ran without them:\n{lines.sorted().join("")}"
 }
 
+pub fn explain_withheld(links: Set<Text>) -> Text {
+  if links.is_empty() { return "" }
+  lines = names(links).map(path => "  {path}\n")
+  "\nThese links could lead back to the installed add-ons, so the trials ran without them:\n{lines.join("")}"
+}
+
 // As much of a line as is worth quoting. The trial's record has the rest.
 const quoted_bytes = 200
 

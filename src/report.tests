@@ -53,6 +53,12 @@ test "the user is told if the same add-ons both started and failed" {
     """
 }
 
+test "links that were withheld are listed" {
+  expect explain_withheld(Set()) == ""
+  expect explain_withheld(Set.of(["wine/z:"]))
+    == "\nThese links could lead back to the installed add-ons, so the trials ran without them:\n  wine/z:\n"
+}
+
 test "a name can't forge a line of a record" {
   expect record_heading(trial(1, ["b\nc", "a"]))
     == "Trial 1, with 2 add-ons: the program started.\n\nAdd-ons:\n  a\n  b\u{fffd}c\n\nOutput:\n"

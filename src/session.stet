@@ -44,8 +44,11 @@ fn Session.search_and_follow(edit self) -> Conclusion {
         return :fails_without_addons
       }
       :finish(plan) => {
-        explanation = report.explain_plan(plan, @job.ranked.size, @history)
-        @publish(explanation + report.explain_uncopied(@stage.uncopied))
+        @publish(
+          report.explain_plan(plan, @job.ranked.size, @history)
+            + report.explain_uncopied(@stage.uncopied)
+            + report.explain_withheld(@stage.withheld)
+        )
         io.print_error("The program is running. What it saves in its add-on folder won't be kept.")
         edit running = @running else panic("a plan's launch is the latest trial")
         return :ran(running.follow())

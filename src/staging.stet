@@ -3,12 +3,16 @@
 //
 //     WORKSPACE/copies/NAME    a copy of each installed add-on
 //     WORKSPACE/addons/NAME    a link to that copy, if the add-on is in this trial
+//
+// An add-on's own link may lead to a folder outside, from which the originals can be reached. Its
+// copy is then a stand-in: a folder of links to what that one holds, with each way back redirected.
 import file_details
 import io
 import system
 import unix
 import ./fingerprints { Fingerprint }
 import ./leftovers
+import ./routes
 import ./trials { Addons }
 
 pub type Stage {
@@ -21,6 +25,10 @@ pub type Stage {
   fresh: Map<Text, Fingerprint> = Map(),
   // What the copies lack, such as an unreadable file or a broken link, and why.
   pub readonly uncopied: Map<Text, system.FsError> = Map(),
+  // For each outside folder that a link leads to, the folders from there on that need stand-ins.
+  surveys: Map<Text, Set<Text>?> = Map(),
+  // The links that the copies lack because no stand-in could be made.
+  pub readonly withheld: Set<Text> = Set(),
   // The add-ons of which there's nothing to load, so that no trial can have them.
   pub readonly absent: Addons = Set(),
 }
@@ -41,7 +49,7 @@ pub fn Stage.new(installed: Path, workspace: Path, names: [Text]) -> Stage {
   for name in names {
     if stage.has_copy(name) { continue }
     stage.absent.add(name)
-    _ = stage.uncopied.get_or_insert(name, :missing)
+    if not stage.withheld.has(name) { _ = stage.uncopied.get_or_insert(name, :missing) }
   }
 
   stage
@@ -104,8 +112,7 @@ fn Stage.copy_addon(edit self, name: Str) {
   var waiting: List<Text> = [name]
   while waiting.pop() is some(path) {
     original = @examine(path) catch e {
-      if e.reason is not :denied | :missing | :invalid | :not_folder | :not_file { fail e }
-      @uncopied[path] = e.reason
+      @skip(path, e)
       continue
     }
 
@@ -117,11 +124,17 @@ fn Stage.copy_addon(edit self, name: Str) {
         io.make_folders(@own("copies/{path}"), durable: false)
         for inner in names { waiting.push("{path}/{inner}") }
       }
-      :link(target) => @link("copies/{path}", @redirect(target))
+      :link(target) => @copy_link(path, target)
     }
   }
 
   @fresh[name] = @fingerprint(name)
+}
+
+// The copies can do without what the program couldn't read either. Any other failure is passed on.
+fn Stage.skip(edit self, path: Str, failure: io.Error) {
+  if not routes.is_dead_end(failure.reason) { fail failure }
+  @uncopied[path] = failure.reason
 }
 
 type Original = file | folder(names: List<Text>) | link(real_target: Text)
@@ -140,13 +153,63 @@ fn Stage.examine(self, path: Str) -> Original {
   }
 }
 
+fn Stage.copy_link(edit self, link: Str, target: Str) {
+  leading_back = @survey(target) else {
+    @withheld.add(link)
+    return
+  }
+
+  // Links can go in circles, so each folder gets just one stand-in.
+  var stand_ins = Map<Text, Text>(), waiting = Deque<(Text, Text)>()
+  waiting.push_back((link, target))
+  while waiting.pop_front() is some((path, real)) {
+    if not leading_back.has(real) or stand_ins.has(real) {
+      @link("copies/{path}", stand_ins.get(real) else @redirect(real))
+      continue
+    }
+
+    names = io.list_names(system.any_path(real)) catch e {
+      @skip(path, e)
+      continue
+    }
+
+    io.make_folders(@own("copies/{path}"), durable: false)
+    stand_ins[real] = "{@real_workspace}/copies/{path}"
+    for name in names {
+      inner = io.real_path(system.any_path(routes.join(real, name))) catch e {
+        @skip("{path}/{name}", e)
+        continue
+      }
+
+      waiting.push_back(("{path}/{name}", inner))
+    }
+  }
+}
+
+// Enough for the folder of a program's settings, and few enough to search in about a second.
+const max_surveyed_folders = 10_000
+
+fn Stage.survey(edit self, target: Str) -> Set<Text>? {
+  if @surveys.get(target) is some(known) { return known }
+  if routes.part_below(target, @real_installed) is not none
+      or io.stat(system.any_path(target))?.kind != :folder {
+    return Set()
+  }
+
+  found = routes.folders_leading_back(target, routes.Bounds {
+    installed: @real_installed,
+    workspace: @real_workspace,
+    max_folders: max_surveyed_folders,
+  })
+
+  @surveys[target] = found
+  found
+}
+
 // A link into the installed folder has to lead to the same place among the copies.
 fn Stage.redirect(self, target: Str) -> Text {
-  if target.strip_prefix(@real_installed) is some(rest) and (rest == "" or rest.starts_with("/")) {
-    "{@real_workspace}/copies{rest}"
-  } else {
-    target
-  }
+  rest = routes.part_below(target, @real_installed) else return target
+  "{@real_workspace}/copies{rest}"
 }
 
 fn Stage.link(self, path: Str, target: Str) {

@@ -198,6 +198,125 @@ test "no link leads back into the installed folder" {
   expect io.real_path("work/addons/elsewhere") == "/here/outside"
 }
 
+test "a link to a folder above the installed one leads to all but the originals" {
+  (target, rest) = each(("../..", ""), ("/", "/here"))
+  file_details.make_symlink(system.any_path(target), "installed/fur/up")
+  before = installed_now()
+  var stage = new_stage()
+  _ = stage.prepare(Set.of(["fur"]))
+
+  up = "work/addons/fur/up{rest}"
+  io.save(system.any_path("{up}/installed/made"), "")
+  io.save(system.any_path("{up}/made"), "")
+  expect installed_now() == before
+  expect io.read_text(system.any_path("{up}/installed/clay.so")) == "installed/clay.so"
+  expect io.real_path(system.any_path("{up}/outside")) == "/here/outside"
+
+  _ = stage.prepare(Set.of(["fur"]))
+  expect io.list_names(system.any_path(up)) == ["installed", "outside", "work"]
+  expect io.list_names(system.any_path("{up}/installed")) == ["clay.so", "fur"]
+}
+
+test "a link is withheld if there's no telling where it leads" {
+  io.make_folders("shared")
+  file_details.make_symlink("../shared", "installed/wax")
+  io.make_folders("work")
+  Fs.list_with_stat.answer_next(:failed(:other))
+  stage = Stage.new("installed", "work", ["wax"])
+
+  expect stage.withheld == Set.of(["wax"]) and stage.absent == Set.of(["wax"])
+  expect io.list_names("work/copies") == [] and stage.uncopied.is_empty()
+}
+
+// Where a generated link is, and where it leads. Nothing is named "new".
+table Holder | path: Str {
+  installed  | "installed"
+  addon      | "installed/fur"
+  here       | "."
+  shared     | "shared"
+  deep       | "shared/deep"
+  other      | "installed-too"
+}
+
+table Target    | path: Str {
+  root          | "/"
+  here          | "/here"
+  installed     | "/here/installed"
+  addon         | "/here/installed/fur"
+  addon_file    | "/here/installed/clay.so"
+  new_in_addon  | "/here/installed/fur/new"
+  shared        | "/here/shared"
+  deep          | "/here/shared/deep"
+  new_in_shared | "/here/shared/new"
+  other         | "/here/installed-too"
+  link_in_other | "/here/installed-too/link0"
+  roundabout    | "/here/shared/../installed"
+  parent        | ".."
+  outside_file  | "/here/outside"
+}
+
+type Links = List<(Holder, Target)> where it.size <= 5
+
+// Goes everywhere that names and links lead from `folder`, and writes all that it can there.
+fn scribble(folder: Str, edit visited: Set<Text>) {
+  real = io.real_path(system.any_path(folder))
+  if visited.has(real) or real == "/dev" { return }
+  visited.add(real)
+  for name in io.list_names(system.any_path(real)) + ["scribble"] {
+    path = system.any_path("{real}/{name}")
+    if (io.stat(path) catch _ { none })?.kind == :folder {
+      scribble("{real}/{name}", edit visited)
+    } else {
+      io.open_to_write(path).add("scribble") catch _ {}
+    }
+  }
+}
+
+// Expects each file that can be read in a few steps from `original` to be the same from `staged`.
+fn expect_same_files(original: Str, staged: Str, steps: Int) {
+  found = (io.stat(system.any_path(original)) catch _ { none }) else return
+  if found.kind is :file {
+    expect io.read(system.any_path(staged)) == io.read(system.any_path(original))
+  }
+
+  if found.kind is not :folder or steps == 0 { return }
+  for name in io.list_names(system.any_path(original)) {
+    if name != "work" {
+      expect_same_files("{original}/{name}", "{staged}/{name}", steps - 1)
+    }
+  }
+}
+
+fn expect_safe_and_whole(links: [(Holder, Target)]) {
+  for folder in ["shared/deep", "installed-too"] {
+    io.make_folders(system.any_path(folder))
+    io.save(system.any_path("{folder}/brush"), folder)
+  }
+
+  for at, (holder, target) in links {
+    link = system.any_path("{holder.path}/link{at}")
+    file_details.make_symlink(system.any_path(target.path), link)
+  }
+
+  before = installed_now()
+  var stage = new_stage(), visited = Set<Text>()
+  folder = stage.prepare(Set.of(io.list_names("installed")).difference(stage.absent))
+  expect_same_files("installed", folder, 4)
+  scribble(folder, edit visited)
+  expect installed_now() == before
+}
+
+test "no way out of an add-on and back again reaches the installed folder" {
+  out = each(Target.shared, :here)
+  expect_safe_and_whole([(:other, :new_in_addon), (:addon, out), (:deep, each(Target.all))])
+}
+
+test "however links are laid, a trial can read the same files, and can't change the installed ones" (
+  links: Links,
+) {
+  expect_safe_and_whole(links)
+}
+
 test "what can't be copied is listed, and the rest is still copied" {
   file_details.make_symlink("/here/installed/new", "installed/fur/broken")
   file_details.chmod("installed/fur/data", 0)

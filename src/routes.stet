@@ -1,0 +1,95 @@
+// Finds the ways from a folder outside the installed one back into it. Every path here is absolute,
+// and has no links in it, except perhaps as its last name.
+import file_details
+import io
+import system { any_path }
+
+// Returns what `path` has after `folder`, as in "" or "/a/b", or none if it's somewhere else.
+pub fn part_below(path: Str, folder: Str) -> Str? {
+  if path == folder { return "" }
+  rest = try path.strip_prefix(folder.trim_suffix("/"))
+  if rest.starts_with("/") { rest } else { none }
+}
+
+pub fn join(folder: Str, name: Str) -> Text { "{folder.trim_suffix("/")}/{name}" }
+
+// Whether a program that goes to a path would be turned away for the same reason.
+pub fn is_dead_end(reason: system.FsError) -> Bool {
+  reason is :denied | :missing | :invalid | :not_folder | :not_file
+}
+
+// The search never enters `installed`, or `workspace`, whose links are known to be safe.
+pub data Bounds { installed: Text, workspace: Text, max_folders: Size }
+
+// Of the folders that can be reached from `start`, returns those from which the installed folder
+// can be. It returns none if it can't tell, or if there's a way back and more than `max_folders` to
+// look through, since a link to / would have it search every disk.
+pub fn folders_leading_back(start: Str, bounds: Bounds) -> Set<Text>? {
+  // For each folder that has been found, the folders that lead straight to it.
+  var sources = Map<Text, List<Text>>.of_pairs([(start, [])])
+  var waiting: List<Text> = [start], entrances = List<Text>()
+  while waiting.pop() is some(folder) {
+    if part_below(folder, bounds.workspace) is not none { continue }
+
+    // The installed folder can be reached by name from above, even if nothing can be listed there.
+    if part_below(bounds.installed, folder) is not none { entrances.push(folder) }
+
+    for next in try exits(folder) {
+      if part_below(next.path, bounds.installed) is not none {
+        entrances.push(folder)
+      } else if next.is_folder {
+        if not sources.has(next.path) { waiting.push(next.path) }
+        sources.get_or_insert(next.path, []).push(folder)
+      }
+    }
+
+    if not entrances.is_empty() and sources.size > bounds.max_folders { return none }
+  }
+
+  var leading_back = Set<Text>()
+  while entrances.pop() is some(folder) {
+    if leading_back.has(folder) { continue }
+    leading_back.add(folder)
+    entrances.extend(sources.get(folder) else panic("every folder that was found is a key"))
+  }
+
+  leading_back
+}
+
+data Place { path: Text, is_folder: Bool }
+
+// Returns a folder's subfolders and the places that its links lead to, or none if it can't tell.
+fn exits(folder: Str) -> List<Place>? {
+  entries = io.list(any_path(folder)) catch e {
+    return if is_dead_end(e.reason) { some([]) } else { none }
+  }
+
+  var places = List<Place>()
+  for entry in entries {
+    path = join(folder, entry.name)
+    if entry.stat.kind is :folder { places.push(Place { path, is_folder: true }) }
+    if entry.stat.kind is not :link { continue }
+    places.push(destination(path) catch e {
+      if is_dead_end(e.reason) { continue }
+      return none
+    })
+  }
+
+  places
+}
+
+// A write through a broken link makes the file that it names, so that has a destination too.
+fn destination(link: Str) -> Place {
+  if io.stat(any_path(link)) is some(found) {
+    return Place { path: io.real_path(any_path(link)), is_folder: found.kind is :folder }
+  }
+
+  (parent, some(name)) = link.cut_last('/') else panic("the path is absolute")
+  if io.stat_no_follow(any_path(link))?.kind != :link {
+    return Place { path: join(io.real_path(any_path("{parent}/")), name), is_folder: false }
+  }
+
+  // This ends, because `io.stat` fails on a loop of links.
+  target = system.decode_file_name(file_details.link_target(any_path(link)))
+  destination(if target.starts_with("/") { target } else { "{parent}/{target}" })
+}

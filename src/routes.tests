@@ -1,0 +1,42 @@
+import system { FakeDisk }
+
+with Fs, Disk, FileInfo, FileControl = FakeDisk.new()
+
+test part_below {
+  "/a/b", "/a" => "/b"
+  "/a", "/a"   => ""
+  "/a", "/"    => "/a"
+  "/ab", "/a"  => none
+  "/a", "/a/b" => none
+}
+
+fn survey(start: Str, max_folders: Size = 100) -> List<Text>? {
+  for folder in ["installed", "shared/a/deep", "shared/b", "shared/c"] {
+    io.make_folders(any_path(folder))
+  }
+
+  bounds = Bounds { installed: "/here/installed", workspace: "/here/work", max_folders }
+  (try folders_leading_back(start, bounds)).keys().sorted()
+}
+
+test "only the folders on a way back need stand-ins" {
+  expect survey("/here/shared") == []
+  file_details.make_symlink(
+    each("../../../installed", "../../../installed/new"),
+    "shared/a/deep/in",
+  )
+  file_details.make_symlink("../a/deep", "shared/b/over")
+  expect survey("/here/shared")
+    == ["/here/shared", "/here/shared/a", "/here/shared/a/deep", "/here/shared/b"]
+}
+
+test "a large folder is only given up on if it has a way back" {
+  expect survey("/here/shared", max_folders: 2) == []
+  expect survey("/here", max_folders: 2) is none
+}
+
+test "a folder above the installed one leads back, even if it can't be listed" {
+  expect survey("/here") == ["/here"]
+  file_details.chmod("/here", 0o311)
+  expect survey("/here") == ["/here"]
+}

@@ -1,0 +1,25 @@
+#!/bin/sh
+# Links among the add-ons by which the program could reach the installed folder.
+set -eu
+. "$(dirname "$0")/helpers.sh"
+
+echo "an add-on whose links lead out of the installed folder, and back into it"
+begin
+mkdir -p addons/x shared/deep
+echo ': shared' > shared/library
+ln -s ../.. addons/x/up
+ln -s ../../shared addons/x/out
+ln -s ../../addons shared/deep/back
+ln -s ../../addons/new shared/deep/broken
+add x/main.sh '. "$addon/up/shared/library"; . "$addon/out/library"
+  touch "$addon/up/addons/made" "$addon/out/deep/back/made" "$addon/out/deep/broken" || crash touch'
+launch 0 --settle 200ms "$modeler" '{addons}'
+expect_text out 'Started with 1 of 1 add-on'
+
+echo "a way back among too many folders to search"
+(cd shared; mkdir $(seq 10000))
+ln -s .. addons/everything
+launch 0 --settle 200ms sh -c 'echo is ready; touch "$0/everything/addons/made"; sleep 2' '{addons}'
+expect_text out 'Started with 1 of 2 add-ons'
+expect_text out 'These links could lead back to the installed add-ons'
+expect_text out '  everything'
