@@ -70,16 +70,69 @@ pub fn start(invocation: Invocation, addon_folder: Str) -> Running {
   Running { child, terminal }
 }
 
+// All that has been read from the program so far.
+spec fn output_read() -> [u8] { Running.read.calls.flat_map(call => call.result else []) }
+
+// Two readings of the clock were this far apart.
+spec fn has_time_passed(period: Duration) -> Bool {
+  any Clock.monotonic returned from {
+    any Clock.monotonic returned end { end >= from + period }
+  }
+}
+
 // Watches the program until it has started or failed. It may still be running either way.
 pub fn Running.watch(edit self, criteria: Criteria) -> Observation {
+  // A program has only started if it printed the ready message,
+  claim if succeeds and result.outcome is :started { output_read().contains(criteria.ready) }
+
+  // and a whole settling period passed after each piece of its output,
+  claim if succeeds and result.outcome is :started {
+    after Running.read returned piece { piece.size == 0 or has_time_passed(criteria.settle) }
+  }
+
+  // and it was still alive after that.
+  claim if succeeds and result.outcome is :started {
+    after Clock.monotonic returned _ { last Exec.has_ended(@child) returned false }
+  }
+
+  // No output gets past those claims by being read in some other way.
+  claim never uses Net except [Running.read, Running.read_to_end]
+  claim if succeeds and result.outcome is :started { Running.read_to_end never called }
+
+  // It has only failed if it ended, or missed its time to get ready or to fall silent.
+  claim if succeeds {
+    match result.outcome {
+      :started => true
+      :ended_before_ready(_) | :ended_while_settling(_) => Exec.has_ended(@child) returned true
+      :never_ready | :never_quiet => has_time_passed(criteria.timeout)
+    }
+  }
+
+  claim if succeeds and result.outcome is :never_ready and criteria.ready.size > 0 {
+    not output_read().contains(criteria.ready)
+  }
+
   began = Clock.monotonic()
   var progress = Startup.new(criteria), output = List<u8>()
+  spec var heard_at = began
   loop {
+    invariant progress.criteria == criteria and progress.heard == output_read()
+    invariant progress.last_output_at == heard_at - began
+    invariant Clock.monotonic returned began and Clock.monotonic returned heard_at
+    invariant after Running.read returned piece {
+      piece.size == 0 or Clock.monotonic returned heard_at
+    }
+
     piece = @read(progress.deadline() - (Clock.monotonic() - began))
     if tasks.is_canceled() { fail Interrupted {} }
 
-    now = Clock.monotonic() - began
-    if not piece.is_empty() { progress.hear(piece, now) }
+    moment = Clock.monotonic()
+    now = moment - began
+    if not piece.is_empty() {
+      progress.hear(piece, now)
+      spec heard_at = moment
+    }
+
     output.extend(piece)
     if output.size > 2 * kept_output_bytes { output = copy output.last_items(kept_output_bytes) }
 
@@ -92,6 +145,8 @@ pub fn Running.watch(edit self, criteria: Criteria) -> Observation {
       progress.outcome_after(@ending())
     }
 
+    prove if outcome is :started { moment >= heard_at + criteria.settle }
+    prove after Running.read returned _ { Clock.monotonic returned moment }
     return Observation { outcome, output: copy output.last_items(kept_output_bytes) }
   }
 }

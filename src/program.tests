@@ -40,6 +40,33 @@ test "each way to fail is told apart" {
   expect observe(List.filled(20, chatter).flat_map(steps => steps)).outcome == :never_quiet
 }
 
+type Pause = Int where 0 <= it <= 4
+type Speech = List<(Pause, Bool)> where it.size <= 6
+
+// The program pauses for some seconds before each line, and the Bool says if that's "Ready".
+test "the verdict and its time agree with a plain timeline" (speech: Speech, last_pause: Pause) {
+  sim.set_max_delay(0ms)
+  var steps = List<ScriptStep>(), lines = List<(Duration, Bool)>(), end = 0s
+  for (pause, is_ready) in speech {
+    // The extra 10 ms keep any two events from falling at the same moment.
+    end += 1s * pause + 10ms
+    lines.push((end, is_ready))
+    steps += [:sleep(1s * pause + 10ms), :stdout(if is_ready { "Ready\n" } else { "Loading\n" })]
+  }
+
+  end += 1s * last_pause + 10ms
+  steps.push(:sleep(1s * last_pause + 10ms))
+  settled = lines.filter_map(((time, _)) => {
+    was_ready = lines.any(((earlier, is_ready)) => is_ready and earlier <= time)
+    is_quiet = end > time + 3s and not lines.any(((later, _)) => time < later <= time + 3s)
+    if was_ready and is_quiet and time <= 10s { some(time + 3s) } else { none }
+  })
+
+  began = Clock.monotonic()
+  has_started = observe(steps).outcome is :started
+  expect settled.first() == if has_started { some(Clock.monotonic() - began) } else { none }
+}
+
 test "only the end of a flood of output is kept" {
   flood = "x".repeat(3 * kept_output_bytes)
   output = observe([:stdout(flood), :stdout("the end")], code: 1).output

@@ -6,14 +6,19 @@ import ./trials { Ending, Outcome }
 pub data Criteria { ready: Text, settle: Duration, timeout: Duration }
 
 pub type Startup {
-  criteria: Criteria,
+  pub readonly criteria: Criteria,
   is_ready: Bool = false,
-  last_output_at: Duration = 0s,
+  pub readonly last_output_at: Duration = 0s,
   // The end of the output so far, since the ready message may arrive in pieces.
   recent: List<u8> = [],
-  heard: ProofOnly<List<u8>> = proof_only([]),
+  pub readonly heard: ProofOnly<List<u8>> = proof_only([]),
 }
   claim if @is_ready { @heard.contains(@criteria.ready) } else { @heard.ends_with(@recent) }
+
+  // The ready message is never missed, however the output is cut up.
+  claim if not @is_ready and @criteria.ready.size > 0 {
+    not @heard.contains(@criteria.ready) and @recent.size >= min(@heard.size, @criteria.ready.size)
+  }
 
 pub fn Startup.new(criteria: Criteria) -> Startup {
   claim result.criteria == criteria and result.heard.size == 0
@@ -30,6 +35,7 @@ pub fn Startup.hear(edit self, output: [u8], now: Duration) {
 
   @recent.extend(output)
   proof contains_in_longer(@heard[..@heard.size - @recent.size], @recent, @criteria.ready)
+  proof found_in_recent(old @heard, old @recent, output, @criteria.ready)
   @is_ready = @recent.contains(@criteria.ready)
   @recent = copy @recent.last_items(@criteria.ready.size)
 }
@@ -61,4 +67,19 @@ pub fn Startup.outcome_after(self, ending: Ending) -> Outcome {
 
 proof fn contains_in_longer(start: [u8], end: [u8], part: [u8]) {
   claim if end.contains(part) { (start + end).contains(part) }
+}
+
+proof fn found_in_recent(heard: [u8], recent: [u8], output: [u8], ready: [u8]) {
+  require heard.ends_with(recent)
+  claim if recent.size >= min(heard.size, ready.size) and (heard + output).contains(ready) {
+    heard.contains(ready) or (recent + output).contains(ready)
+  }
+
+  if (heard + output).find_bytes(ready) is some(at) {
+    if at + ready.size <= heard.size {
+      prove appears_at(heard, ready, at)
+    } else if recent.size >= min(heard.size, ready.size) {
+      prove appears_at(recent + output, ready, at - (heard.size - recent.size))
+    }
+  }
 }
