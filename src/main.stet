@@ -7,11 +7,12 @@ import settings
 import sockets
 import system
 import tasks
+import ./attempts { Job }
 import ./favorites
 import ./program { Invocation }
 import ./records { Records }
 import ./report
-import ./session { Job }
+import ./session
 import ./staging { Stage }
 import ./startup { Criteria }
 
@@ -93,6 +94,13 @@ fn overlaps(records_top: Path, installed: Path) -> Bool {
 }
 
 fn run(options: Options) -> session.Conclusion {
+  // A start is judged by what the user asked for.
+  claim before session.run(job, _, _) {
+    job.criteria.ready == options.ready
+      and job.criteria.settle == options.settle
+      and job.criteria.timeout == options.timeout
+  }
+
   installed = options.addons.path()
   job = Job {
     invocation: invocation(options),

@@ -101,6 +101,14 @@ test "a signal stops the program, and isn't recorded as a failing trial" {
   })
 }
 
+test "a trial that can't be recorded doesn't count, and its program is asked to stop" {
+  with_tool([works()], () => {
+    scenarios.main_host().edit_disk(disk => { disk.denied = ["records/run-1/trial-001.txt"] })
+    result = run_command(launch)
+    expect result.exit_code == 2 and result.stdout == "" and Exec.signals.first() == :term
+  })
+}
+
 fn refusal(message: Str) -> CommandResult {
   CommandResult { exit_code: 2, stderr: "safe-mode: {message}\n" }
 }

@@ -30,6 +30,10 @@ pub data Observation { outcome: Outcome, output: List<u8> }
 // Dropping this kills the program, and everything that it started.
 pub type Running { child: exec.Child, terminal: net.ConnId, is_terminal_open: Bool = true }
 
+pub spec fn Running.is_same_process(self, other: Running) -> Bool {
+  identical(@child, other.child) and @terminal == other.terminal
+}
+
 pub fn check_exists(invocation: Invocation) {
   exec.check_exists(exec.any_program(invocation.program, invocation.arguments)) catch cause {
     fail CannotRun { reason: "{cause}" }
@@ -169,6 +173,8 @@ fn pass_on(output: [u8]) {
 
 // Returns once the program and all that it started have gone, even in a canceled task.
 pub fn Running.stop(self) {
+  claim exec.wait_for_end(@child) returned _
+
   // A program that prints as it shuts down would block if its terminal weren't read.
   tasks.uncanceled(forever, () => {
     _ = tasks.all(() => { _ = exec.stop(@child, :term, grace) }, () => discard(@terminal))

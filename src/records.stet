@@ -30,7 +30,9 @@ pub fn Records.create(top: Path) -> Records {
 }
 
 pub fn Records.save_trial(self, trial: Trial, output: [u8]) {
-  claim if succeeds { io.save returned _ }
+  claim if succeeds {
+    any io.save(_, saved, _) returned _ { saved == report.record_heading(trial).bytes + output }
+  }
 
   name = "trial-{trial.number.zero_pad(3)}.txt"
   io.save("{@folder}/{name}", concat([report.record_heading(trial), output]))

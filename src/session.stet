@@ -1,16 +1,13 @@
 // Runs the trials that the search asks for. The last one is the user's own session: its program is
 // left running, so the set that the user gets is the very one that was seen to start.
 import io
-import ./program { Invocation, Running }
+import ./attempts { Attempt, Job }
+import ./program
 import ./records { Records }
 import ./report
 import ./search
 import ./staging { Stage }
-import ./startup { Criteria }
 import ./trials { Addons, Ending, Trial }
-
-// `ranked` has every installed add-on, with the user's favorite first.
-pub data Job { invocation: Invocation, criteria: Criteria, ranked: List<Text> }
 
 // `ran` says how the program ended, some time after it had started.
 pub type Conclusion = fails_without_addons | ran(Ending)
@@ -20,10 +17,47 @@ type Session {
   stage: Stage,
   records: Records,
   history: List<Trial> = [],
-  running: Running? = none,
+  latest: Attempt? = none,
 }
 
 pub fn run(job: Job, take stage: Stage, take records: Records) -> Conclusion {
+  // The program that the user is left with is that of the plan's last trial.
+  claim before Attempt.follow(followed) {
+    last search.next_step returned :finish(plan) and followed.trial == plan.launch
+  }
+
+  // The search is told of every trial that has run, and of no other.
+  claim before search.next_step(_, history) {
+    history.size == attempts.run.calls.size and every trial in history {
+      any attempts.run returned attempt { attempt.trial == trial }
+    }
+  }
+
+  // What the user is told is what the search concluded.
+  claim before report.explain_plan(explained, _, _) {
+    last search.next_step returned :finish(plan) and explained == plan
+  }
+
+  claim if succeeds {
+    last search.next_step returned step
+      and (step is :blame_none(_)) == (result is :fails_without_addons)
+  }
+
+  // Each trial has the add-ons that the search asked for, and a record of its own.
+  claim before attempts.run(_, number, addons, _, _) {
+    last search.next_step returned :run_trial(asked)
+      and addons == asked
+      and number == attempts.run.calls.size + 1
+  }
+
+  claim before attempts.run(given, _, _, _, _) { given.criteria == job.criteria }
+
+  // Each trial's program is stopped before the next trial's folder is prepared, and so is the last.
+  claim before attempts.run(_, _, _, _, _) { Attempt.stop.calls.size == attempts.run.calls.size }
+  claim if succeeds { Attempt.stop.calls.size == attempts.run.calls.size }
+  claim never uses program.start except [attempts.run]
+  claim never uses Stage.prepare except [attempts.run]
+
   var session = Session { job, stage, records }
   conclusion = session.search_and_follow() catch e {
     session.stop_program()
@@ -35,8 +69,17 @@ pub fn run(job: Job, take stage: Stage, take records: Records) -> Conclusion {
 }
 
 fn Session.search_and_follow(edit self) -> Conclusion {
+  proved require @history.is_empty() and @latest is none
+
   candidates = @job.ranked.filter(addon => not @stage.absent.has(addon))
   loop {
+    invariant @latest?.trial == @history.last()
+    invariant @history.size == attempts.run.calls.size
+    invariant Attempt.stop.calls.size == max(@history.size - 1, 0)
+    invariant every trial in @history {
+      any attempts.run returned attempt { attempt.trial == trial }
+    }
+
     match search.next_step(candidates, @history) {
       :run_trial(addons) => @run_trial(addons)
       :blame_none(bare) => {
@@ -49,9 +92,10 @@ fn Session.search_and_follow(edit self) -> Conclusion {
             + report.explain_uncopied(@stage.uncopied)
             + report.explain_withheld(@stage.withheld)
         )
+
         io.print_error("The program is running. What it saves in its add-on folder won't be kept.")
-        edit running = @running else panic("a plan's launch is the latest trial")
-        return :ran(running.follow())
+        edit latest = @latest else panic("a plan's launch is the latest trial")
+        return :ran(latest.follow())
       }
     }
   }
@@ -64,27 +108,14 @@ fn Session.run_trial(edit self, addons: Addons) {
   }
 
   @stop_program()
-  var running = program.start(@job.invocation, @stage.prepare(addons))
-  seen = running.watch(@job.criteria) catch e {
-    running.stop()
-    fail e
-  }
-
-  @running = running
-  trial = Trial {
-    number: @history.size + 1,
-    addons,
-    outcome: seen.outcome,
-    last_line: report.last_line(seen.output),
-  }
-
-  @records.save_trial(trial, seen.output)
-  io.print_error(report.summary(trial))
-  @history.push(trial)
+  attempt = attempts.run(@job, @history.size + 1, addons, edit @stage, @records)
+  io.print_error(report.summary(attempt.trial))
+  @history.push(attempt.trial)
+  @latest = attempt
 }
 
 fn Session.stop_program(edit self) {
-  if @running.take() is some(running) { running.stop() }
+  if @latest.take() is some(attempt) { attempt.stop() }
 }
 
 fn Session.publish(self, text: Str) {

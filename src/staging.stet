@@ -58,6 +58,15 @@ pub fn Stage.new(installed: Path, workspace: Path, names: [Text]) -> Stage {
 // Returns the path of a folder that has just these add-ons, as they were installed. The program of
 // the trial before has to have ended.
 pub fn Stage.prepare(edit self, addons: Addons) -> Text {
+  // It links each of these add-ons and no other, once it has cleared up after the trial before.
+  claim if succeeds {
+    every name in addons { Stage.offer(_, name) returned _ }
+  }
+
+  claim before Stage.offer(_, name) {
+    addons.has(name) and Stage.reset_workspace returned _ and Stage.undo_changes returned _
+  }
+
   @reset_workspace()
   @undo_changes()
   io.make_folders(@own("addons"), durable: false)
