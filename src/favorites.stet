@@ -12,6 +12,15 @@ pub fn rank(installed: [Text], favorites: [Text]) -> List<Text> {
   // Whatever the favorites file says, no add-on is lost or made up.
   claim is_permutation(result, installed)
 
+  // If an add-on comes before a favorite, it's a favorite too, and is listed no later.
+  claim every later in 0..result.size {
+    every earlier in 0..later {
+      every line in 0..favorites.size {
+        if favorites[line] == result[later] { favorites[..line + 1].has(result[earlier]) }
+      }
+    }
+  }
+
   installed.sorted_by(addon => favorites.find(addon) else favorites.size)
 }
 

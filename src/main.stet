@@ -75,6 +75,13 @@ fn invocation(options: Options) -> Invocation {
 }
 
 fn ranked_addons(installed: Path, favorites_file: Path?) -> List<Text> {
+  // The order is the one that the favorites file gives to the installed add-ons.
+  claim if succeeds and favorites_file is not none {
+    any io.read returned file {
+      any io.list_names returned listed { result == favorites.rank(listed, favorites.parse(file)) }
+    }
+  }
+
   names = io.list_names(installed)
   wanted = favorites.parse(io.read(favorites_file else return names))
 
@@ -99,6 +106,10 @@ fn run(options: Options) -> session.Conclusion {
     job.criteria.ready == options.ready
       and job.criteria.settle == options.settle
       and job.criteria.timeout == options.timeout
+  }
+
+  claim before session.run(job, _, _) {
+    last ranked_addons returned ranked and job.ranked == ranked
   }
 
   installed = options.addons.path()

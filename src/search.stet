@@ -59,6 +59,21 @@ spec fn adds_only(larger: Addons, smaller: Addons, addon: Text) -> Bool {
   every other: Text { larger.has(other) == (smaller.has(other) or other == addon) }
 }
 
+// Each add-on of `group` that isn't kept failed in a trial that had nothing else but `base`, and
+// kept add-ons that come before it. So none had to make room for one that the user likes less.
+spec fn yields_only_to_better(kept: Addons, group: [Text], base: Addons, history: [Trial]) -> Bool {
+  every at in 0..group.size {
+    kept.has(group[at])
+      or any trial in history { rules_out(trial, group[at], group[..at], kept, base) }
+  }
+}
+
+spec fn rules_out(trial: Trial, addon: Text, better: [Text], kept: Addons, base: Addons) -> Bool {
+  trial.outcome is not :started and trial.addons.has(addon) and every other in trial.addons {
+    other == addon or base.has(other) or (kept.has(other) and better.has(other))
+  }
+}
+
 // `ranked` has every installed add-on, with the user's favorite first.
 pub fn next_step(ranked: [Text], history: [Trial]) -> Step {
   // The set that the user is left with started, in the latest trial.
@@ -68,6 +83,11 @@ pub fn next_step(ranked: [Text], history: [Trial]) -> Step {
 
   claim if result is :finish(plan) {
     is_justified(plan.omissions, plan.launch.addons, ranked, history)
+  }
+
+  // An add-on is only left out for the sake of ones that the user likes better.
+  claim if result is :finish(plan) {
+    yields_only_to_better(plan.launch.addons, ranked, Set(), history)
   }
 
   // No add-on is blamed if the program has ever failed with none, and it gives up only then.
@@ -82,6 +102,21 @@ pub fn next_step(ranked: [Text], history: [Trial]) -> Step {
   :finish(make_plan(ranked, history) catch untried { return :run_trial(untried.addons) })
 }
 
+// The user is never denied a better set that would have worked. Take any set that doesn't hold all
+// the add-ons of a failed trial. If it has an add-on that was left out, it lacks a kept one that
+// the user likes better.
+pub proof fn no_better_set_is_missed(ranked: [Text], history: [Trial], rival: Addons, at: Size) {
+  require every trial in history {
+    trial.outcome is :started or any addon in trial.addons { not rival.has(addon) }
+  }
+
+  require at < ranked.size and rival.has(ranked[at])
+  claim if next_step(ranked, history) returns :finish(plan)
+      and not plan.launch.addons.has(ranked[at]) {
+    any better in ranked[..at] { plan.launch.addons.has(better) and not rival.has(better) }
+  }
+}
+
 fn make_plan(ranked: [Text], history: [Trial]) -> Plan {
   proved require every trial in history { trial.addons.size > 0 or trial.outcome is :started }
   claim if succeeds {
@@ -90,6 +125,10 @@ fn make_plan(ranked: [Text], history: [Trial]) -> Plan {
 
   claim if succeeds {
     is_justified(result.omissions, result.launch.addons, ranked, history)
+  }
+
+  claim if succeeds {
+    yields_only_to_better(result.launch.addons, ranked, Set(), history)
   }
 
   everything = trial_of(history, Set.of(ranked))
@@ -104,6 +143,8 @@ fn make_plan(ranked: [Text], history: [Trial]) -> Plan {
   // that's left out is tried again, until none of them can be added.
   var best = restore(history, bare, ranked)
   loop {
+    invariant yields_only_to_better(best.addons, ranked, Set(), history)
+
     match retry_each(history, best, ranked) {
       :restored(larger) => best = larger
       :all_rejected(rejected) => {
@@ -140,13 +181,27 @@ fn is_relapse(history: [Trial]) -> Bool {
 fn restore(history: [Trial], working: Trial, group: [Text]) -> Trial {
   proved require history.has(working) and working.outcome is :started
   claim if succeeds { history.has(result) and result.outcome is :started }
+  claim if succeeds {
+    every addon in working.addons { result.addons.has(addon) }
+  }
+
+  claim if succeeds {
+    every addon in result.addons { working.addons.has(addon) or group.has(addon) }
+  }
+
+  claim if succeeds {
+    yields_only_to_better(result.addons, group, working.addons, history)
+  }
 
   trial = trial_of(history, Set.of(group).union(working.addons))
   if trial.has_started() { return trial }
   if group.size <= 1 { return copy working }
 
   half = group.size / 2
-  restore(history, restore(history, working, group[..half]), group[half..])
+  with_first = restore(history, working, group[..half])
+  with_both = restore(history, with_first, group[half..])
+  proof halves_join(working.addons, with_first.addons, with_both.addons, group, half, history)
+  with_both
 }
 
 type Retry = restored(Trial) | all_rejected(List<Omission>)
@@ -155,7 +210,9 @@ type Retry = restored(Trial) | all_rejected(List<Omission>)
 fn retry_each(history: [Trial], working: Trial, ranked: [Text]) -> Retry {
   proved require history.has(working) and working.outcome is :started
   claim if succeeds and result is :restored(larger) {
-    history.has(larger) and larger.outcome is :started
+    history.has(larger)
+      and larger.outcome is :started
+      and every addon in working.addons { larger.addons.has(addon) }
   }
 
   claim if succeeds and result is :all_rejected(omissions) {
@@ -230,4 +287,44 @@ fn drop_bystanders(history: [Trial], clash: Clash, addon: Text, group: [Text]) -
     addon,
     group[..half],
   )
+}
+
+proof fn halves_join(
+  base: Addons,
+  first: Addons,
+  both: Addons,
+  group: [Text],
+  half: Int,
+  history: [Trial],
+) {
+  require 0 <= half <= group.size
+  require yields_only_to_better(first, group[..half], base, history)
+  require yields_only_to_better(both, group[half..], first, history)
+  require every addon in first {
+    both.has(addon) and (base.has(addon) or group[..half].has(addon))
+  }
+
+  claim yields_only_to_better(both, group, base, history)
+
+  prove every at in 0..group.size {
+    both.has(group[at])
+      or any trial in history { rules_out(trial, group[at], group[..at], both, base) }
+  } by {
+    if at < half {
+      prove group[..half][at] == group[at] and group[..half][..at] == group[..at]
+      prove every trial in history {
+        if rules_out(trial, group[at], group[..at], first, base) {
+          rules_out(trial, group[at], group[..at], both, base)
+        }
+      }
+    } else {
+      prove group[half..][at - half] == group[at]
+      prove group[..at] == group[..half] + group[half..][..at - half]
+      prove every trial in history {
+        if rules_out(trial, group[at], group[half..][..at - half], both, first) {
+          rules_out(trial, group[at], group[..at], both, base)
+        }
+      }
+    }
+  }
 }

@@ -143,6 +143,13 @@ test "each reported clash is one of the program's own" (clashes: Clashes) {
   }
 }
 
+test "an add-on is only said to clash with ones that the user likes better" (clashes: Clashes) {
+  plan = search(numbered(8), program_with(clashes)).plan else panic("the empty set starts")
+  for omission in plan.omissions {
+    expect omission.clash.control.addons.all(partner => partner < omission.addon)
+  }
+}
+
 test "the search ends, with evidence, even if add-ons need others and the program is erratic" (
   clashes: Clashes,
   needs: Needs,

@@ -33,6 +33,11 @@ pub fn run(job: Job, take stage: Stage, take records: Records) -> Conclusion {
     }
   }
 
+  // It's also told of every add-on that can be tried, in the user's order.
+  claim before search.next_step(ranked, _) {
+    ranked == job.ranked.filter(addon => not stage.absent.has(addon))
+  }
+
   // What the user is told is what the search concluded.
   claim before report.explain_plan(explained, _, _) {
     last search.next_step returned :finish(plan) and explained == plan
