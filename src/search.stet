@@ -289,6 +289,7 @@ fn drop_bystanders(history: [Trial], clash: Clash, addon: Text, group: [Text]) -
   )
 }
 
+// Restoring the better half of a group, and then the other, keeps the order of preference.
 proof fn halves_join(
   base: Addons,
   first: Addons,
@@ -305,26 +306,4 @@ proof fn halves_join(
   }
 
   claim yields_only_to_better(both, group, base, history)
-
-  prove every at in 0..group.size {
-    both.has(group[at])
-      or any trial in history { rules_out(trial, group[at], group[..at], both, base) }
-  } by {
-    if at < half {
-      prove group[..half][at] == group[at] and group[..half][..at] == group[..at]
-      prove every trial in history {
-        if rules_out(trial, group[at], group[..at], first, base) {
-          rules_out(trial, group[at], group[..at], both, base)
-        }
-      }
-    } else {
-      prove group[half..][at - half] == group[at]
-      prove group[..at] == group[..half] + group[half..][..at - half]
-      prove every trial in history {
-        if rules_out(trial, group[at], group[half..][..at - half], both, first) {
-          rules_out(trial, group[at], group[..at], both, base)
-        }
-      }
-    }
-  }
 }

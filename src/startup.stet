@@ -76,9 +76,7 @@ proof fn found_in_recent(heard: [u8], recent: [u8], output: [u8], ready: [u8]) {
   }
 
   if (heard + output).find_bytes(ready) is some(at) {
-    if at + ready.size <= heard.size {
-      prove appears_at(heard, ready, at)
-    } else if recent.size >= min(heard.size, ready.size) {
+    if at + ready.size > heard.size and recent.size >= min(heard.size, ready.size) {
       prove appears_at(recent + output, ready, at - (heard.size - recent.size))
     }
   }
