@@ -30,6 +30,12 @@ test "only the folders on a way back need stand-ins" {
     == ["/here/shared", "/here/shared/a", "/here/shared/a/deep", "/here/shared/b"]
 }
 
+test "a link that leads nowhere isn't a way back" {
+  io.make_folders("shared")
+  file_details.make_symlink(each("link", "gone", "gone/deeper"), "shared/link")
+  expect survey("/here/shared") == []
+}
+
 test "a large folder is only given up on if it has a way back" {
   expect survey("/here/shared", max_folders: 2) == []
   expect survey("/here", max_folders: 2) is none

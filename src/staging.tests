@@ -217,6 +217,15 @@ test "a link to a folder above the installed one leads to all but the originals"
   expect io.list_names(system.any_path("{up}/installed")) == ["clay.so", "fur"]
 }
 
+test "a link is left out if it leads above the installed folder, to one that can't be listed" {
+  file_details.make_symlink("../..", "installed/fur/up")
+  file_details.chmod("/here", 0o311)
+  stage = new_stage()
+
+  expect io.list_names("work/copies/fur") == ["data", "main.py"]
+  expect stage.uncopied == Map.of_pairs([("fur/up", :denied)])
+}
+
 test "a link is withheld if there's no telling where it leads" {
   io.make_folders("shared")
   file_details.make_symlink("../shared", "installed/wax")
