@@ -75,7 +75,12 @@ fn invocation(options: Options) -> Invocation {
 }
 
 fn ranked_addons(installed: Path, favorites_file: Path?) -> List<Text> {
-  // The order is the one that the favorites file gives to the installed add-ons.
+  // It has every installed add-on,
+  claim if succeeds {
+    any io.list_names returned listed { is_permutation(result, listed) }
+  }
+
+  // in the order that the favorites file gives.
   claim if succeeds and favorites_file is not none {
     any io.read returned file {
       any io.list_names returned listed { result == favorites.rank(listed, favorites.parse(file)) }
