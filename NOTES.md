@@ -7,6 +7,7 @@
 - **What should the links lead to?** A program can write through a link, so links to the installed
   add-ons couldn't keep the promise that their folder never changes. Here they lead to a temporary
   copy. That takes disk space, and what an add-on saves in its own folder is lost at the end.
+  A program that goes to the installed folder by a path of its own would need a sandbox to stop it.
 - **Can add-ons need one another?** The spec only has clashes, and a trial can't tell a broken add-on
   from one that lacks another. Here an add-on is tried again after the others are restored, which
   brings it back once what it needs is there. But two that need each other may both be left out,

@@ -54,26 +54,62 @@ add-on folder is lost when it ends.** The launcher stays until you quit the prog
 
 ## What's proved
 
-- The search only ends with a set of add-ons whose trial was the latest one, and was a success.
-- Every add-on outside that set is listed as left out, with a failed trial of exactly that set and
-  that add-on. Each clash has a pair of trials that differ only by that add-on: one success and one
-  failure.
+**The set that you're left with started.**
+- The search only ends with a set of add-ons whose trial was the latest one, and was a success. The
+  program that's left running is the very process of that trial.
+- A trial is only judged a success if the ready message was in the output read from the program, a
+  whole settling period passed after each piece of that output, and the program hadn't ended by
+  then. The message and the times are the ones that you gave.
+- A trial is only judged a failure if the program ended, or the timeout had passed. It never times out
+  waiting for a ready message that was read, however the output was cut up.
+- Reading the terminal, and asking the system whether the program has ended, are only tested.
+
+**Each omission has a recorded failure.**
+- Every add-on that can be tried and isn't in that set is listed as left out, with a failed trial of
+  exactly that set and that add-on. Each clash has a pair of trials that differ only by that add-on:
+  one success and one failure. An add-on with nothing to load, such as a broken link, isn't tried.
+  Finding and reporting those is only tested.
+- The search knows of every trial that ran, and of no other. A trial only counts once its record has
+  been saved, with the add-ons that its folder was prepared with, and the outcome and the output
+  that were seen. The wording of the records and the report is only tested.
 - Once a trial with no add-ons has failed, the search blames none. It gives up for no other reason.
-- A trial only counts once its record has been saved.
-- A running program is only judged a success if the ready message was in the output read from it,
-  and a whole settling period has passed since the last of that output.
-- Ranking by favorites neither loses an add-on nor makes one up.
+
+**You keep the add-ons that you like better.**
+- Each add-on that's left out failed in a trial that had nothing else but add-ons that you like
+  better, and keep. So no better set would have started, provided that a set which has failed would
+  also fail with more add-ons. That needn't be so if one add-on needs another, or if the program
+  fails at random.
+- The search gets the add-ons with the favorites first, in the order that they're listed, and
+  ranking neither loses an add-on nor makes one up. Splitting the favorites file into names is only
+  tested.
+
+**Trials take turns.**
+- Each trial's program is stopped and waited for before the next trial's folder is prepared. That
+  this ends all that the program started is only tested.
+- Preparing a folder links each of the trial's add-ons and no other, after clearing up from the
+  trial before. What the linking and the clearing up do to the disk is only tested.
 
 ## What's tested, or checked as it runs
 
-- **Tested on made-up programs:** that the search ends, that it keeps the best set by your
-  preferences (against trying every set), that a clash names no bystander, and that a ready message
-  is never missed.
-- **Tested on simulated and real processes:** reading the program's output, noticing that it has
-  ended, stopping all that it started, building the folder of links, the wording of the report and
-  the records, signals, and two launchers at once.
+- **Tested on made-up programs:** that the search ends, that it keeps the best set (against trying
+  every set), that a clash names no bystander, and that a start is recognized at the right moment
+  (against a plain timeline).
+- **Tested on a simulated disk, with generated cases:** that each trial finds the add-ons as they're
+  installed, whatever the trials before did to their contents, modes, times or folders. And that
+  however links are laid, in the add-ons or outside them, a trial can read the same files but can't
+  change the installed ones by following them.
+- **Tested on real processes and files:** the main cases of both, and also crashes, hangs, helpers
+  that linger, signals, and two launchers at once.
 - **Checked as it runs:** the launcher can write only in its records folder, and refuses one that
-  overlaps the installed add-ons. That the program can't change them through the links is tested.
-  Nothing stops a program that goes to the installed folder by a path of its own.
+  overlaps the installed add-ons.
+
+## What nothing ensures
+
+- The program isn't confined. It can still get to the installed add-ons by a path of its own, by
+  `..`, by a hard link or a second mount, or by a link outside them that's new since the run began
+  or is in a folder that can't be listed.
+- Damage to the copies is found by the change time that the system keeps for each file. On a disk
+  without one, or after some writes through a memory map, a change that keeps the size, the mode and
+  the modification time is missed.
 
 NOTES.md has the open questions and the finer rules.
