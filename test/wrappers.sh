@@ -1,0 +1,28 @@
+#!/bin/sh
+# A program that's started by a wrapper script, and needs a moment to clean up after SIGTERM.
+set -eu
+. "$(dirname "$0")/helpers.sh"
+
+# It won't start again unless the trial before has let it remove its lock.
+cat > locking <<'END'
+#!/bin/sh
+echo $$ >> pids
+if [ -e lock ] || [ -e "$1/broken" ]; then exit 1; fi
+trap 'sleep 0.2; rm lock; exit' TERM
+touch lock
+echo is ready
+sleep "$SESSION" & wait
+rm lock
+END
+
+# script NAME LINE writes a wrapper.
+script() { printf '#!/bin/bash\n%s\n' "$2" > "$1"; chmod +x "$1"; }
+chmod +x locking
+
+echo "a wrapper that waits for the program"
+begin
+add clay
+add broken
+script wrapper './locking "$@"; exit'
+launch 0 --settle 200ms ./wrapper '{addons}'
+expect_text out 'Started with 1 of 2 add-ons'
