@@ -37,3 +37,28 @@ is_any_alive() {
 }
 
 expect_no_processes() { if is_any_alive; then fail "a process was left running"; fi; }
+
+eventually() {
+  for _ in $(seq 300); do
+    if "$@"; then return; fi
+    sleep 0.1
+  done
+  fail "waited too long for: $*"
+}
+
+# start_session PROGRAM starts a session that would last a minute, and sets $launcher.
+start_session() {
+  rm -f out
+  SESSION=60 "$PROGRAM" --addons addons --ready 'is ready' --settle 200ms "$1" '{addons}' \
+    > out 2> err &
+  launcher=$!
+  eventually grep -qs 'Started with' out
+}
+
+stop_session() {
+  kill -TERM $launcher
+  code=0
+  wait $launcher || code=$?
+  [ $code = 143 ] || fail "expected exit code 143, but got $code"
+  expect_nothing_left
+}

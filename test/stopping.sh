@@ -3,40 +3,19 @@
 set -eu
 . "$(dirname "$0")/helpers.sh"
 
-eventually() {
-  for _ in $(seq 300); do
-    if "$@"; then return; fi
-    sleep 0.1
-  done
-  fail "waited too long for: $*"
-}
-
 are_all_gone() { ! is_any_alive; }
-
-# Starts a session that would last a minute, and sets $launcher.
-start_session() {
-  rm -f out
-  SESSION=60 "$PROGRAM" --addons addons --ready 'is ready' --settle 200ms "$modeler" '{addons}' \
-    > out 2> err &
-  launcher=$!
-  eventually grep -qs 'Started with' out
-}
 
 echo "SIGTERM lets the program finish, however much it prints"
 begin
 add clay 'echo $$ >> pids; trap "seq 50000; touch saved; exit" TERM'
-start_session
-kill -TERM $launcher
-code=0
-wait $launcher || code=$?
-[ $code = 143 ] || fail "expected exit code 143, but got $code"
+start_session "$modeler"
+stop_session
 [ -e saved ] || fail "the program had no chance to save"
-expect_nothing_left
 
 echo "SIGKILL takes the program along, and the next run removes the workspace"
 begin
 add clay 'setsid sleep 60 & echo $$ $! >> pids'
-start_session
+start_session "$modeler"
 kill -KILL $launcher
 wait $launcher || true
 eventually are_all_gone
@@ -45,13 +24,11 @@ launch 0 --settle 200ms "$modeler" '{addons}'
 echo "a second launcher leaves the first one's add-ons alone"
 begin
 add clay 'echo $$ >> pids'
-start_session
+start_session "$modeler"
 "$PROGRAM" --addons addons --ready 'is ready' --settle 200ms "$modeler" '{addons}' > second 2>&1
 expect_text second run-2
 cmp addons/clay state/safe-mode/temporary-addons/*/addons/clay
-kill -TERM $launcher
-wait $launcher || true
-expect_nothing_left
+stop_session
 
 echo "the program runs on when nobody reads the launcher's output"
 begin

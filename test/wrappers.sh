@@ -26,3 +26,28 @@ add broken
 script wrapper './locking "$@"; exit'
 launch 0 --settle 200ms ./wrapper '{addons}'
 expect_text out 'Started with 1 of 2 add-ons'
+
+# Any way of starting the program has to leave it time to clean up, and mustn't use up that time.
+script inner './locking "$@"; exit'
+while read -r line; do
+  echo "the launcher is stopped, and the wrapper is: $line"
+  begin
+  script wrapper "$line"
+  start_session ./wrapper
+  began=$(date +%s)
+  stop_session
+  [ ! -e lock ] || fail "the program had no chance to clean up"
+  [ $(($(date +%s) - began)) -lt 5 ] || fail "the launcher waited for nothing"
+done <<'END'
+exec ./locking "$@"
+./locking "$@"; exit
+./inner "$@"; exit
+./locking "$@" & wait
+./locking "$@" | cat
+trap 'rm -f scratch' EXIT; ./locking "$@"
+trap 'exit' TERM; ./locking "$@" & wait
+while ./locking "$@"; do :; done
+timeout 60 ./locking "$@"; exit
+setsid -w ./locking "$@"; exit
+(trap '' TERM; while kill -0 $$; do sleep 0.1; done) & exec ./locking "$@"
+END
