@@ -35,7 +35,8 @@
 - The program gets a terminal of its own, so that it doesn't hold back its output. Nothing that the
   user types reaches it. Once it has started, its output goes on to the launcher's.
 - A trial is ended by SIGTERM, and by SIGKILL 5 seconds later. Ctrl-C, SIGTERM or SIGHUP to the
-  launcher does the same, and an interrupted trial isn't recorded.
+  launcher does the same, and an interrupted trial isn't recorded. If the program has started other
+  processes, as a wrapper script does, it's paused while they get 5 seconds, and then has its own 5.
 - Whatever the program started is killed when it ends, and none of it writes a core dump. That goes
   for the final session too.
 - One favorite outweighs any number of less preferred add-ons. A favorite that isn't installed gets

@@ -170,8 +170,11 @@ fn main() -> u8 {
   options = cli.read<Options>("safe-mode") catch e { return cli.report(e) }
 
   // After a signal, there has to be time to stop the program and to remove the workspace.
-  (exit_code, received) =
-    sockets.until_signal([:int, :term, :hup], program.grace * 4, () => run_and_report(options))
+  (exit_code, received) = sockets.until_signal(
+    [:int, :term, :hup],
+    program.longest_stop + 15s,
+    () => run_and_report(options),
+  )
   if received is some(signal) { Signals.exit_with_signal(signal) }
   exit_code
 }

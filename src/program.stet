@@ -4,6 +4,7 @@ import io
 import net
 import system
 import tasks
+import ./processes
 import ./startup { Criteria, Startup }
 import ./trials { Ending, Outcome }
 
@@ -11,7 +12,10 @@ import ./trials { Ending, Outcome }
 pub const placeholder = "\{addons}"
 
 // How long the program has to clean up, between SIGTERM and SIGKILL.
-pub const grace = 5s
+const grace = 5s
+
+// Stopping the program has three steps, and each may take that long.
+pub const longest_stop = grace * 3
 
 // A failing add-on can print without end, and it's the last words that explain a crash.
 pub const kept_output_bytes = 1 << 20
@@ -177,14 +181,43 @@ pub fn Running.stop(self) {
 
   // A program that prints as it shuts down would block if its terminal weren't read.
   tasks.uncanceled(forever, () => {
-    _ = tasks.all(() => { _ = exec.stop(@child, :term, grace) }, () => discard(@terminal))
+    _ = tasks.all(() => terminate(@child), () => discard(@terminal))
     _ = exec.wait_for_end(@child)  // A large program can take a while to die, even by SIGKILL.
   })
 }
 
+// When the child ends, the system sends SIGHUP to the rest of its group. A wrapper script ends at
+// once on SIGTERM, which would cut the real program's clean-up short. So the child is kept paused
+// until the others have had their time, and then has its own.
+fn terminate(child: exec.Child) {
+  if Exec.has_ended(child) { return }
+
+  leader = Exec.pid(child)
+  others = processes.followers(leader).filter(process => not process.ignores_term)
+  if others.is_empty() {
+    _ = exec.stop(child, :term, grace)
+    return
+  }
+
+  // SIGTERM would overtake a SIGSTOP that hadn't taken effect yet.
+  _ = Exec.signal(child, :stop, false)
+  wait_until(() => not is_alive(leader) or processes.status(leader)?.is_paused() == true)
+  _ = Exec.signal(child, :term, true)
+  wait_until(() => not others.any(process => is_alive(process.pid)))
+  _ = exec.stop(child, :cont, grace)
+}
+
+fn is_alive(pid: Int) -> Bool { processes.status(pid)?.has_ended() == false }
+
+// Gives up after `grace`.
+fn wait_until(is_done: fn() -> Bool) {
+  began = Clock.monotonic()
+  while not is_done() and Clock.monotonic() - began < grace { _ = tasks.sleep(10ms) }
+}
+
 fn discard(terminal: net.ConnId) {
   var piece = List<u8>()
-  tasks.limit_waits(grace, () => {
+  tasks.limit_waits(longest_stop, () => {
     while Net.read(terminal, edit piece, piece_bytes) is :ok(_) { piece.clear() }
   })
 }

@@ -1,7 +1,9 @@
 import exec { FakeExec, FakeStreams, Script, ScriptStep, Scripts }
 import sim
+import system { FakeDisk }
 
 with Exec, Scripts = FakeExec.new(), Net = FakeStreams.new()
+with Fs, Disk, FileInfo, FileControl = FakeDisk.new()
 
 const criteria = Criteria { ready: "Ready", settle: 3s, timeout: 10s }
 
