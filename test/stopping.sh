@@ -37,3 +37,16 @@ SESSION=0 "$PROGRAM" --addons addons --ready 'is ready' --settle 200ms "$modeler
   | head -n 1 > out
 [ -e finished ] || fail "the program was cut short"
 expect_nothing_left
+
+echo "a launcher that's paused for longer than the timeout blames no add-on for it"
+begin
+add clay 'touch loading; sleep 0.5'
+SESSION=6 "$PROGRAM" --addons addons --ready 'is ready' --settle 200ms --timeout 3s \
+  "$modeler" '{addons}' > out 2> err &
+launcher=$!
+eventually test -e loading
+kill -STOP $launcher
+sleep 3.2
+kill -CONT $launcher
+wait $launcher
+expect_text out 'Started with 1 of 1 add-on (trial 1)'
