@@ -101,6 +101,32 @@ test "a signal stops the program, and isn't recorded as a failing trial" {
   })
 }
 
+type Seconds = Int where 0 <= it <= 15
+type Pauses = List<(Seconds, Seconds)> where it.size <= 3
+type Delay = Int where 0 <= it <= 2
+type Delays = List<Delay> where it.size <= 4
+
+// The launcher runs for the first time in each pair, and is then paused for the second. The program
+// prints a line after each delay, and so is ready and silent within 9 of its 10 seconds.
+test "a healthy program starts in the first trial, however the launcher is paused" (
+  pauses: Pauses,
+  delays: Delays,
+) {
+  var steps: List<exec.ScriptStep> = [:sleep(1s)]
+  for delay in delays { steps += [:stdout("Loading\n"), :sleep(1s * delay)] }
+  with_tool([Script { steps: steps + [:stdout("Ready\n"), :sleep(2m)] }], () => {
+    process = start_command("--timeout 10s {launch}")
+    for (running, paused) in pauses {
+      _ = tasks.sleep(1s * running + 300ms)
+      process.signal(:stop)
+      _ = tasks.sleep(1s * paused)
+      process.signal(:cont)
+    }
+
+    expect process.wait_for_exit(5m) == 0 and Exec.calls.size == 1
+  })
+}
+
 test "a trial that can't be recorded doesn't count, and its program is asked to stop" {
   with_tool([works()], () => {
     scenarios.main_host().edit_disk(disk => { disk.denied = ["records/run-1/trial-001.txt"] })
