@@ -32,6 +32,7 @@
   line or word, and case matters.
 - A program that ends before it has settled has failed, even with exit code 0. So a wrapper script
   has to wait for the real program.
+- While the launcher is paused, as by Ctrl-Z, neither the timeout nor the settling period runs.
 - The program gets a terminal of its own, so that it doesn't hold back its output. Nothing that the
   user types reaches it. Once it has started, its output goes on to the launcher's.
 - A trial is ended by SIGTERM, and by SIGKILL 5 seconds later. Ctrl-C, SIGTERM or SIGHUP to the

@@ -88,6 +88,11 @@ spec fn has_time_passed(period: Duration) -> Bool {
   }
 }
 
+// A long gap between two looks at the program means that the launcher was paused, as by Ctrl-Z.
+// That time isn't counted, since the program's output went unread, and may have held it up.
+const look_interval = 100ms
+const longest_gap = 250ms
+
 // Watches the program until it has started or failed. It may still be running either way.
 pub fn Running.watch(edit self, criteria: Criteria) -> Observation {
   // A program has only started if it printed the ready message,
@@ -120,22 +125,26 @@ pub fn Running.watch(edit self, criteria: Criteria) -> Observation {
     not output_read().contains(criteria.ready)
   }
 
-  began = Clock.monotonic()
+  // `now` is how long the program has been watched, and `moment` is when it was last looked at.
+  var now = 0s, moment = Clock.monotonic()
   var progress = Startup.new(criteria), output = List<u8>()
-  spec var heard_at = began
+  spec began = moment
+  spec var heard_at = moment
   loop {
     invariant progress.criteria == criteria and progress.heard == output_read()
-    invariant progress.last_output_at == heard_at - began
+    invariant 0s <= progress.last_output_at <= now <= moment - began
+    invariant now - progress.last_output_at <= moment - heard_at
     invariant Clock.monotonic returned began and Clock.monotonic returned heard_at
     invariant after Running.read returned piece {
       piece.size == 0 or Clock.monotonic returned heard_at
     }
 
-    piece = @read(progress.deadline() - (Clock.monotonic() - began))
+    piece = @read(min(progress.deadline() - now, look_interval))
     if tasks.is_canceled() { fail Interrupted {} }
 
-    moment = Clock.monotonic()
-    now = moment - began
+    earlier = replace(edit moment, Clock.monotonic())
+    if moment < earlier { panic("a monotonic clock never goes back") }
+    now += min(moment - earlier, longest_gap)
     if not piece.is_empty() {
       progress.hear(piece, now)
       spec heard_at = moment
