@@ -23,3 +23,12 @@ launch 0 --settle 200ms sh -c 'echo is ready; touch "$0/everything/addons/made";
 expect_text out 'Started with 1 of 2 add-ons'
 expect_text out 'These links could lead back to the installed add-ons'
 expect_text out '  everything'
+
+echo "an add-on that loads its neighbor, if that's installed"
+begin
+mkdir addons/clay addons/fur
+add clay/main.sh 'if [ -e "$addon/../fur" ]; then . "$addon/../fur/main.sh"; fi'
+add fur/main.sh 'crash fur'
+launch 0 --settle 200ms "$modeler" '{addons}'
+expect_text out 'Started with 1 of 2 add-ons'
+expect_text out 'Left out fur, which fails on its own.'
