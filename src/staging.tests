@@ -141,6 +141,42 @@ test "whatever the trials do, the next finds the add-ons as they're installed" (
   expect_fresh_addons_after(trials.map(deeds => copy deeds[..]))
 }
 
+table Installed | name: Str {
+  clay          | "clay.so"
+  fur           | "fur"
+  fur_alias     | "fur-alias"
+  wax           | "wax"
+}
+
+type Choice = List<Installed> where it.size <= 4
+type Choices = List<Choice> where it.size <= 4
+
+test "from inside an add-on, the add-on folder has just the trial's add-ons too" (
+  choices: Choices,
+) {
+  io.make_folders("installed/wax")
+  file_details.make_symlink("..", "installed/wax/top")
+  file_details.make_symlink("../..", "installed/wax/up")
+  file_details.make_symlink("../fur/data", "installed/wax/shared")
+  file_details.make_symlink("../main.py", "installed/fur/data/main")
+  file_details.make_symlink("fur", "installed/fur-alias")
+  var stage = new_stage()
+  for choice in choices {
+    addons: Addons = Set.of(choice.map(addon => copy addon.name))
+    folder = stage.prepare(addons)
+    for (addon, way) in [("fur", ".."), ("wax", ".."), ("wax", "top"), ("wax", "up/installed")] {
+      if not addons.has(addon) { continue }
+      expect Set.of(io.list_names(system.any_path("{folder}/{addon}/{way}"))) == addons
+    }
+
+    // What an add-on has a link to is part of it, whether or not its owner is in the trial.
+    for (addon, way) in [("fur-alias", "data/main"), ("wax", "shared/main")] {
+      if not addons.has(addon) { continue }
+      expect io.read_text(system.any_path("{folder}/{addon}/{way}")) == "installed/fur/main.py"
+    }
+  }
+}
+
 // A disk whose clock only ticks every 2 seconds.
 type SlowClock {}
 
