@@ -46,6 +46,8 @@
   no add-ons again, the search goes on, and the report says that the results didn't repeat.
 - The add-on folder is the only thing that's reset between trials. The program's own settings and
   caches aren't.
+- An add-on that looks beside itself finds just the trial's add-ons. But a link from one add-on into
+  another always works, even if that other is left out.
 - A link among the add-ons that leads out of the installed folder still leads there, and its target
   isn't copied or protected. But if the installed folder can be reached from that target, by names
   or links, the trials get a stand-in: a folder of links to the same things, in which each way back

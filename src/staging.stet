@@ -1,8 +1,10 @@
 // Builds the add-on folder for each trial, out of links. A program can write through a link, so the
 // links lead to a copy of the installed add-ons, and never to the originals.
 //
-//     WORKSPACE/copies/NAME    a copy of each installed add-on
-//     WORKSPACE/addons/NAME    a link to that copy, if the add-on is in this trial
+//     WORKSPACE/addons/NAME    a link to the copy of each add-on that's in this trial
+//     WORKSPACE/copies/NAME    those copies and no others, since an add-on may look beside itself
+//     WORKSPACE/spares/NAME    the copies of the other add-ons
+//     WORKSPACE/targets/NAME   a link to a copy, wherever it is, for the add-ons' own links to use
 //
 // An add-on's own link may lead to a folder outside, from which the originals can be reached. Its
 // copy is then a stand-in: a folder of links to what that one holds, with each way back redirected.
@@ -23,6 +25,10 @@ pub type Stage {
   real_workspace: Text,
   // How each add-on's copy looked when it was fresh.
   fresh: Map<Text, Fingerprint> = Map(),
+  // The add-ons whose copies are among the spares.
+  spares: Addons = Set(),
+  // The add-ons that some link leads into.
+  targets: Addons = Set(),
   // What the copies lack, such as an unreadable file or a broken link, and why.
   pub readonly uncopied: Map<Text, system.FsError> = Map(),
   // For each outside folder that a link leads to, the folders from there on that need stand-ins.
@@ -44,6 +50,7 @@ pub fn Stage.new(installed: Path, workspace: Path, names: [Text]) -> Stage {
 
   stage.reset_workspace()
   for name in names { stage.copy_addon(name) }
+  stage.link_targets()
 
   // One add-on may be a link to another, so this has to wait until all are copied.
   for name in names {
@@ -69,12 +76,37 @@ pub fn Stage.prepare(edit self, addons: Addons) -> Text {
 
   @reset_workspace()
   @undo_changes()
+  for name in @fresh.keys() {
+    if @spares.has(name) == addons.has(name) { @move_over(name) }
+  }
+
+  @link_targets()
   io.make_folders(@own("addons"), durable: false)
 
   // Some disks list a folder in the order that it was filled, and that may be the load order.
   for name in addons.keys().sorted() { @offer(name) }
   fingerprints.wait_for_tick(@own("clock"))
   "{@real_workspace}/addons"
+}
+
+// Where an add-on's copy is, in the workspace.
+fn Stage.place(self, name: Str) -> Text {
+  if @spares.has(name) { "spares/{name}" } else { "copies/{name}" }
+}
+
+// Moves a copy to the spares, or back.
+fn Stage.move_over(edit self, name: Str) {
+  from = @own(@place(name))
+  if not @spares.swap_remove(name) { @spares.add(name) }
+  if io.stat_no_follow(from) is none { return }
+
+  io.rename(from, @own(@place(name)), durable: false)
+  @fresh[name] = @fingerprint(name)
+}
+
+fn Stage.link_targets(self) {
+  io.make_folders(@own("targets"), durable: false)
+  for name in @targets { @link("targets/{name}", "{@real_workspace}/{@place(name)}") }
 }
 
 // An add-on may have been uninstalled by the time that it has to be copied again. A trial without
@@ -88,24 +120,30 @@ fn Stage.has_copy(self, name: Str) -> Bool {
   io.stat(@own("copies/{name}").any_links()) is not none
 }
 
-// Leaves nothing in the workspace but the folder of copies.
+const copy_folders: List<Text> = ["copies", "spares"]
+
+// Leaves nothing in the workspace but the folders of copies.
 fn Stage.reset_workspace(self) {
   leftovers.reclaim_folder(@workspace)
-  leftovers.reclaim_folder(@own("copies"))
+  for folder in copy_folders { leftovers.reclaim_folder(@own(folder)) }
   for name in io.list_names(@workspace) {
-    if name != "copies" { leftovers.remove(@own(name)) }
+    if not copy_folders.has(name) { leftovers.remove(@own(name)) }
   }
 }
 
 // Keeps what one trial did to the copies from deciding the next.
 fn Stage.undo_changes(edit self) {
-  for name in io.list_names(@own("copies")) {
-    if not @fresh.has(name) { leftovers.remove(@own("copies/{name}")) }
+  for folder in copy_folders {
+    for name in io.list_names(@own(folder)) {
+      path = "{folder}/{name}"
+      if not @fresh.has(name) or path != @place(name) { leftovers.remove(@own(path)) }
+    }
   }
 
   for name in @fresh.keys() {
     if @is_fresh(name) { continue }
-    leftovers.remove(@own("copies/{name}"))
+    leftovers.remove(@own(@place(name)))
+    _ = @spares.swap_remove(name)
     @copy_addon(name)
   }
 }
@@ -115,7 +153,7 @@ fn Stage.is_fresh(self, name: Str) -> Bool {
   @fresh.get(name) == now
 }
 
-fn Stage.fingerprint(self, name: Str) -> Fingerprint { fingerprints.of(@own("copies/{name}")) }
+fn Stage.fingerprint(self, name: Str) -> Fingerprint { fingerprints.of(@own(@place(name))) }
 
 fn Stage.copy_addon(edit self, name: Str) {
   var waiting: List<Text> = [name]
@@ -173,7 +211,9 @@ fn Stage.copy_link(edit self, link: Str, target: Str) {
   waiting.push_back((link, target))
   while waiting.pop_front() is some((path, real)) {
     if not leading_back.has(real) or stand_ins.has(real) {
-      @link("copies/{path}", stand_ins.get(real) else @redirect(real))
+      inside = stand_ins.get(real) else routes.part_below(real, @real_installed)
+      destination = if inside is some(rest) { @among_copies(copy rest) } else { copy real }
+      @link("copies/{path}", destination)
       continue
     }
 
@@ -183,7 +223,7 @@ fn Stage.copy_link(edit self, link: Str, target: Str) {
     }
 
     io.make_folders(@own("copies/{path}"), durable: false)
-    stand_ins[real] = "{@real_workspace}/copies/{path}"
+    stand_ins[real] = "/{path}"
     for name in names {
       inner = io.real_path(system.any_path(routes.join(real, name))) catch e {
         @skip("{path}/{name}", e)
@@ -215,10 +255,11 @@ fn Stage.survey(edit self, target: Str) -> Set<Text>? {
   found
 }
 
-// A link into the installed folder has to lead to the same place among the copies.
-fn Stage.redirect(self, target: Str) -> Text {
-  rest = routes.part_below(target, @real_installed) else return target
-  "{@real_workspace}/copies{rest}"
+// Returns where a link has to lead, for a place in the installed folder such as "" or "/a/b".
+fn Stage.among_copies(edit self, place: Str) -> Text {
+  (name, _) = (place.strip_prefix("/") else return "{@real_workspace}/copies").cut('/')
+  @targets.add(name)
+  "{@real_workspace}/targets{place}"
 }
 
 fn Stage.link(self, path: Str, target: Str) {

@@ -91,8 +91,8 @@ type Damage =
   | swap_for_link
 
 // Does what an add-on might, as far as the damage before it allows.
-fn inflict(damage: Damage, victim: Victim) {
-  path = system.any_path(io.real_path(system.any_path("work/addons/{victim.path}")))
+fn inflict(damage: Damage, victim: Victim, folder: Str = "work/addons") {
+  path = system.any_path(io.real_path(system.any_path("{folder}/{victim.path}")))
   before = file_details.metadata(path, follow: false) else return
   match damage {
     :append => io.open_to_write(path).add("more")
@@ -124,7 +124,7 @@ fn expect_fresh_addons_after(trials: [List<(Damage, Victim)>]) {
     }
 
     expect seen_in(stage.prepare(both)) == installed and seen_in("installed") == installed
-    expect io.list_names("work") == ["addons", "copies"]
+    expect io.list_names("work") == ["addons", "copies", "spares", "targets"]
     expect io.list_names("work/copies") == ["clay.so", "fur"]
   }
 }
@@ -132,6 +132,18 @@ fn expect_fresh_addons_after(trials: [List<(Damage, Victim)>]) {
 test "each kind of damage is undone, every time" {
   deed = (each(Damage.all), each(Victim.all))
   expect_fresh_addons_after([[deed], [deed]])
+}
+
+test "damage to an add-on that isn't in the trial is undone too" {
+  installed = seen_in("installed")
+  var stage = new_stage()
+  _ = stage.prepare(Set())
+  io.save("work/copies/fur", "in the way")
+  victim = each(Victim.top_file, :inner_file, :top_folder, :subfolder, :all_copies)
+  inflict(each(Damage.all), victim, "work/spares") catch _ {}
+
+  expect seen_in(stage.prepare(Set.of(["fur", "clay.so"]))) == installed
+  expect io.list_names("work/spares") == []
 }
 
 type Deeds = List<(Damage, Victim)> where it.size <= 4
@@ -226,7 +238,10 @@ test "no link leads back into the installed folder" {
   file_details.make_symlink("../outside", "installed/elsewhere")
   var stage = new_stage()
   _ = stage.prepare(Set.of(["fur", "elsewhere"]))
+  expect io.real_path("work/addons/fur/absolute") == "/here/work/spares/clay.so"
+  expect io.real_path("work/addons/fur/roundabout") == "/here/work/spares/clay.so"
 
+  _ = stage.prepare(Set.of(["fur", "elsewhere", "clay.so"]))
   expect io.real_path("work/addons/fur/absolute") == "/here/work/copies/clay.so"
   expect io.real_path("work/addons/fur/roundabout") == "/here/work/copies/clay.so"
   expect io.real_path("work/addons/fur/top") == "/here/work/copies"
@@ -239,7 +254,7 @@ test "a link to a folder above the installed one leads to all but the originals"
   file_details.make_symlink(system.any_path(target), "installed/fur/up")
   before = installed_now()
   var stage = new_stage()
-  _ = stage.prepare(Set.of(["fur"]))
+  _ = stage.prepare(Set.of(["fur", "clay.so"]))
 
   up = "work/addons/fur/up{rest}"
   io.save(system.any_path("{up}/installed/made"), "")
@@ -248,7 +263,7 @@ test "a link to a folder above the installed one leads to all but the originals"
   expect io.read_text(system.any_path("{up}/installed/clay.so")) == "installed/clay.so"
   expect io.real_path(system.any_path("{up}/outside")) == "/here/outside"
 
-  _ = stage.prepare(Set.of(["fur"]))
+  _ = stage.prepare(Set.of(["fur", "clay.so"]))
   expect io.list_names(system.any_path(up)) == ["installed", "outside", "work"]
   expect io.list_names(system.any_path("{up}/installed")) == ["clay.so", "fur"]
 }
