@@ -49,3 +49,13 @@ launch 0 --settle 200ms sh -c 'ls -A "$1" > loaded; exec "$0" "$1"' "$modeler" '
 expect_text out 'Started with 2 of 4 add-ons'
 expect_text out 'fur: no such file or folder'
 [ "$(paste -sd " " loaded)" = 'clay wax' ] || fail "the trial's folder had $(cat loaded)"
+
+echo "an add-on that insists on a private folder, which is older than its index"
+begin
+mkdir -m 700 addons/keys
+add keys/main.sh '[ "$(stat -Lc %a "$addon")" = 700 ] || crash "unsafe permissions"
+  [ "$(stat -Lc %Y "$addon")" = 1000000000 ] || crash "stale index"'
+touch -d @1000000000 addons/keys
+add fur 'crash fur'
+launch 0 --settle 200ms "$modeler" '{addons}'
+expect_text out 'Started with 1 of 2 add-ons'
