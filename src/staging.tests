@@ -17,7 +17,7 @@ fn new_stage() -> Stage {
 }
 
 // What a program can see of one file or folder.
-data Seen { path: Text, mode: Int, contents: List<u8>? }
+data Seen { path: Text, mode: Int, modified: system.FileTime, contents: List<u8>? }
 
 // Describes all that's below a folder, as a program that follows links finds it.
 fn seen_in(folder: Str, prefix: Str = "") -> List<Seen> {
@@ -26,7 +26,7 @@ fn seen_in(folder: Str, prefix: Str = "") -> List<Seen> {
     path = system.any_path("{folder}/{name}")
     found = file_details.metadata(path, follow: true) else panic("{folder}/{name} is a broken link")
     contents = if found.kind is :file { some(io.read(path)) } else { none }
-    seen.push(Seen { path: prefix + name, mode: found.mode, contents })
+    seen.push(Seen { path: prefix + name, mode: found.mode, modified: found.modified, contents })
     if found.kind is :folder { seen += seen_in("{folder}/{name}", "{prefix}{name}/") }
   }
 
@@ -186,6 +186,36 @@ test "from inside an add-on, the add-on folder has just the trial's add-ons too"
       if not addons.has(addon) { continue }
       expect io.read_text(system.any_path("{folder}/{addon}/{way}")) == "installed/fur/main.py"
     }
+  }
+}
+
+type Mode = Int where 0 <= it <= 0o777
+type Modes = List<(Mode, u16)> where it.size <= 5
+
+test "every trial finds the modes and times that are installed" (modes: Modes) {
+  paths = ["fur", "fur/data", "fur/data/tips", "fur/main.py", "clay.so"]
+  for at, (mode, seconds) in modes {
+    path = system.any_path("installed/{paths[at]}")
+    time = system.FileTime.from_seconds(seconds)
+    file_details.set_times(path, time, time)
+    file_details.chmod(path, mode | 0o500)  // What the user can't read isn't copied.
+  }
+
+  var stage = new_stage()
+  for _ in 0..2 {
+    expect seen_in(stage.prepare(Set.of(["fur", "clay.so"]))) == seen_in("installed")
+    _ = stage.prepare(Set())
+  }
+}
+
+test "the add-on folder is as private as the installed one" {
+  mode = each(0o700, 0o750, 0o775)
+  file_details.chmod("installed", mode)
+  var stage = new_stage()
+  _ = stage.prepare(Set.of(["fur"]))
+  for folder in ["work/addons", "work/addons/fur/.."] {
+    real = system.any_path(io.real_path(system.any_path(folder)))
+    expect file_details.metadata(real, follow: true)?.mode == mode
   }
 }
 
