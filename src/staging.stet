@@ -11,11 +11,13 @@
 import file_details
 import io
 import system
-import unix
+import unix { Metadata }
 import ./fingerprints { Fingerprint }
 import ./leftovers
 import ./routes
 import ./trials { Addons }
+
+type Mode = Int where 0 <= it <= 0o7777
 
 pub type Stage {
   installed: Path,
@@ -23,6 +25,8 @@ pub type Stage {
   // The same two folders, as absolute paths that have no links in them.
   real_installed: Text,
   real_workspace: Text,
+  // The installed folder's mode, which a program may check before it loads anything from there.
+  folder_mode: Mode,
   // How each add-on's copy looked when it was fresh.
   fresh: Map<Text, Fingerprint> = Map(),
   // The add-ons whose copies are among the spares.
@@ -41,11 +45,13 @@ pub type Stage {
 
 // `workspace` is an empty folder, and `names` are the installed add-ons.
 pub fn Stage.new(installed: Path, workspace: Path, names: [Text]) -> Stage {
+  folder = file_details.metadata(installed, follow: true) else fail io.error(installed, :missing)
   var stage = Stage {
     installed,
     workspace,
     real_installed: io.real_path(installed),
     real_workspace: io.real_path(workspace),
+    folder_mode: mode_of_copy(folder),
   }
 
   stage.reset_workspace()
@@ -85,6 +91,7 @@ pub fn Stage.prepare(edit self, addons: Addons) -> Text {
 
   // Some disks list a folder in the order that it was filled, and that may be the load order.
   for name in addons.keys().sorted() { @offer(name) }
+  for folder in ["addons", "copies"] { file_details.chmod(@own(folder), @folder_mode | 0o700) }
   fingerprints.wait_for_tick(@own("clock"))
   "{@real_workspace}/addons"
 }
@@ -98,9 +105,13 @@ fn Stage.place(self, name: Str) -> Text {
 fn Stage.move_over(edit self, name: Str) {
   from = @own(@place(name))
   if not @spares.swap_remove(name) { @spares.add(name) }
-  if io.stat_no_follow(from) is none { return }
+  to = @own(@place(name))
+  moved = file_details.metadata(from, follow: false) else return
 
-  io.rename(from, @own(@place(name)), durable: false)
+  // A folder has to be writable to get a new parent.
+  if moved.kind is :folder { file_details.chmod(from, 0o700) }
+  io.rename(from, to, durable: false)
+  if moved.kind is :folder { match_details(to, moved) }
   @fresh[name] = @fingerprint(name)
 }
 
@@ -156,7 +167,7 @@ fn Stage.is_fresh(self, name: Str) -> Bool {
 fn Stage.fingerprint(self, name: Str) -> Fingerprint { fingerprints.of(@own(@place(name))) }
 
 fn Stage.copy_addon(edit self, name: Str) {
-  var waiting: List<Text> = [name]
+  var waiting: List<Text> = [name], folders = List<(Text, Metadata)>()
   while waiting.pop() is some(path) {
     original = @examine(path) catch e {
       @skip(path, e)
@@ -164,18 +175,36 @@ fn Stage.copy_addon(edit self, name: Str) {
     }
 
     match original {
-      :file => {
-        file_details.copy_with_times(below(@installed, path), @own("copies/{path}"), durable: false)
+      :file(details) => {
+        io.copy_file(below(@installed, path), @own("copies/{path}"), durable: false)
+        match_details(@own("copies/{path}"), details)
       }
-      :folder(names) => {
+      :folder(details, names) => {
         io.make_folders(@own("copies/{path}"), durable: false)
+        folders.push((path, details))
         for inner in names { waiting.push("{path}/{inner}") }
       }
       :link(target) => @copy_link(path, target)
     }
   }
 
+  // Filling a folder changes its time, and its mode may not allow that.
+  for (path, details) in folders { match_details(@own("copies/{path}"), details) }
   @fresh[name] = @fingerprint(name)
+}
+
+fn match_details(path: Path, original: Metadata) {
+  file_details.set_times(path, original.modified, original.accessed)
+  file_details.chmod(path, mode_of_copy(original))
+}
+
+// A copy belongs to this user, who has to be able to read it. No copied file is set-user-ID.
+fn mode_of_copy(original: Metadata) -> Mode {
+  if original.kind is :folder {
+    (original.mode & 0o7777) | 0o500
+  } else {
+    (original.mode & 0o777) | 0o400
+  }
 }
 
 // The copies can do without what the program couldn't read either. Any other failure is passed on.
@@ -184,18 +213,18 @@ fn Stage.skip(edit self, path: Str, failure: io.Error) {
   @uncopied[path] = failure.reason
 }
 
-type Original = file | folder(names: List<Text>) | link(real_target: Text)
+type Original = file(Metadata) | folder(Metadata, names: List<Text>) | link(real_target: Text)
 
 // Fails unless this path in the installed folder can be read.
 fn Stage.examine(self, path: Str) -> Original {
   original = below(@installed, path)
-  stat = io.stat_no_follow(original) else fail io.error(original, :missing)
-  match stat.kind {
-    :folder => :folder(io.list_names(original))
+  details = file_details.metadata(original, follow: false) else fail io.error(original, :missing)
+  match details.kind {
+    :folder => :folder(details, io.list_names(original))
     :link => :link(io.real_path(original.any_links()))
     else => {
       _ = file_details.open_regular_file(original)
-      :file
+      :file(details)
     }
   }
 }

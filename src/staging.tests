@@ -189,8 +189,8 @@ test "from inside an add-on, the add-on folder has just the trial's add-ons too"
   }
 }
 
-type Mode = Int where 0 <= it <= 0o777
-type Modes = List<(Mode, u16)> where it.size <= 5
+type Permissions = Int where 0 <= it <= 0o777
+type Modes = List<(Permissions, u16)> where it.size <= 5
 
 test "every trial finds the modes and times that are installed" (modes: Modes) {
   paths = ["fur", "fur/data", "fur/data/tips", "fur/main.py", "clay.so"]
