@@ -1,5 +1,5 @@
 #!/bin/sh
-# Links among the add-ons by which the program could reach the installed folder.
+# Links and other ways by which the program could reach the installed folder, or an omitted add-on.
 set -eu
 . "$(dirname "$0")/helpers.sh"
 
@@ -32,3 +32,12 @@ add fur/main.sh 'crash fur'
 launch 0 --settle 200ms "$modeler" '{addons}'
 expect_text out 'Started with 1 of 2 add-ons'
 expect_text out 'Left out fur, which fails on its own.'
+
+echo "a launcher that's run from the installed folder, for a program that keeps a log where it is"
+begin
+add clay
+snapshot > before
+(cd addons; "$PROGRAM" --addons . --ready 'is ready' --settle 200ms \
+  sh -c 'touch log; exec "$0" "$1"' "$modeler" '{addons}') > out 2> err || true
+snapshot | cmp -s - before || fail "the installed add-ons changed"
+expect_text err 'run this from another folder'
