@@ -1,6 +1,7 @@
 // These tests run the real main on a simulated machine, whose programs follow a script. A program
 // that really loads its add-ons is in test/.
 import exec { Script }
+import file_details
 import server/scenarios { CommandResult, read_file, run_command, start_command, write_file }
 
 with scenarios
@@ -157,5 +158,17 @@ test "the records can't be among the add-ons, or the other way around" {
     folder = each("addons", "addons/records", ".")
     expect run_command("--addons addons --ready R --records {folder} --env A sculpt")
       == refusal("the add-ons and the records need separate folders, so choose another --records")
+  })
+}
+
+test "no program is started in the installed folder, however that's named" {
+  with_tool([works()], () => {
+    scenarios.main_host().edit_disk(disk => {
+      with Fs, Disk, FileInfo, FileControl = edit disk { file_details.make_symlink(".", "alias") }
+    })
+
+    folder = each(".", "/here", "addons/..", "alias", "alias/")
+    result = run_command("--addons {folder} --ready Ready --records /tmp/records --env A sculpt")
+    expect Exec.calls == [] and result.exit_code == 2
   })
 }
