@@ -28,6 +28,8 @@
 
 ## Other rules
 - Hidden files in the add-on folder are add-ons too.
+- The program gets the launcher's working folder, so the launcher refuses to run from inside the
+  installed add-on folder.
 - The ready message counts anywhere in standard output or standard error, even inside a longer
   line or word, and case matters.
 - A program that ends before it has settled has failed, even with exit code 0. So a wrapper script

@@ -12,6 +12,7 @@ import ./favorites
 import ./program { Invocation }
 import ./records { Records }
 import ./report
+import ./routes
 import ./session
 import ./staging { Stage }
 import ./startup { Criteria }
@@ -105,6 +106,12 @@ fn overlaps(records_top: Path, installed: Path) -> Bool {
   io.is_within(records_top, real) or io.is_within(real, records_top)
 }
 
+// A working folder that has been removed, or that this user can't reach, is somewhere else.
+fn is_working_in(installed: Path) -> Bool {
+  here = io.real_path(".") catch io.Error { reason: :missing | :denied, .. } { return false }
+  routes.part_below(here, io.real_path(installed)) is not none
+}
+
 fn run(options: Options) -> session.Conclusion {
   // A start is judged by what the user asked for.
   claim before session.run(job, _, _) {
@@ -132,6 +139,12 @@ fn run(options: Options) -> session.Conclusion {
   if overlaps(top, installed) {
     fail Refusal {
       message: "the add-ons and the records need separate folders, so choose another --records",
+    }
+  }
+
+  if is_working_in(installed) {
+    fail Refusal {
+      message: "the program could leave files among the add-ons, so run this from another folder",
     }
   }
 

@@ -35,9 +35,13 @@ expect_text out 'Left out fur, which fails on its own.'
 
 echo "a launcher that's run from the installed folder, for a program that keeps a log where it is"
 begin
-add clay
+mkdir addons/clay
+add clay/main.sh
 snapshot > before
-(cd addons; "$PROGRAM" --addons . --ready 'is ready' --settle 200ms \
-  sh -c 'touch log; exec "$0" "$1"' "$modeler" '{addons}') > out 2> err || true
-snapshot | cmp -s - before || fail "the installed add-ons changed"
-expect_text err 'run this from another folder'
+installed=$PWD/addons
+for folder in addons addons/clay; do
+  (cd $folder; "$PROGRAM" --addons "$installed" --ready 'is ready' --settle 200ms \
+    sh -c 'touch log; exec "$0" "$1"' "$modeler" '{addons}') > out 2> err || true
+  snapshot | cmp -s - before || fail "the installed add-ons changed"
+  expect_text err 'run this from another folder'
+done
