@@ -74,6 +74,10 @@ spec fn rules_out(trial: Trial, addon: Text, better: [Text], kept: Addons, base:
   }
 }
 
+spec fn has_started_bare(history: [Trial]) -> Bool {
+  any trial in history { trial.addons.size == 0 and trial.outcome is :started }
+}
+
 // `ranked` has every installed add-on, with the user's favorite first.
 pub fn next_step(ranked: [Text], history: [Trial]) -> Step {
   // The set that the user is left with started, in the latest trial.
@@ -88,6 +92,14 @@ pub fn next_step(ranked: [Text], history: [Trial]) -> Step {
   // An add-on is only left out for the sake of ones that the user likes better.
   claim if result is :finish(plan) {
     yields_only_to_better(plan.launch.addons, ranked, Set(), history)
+  }
+
+  // No add-on is blamed until the program has been seen to start with none.
+  claim if result is :finish(plan) and plan.omissions.size > 0 { has_started_bare(history) }
+
+  // The trial that's cited for giving up is a real one, which failed with no add-ons.
+  claim if result is :blame_none(cited) {
+    history.has(cited) and cited.addons.size == 0 and cited.outcome is not :started
   }
 
   // No add-on is blamed if the program has ever failed with none, and it gives up only then.
@@ -130,6 +142,8 @@ fn make_plan(ranked: [Text], history: [Trial]) -> Plan {
   claim if succeeds {
     yields_only_to_better(result.launch.addons, ranked, Set(), history)
   }
+
+  claim if succeeds and result.omissions.size > 0 { has_started_bare(history) }
 
   everything = trial_of(history, Set.of(ranked))
   if everything.has_started() {
