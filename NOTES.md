@@ -1,9 +1,25 @@
 # Notes
 
 ## Open questions about the spec
+- **Is one failing trial enough to leave an add-on out?** Here it is. So if the very first start
+  fails by chance, as a slow one after an update may, the least preferred add-on is said to clash
+  with all the others together. Repeating each trial that the report cites would catch that, at the
+  cost of a few more starts for each omission.
+- **Should an add-on that's installed as a link to somewhere else be copied too?** Here it isn't, so
+  a trial can change the real thing, and a lock file that a crash leaves there gets that add-on
+  blamed in the next trial. A copy would stop both, but could be huge, and would cut the add-on off
+  from the files around it.
+- **Should an add-on find what's beside the installed folder?** Here a path such as `../../lib`
+  leads nowhere, unless it's a link, so an add-on that needs one is said to fail on its own. Links
+  to those neighbors would mend that, but would be more ways back to the installed add-ons.
+- **How exactly should the ready message match?** Here it's those very bytes, anywhere. So `ready`
+  also matches "Loading ready-made", and a crash after a quiet spell then comes too late to be seen.
+  And a message with a color code in the middle never matches. It could ignore colors, or have to
+  be a whole line.
 - **Does "quiet" mean silent, or only "doesn't crash"?** Here it means both: the program stays
   alive and prints nothing for the whole settling period. So a program that logs all the time
-  needs a `--settle` that's shorter than the gaps in its log.
+  needs a `--settle` that's shorter than the gaps in its log, and an add-on that does so is left
+  out.
 - **What should the links lead to?** A program can write through a link, so links to the installed
   add-ons couldn't keep the promise that their folder never changes. Here they lead to a temporary
   copy. That takes disk space, and what an add-on saves in its own folder is lost at the end.
@@ -12,6 +28,7 @@
   from one that lacks another. Here an add-on is tried again after the others are restored, which
   brings it back once what it needs is there. But two that need each other may both be left out,
   and one that needs a less preferred add-on may lose a clash, unless that one is listed before it.
+  One that needs a second add-on and clashes with a third is only said to fail on its own.
 - **What about an add-on with nothing to load,** such as a broken link or an unreadable file? No
   trial can have it, so it can't have the failing trial that rule 2 asks for. Here it counts as
   installed but not as started, it isn't blamed, and the report says why it couldn't be tried.
@@ -50,6 +67,9 @@
   caches aren't.
 - An add-on that looks beside itself finds just the trial's add-ons. But a link from one add-on into
   another always works, even if that other is left out.
+- The copies have the installed modes and times, but belong to the user, and no file among them is
+  set-user-ID. A sparse file's copy takes its full size.
+- Links among the add-ons are resolved by the launcher, so one to /dev/stdout leads to its output.
 - A link among the add-ons that leads out of the installed folder still leads there, and its target
   isn't copied or protected. But if the installed folder can be reached from that target, by names
   or links, the trials get a stand-in: a folder of links to the same things, in which each way back

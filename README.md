@@ -62,7 +62,8 @@ add-on folder is lost when it ends.** The launcher stays until you quit the prog
   then. The message and the times are the ones that you gave.
 - A trial is only judged a failure if the program ended, or the timeout had passed. It never times out
   waiting for a ready message that was read, however the output was cut up.
-- Reading the terminal, and asking the system whether the program has ended, are only tested.
+- Giving the program its add-on folder, reading the terminal, and asking the system whether the
+  program has ended, are only tested.
 
 **Each omission has a recorded failure.**
 - Every add-on that can be tried and isn't in that set is listed as left out, with a failed trial of
@@ -72,7 +73,8 @@ add-on folder is lost when it ends.** The launcher stays until you quit the prog
 - The search knows of every trial that ran, and of no other. A trial only counts once its record has
   been saved, with the add-ons that its folder was prepared with, and the outcome and the output
   that were seen. The wording of the records and the report is only tested.
-- Once a trial with no add-ons has failed, the search blames none. It gives up for no other reason.
+- No add-on is blamed until the program has started with none. Once a trial with none has failed,
+  the search blames none, and cites that trial. It gives up for no other reason.
 
 **You keep the add-ons that you like better.**
 - Each add-on that's left out failed in a trial that had nothing else but add-ons that you like
@@ -93,23 +95,28 @@ add-on folder is lost when it ends.** The launcher stays until you quit the prog
 
 - **Tested on made-up programs:** that the search ends, that it keeps the best set (against trying
   every set), that a clash names no bystander, and that a start is recognized at the right moment
-  (against a plain timeline).
+  (against a plain timeline), and isn't missed because the launcher was paused.
 - **Tested on a simulated disk, with generated cases:** that each trial finds the add-ons as they're
-  installed, whatever the trials before did to their contents, modes, times or folders. And that
-  however links are laid, in the add-ons or outside them, a trial can read the same files but can't
-  change the installed ones by following them.
-- **Tested on real processes and files:** the main cases of both, and also crashes, hangs, helpers
-  that linger, signals, and two launchers at once.
+  installed, whatever the trials before did to their contents, modes, times or folders. That an
+  add-on finds only the trial's add-ons beside it. And that however links are laid, in the add-ons
+  or outside them, a trial can read the same files but can't change the installed folder by
+  following them.
+- **Tested on real processes and files:** the main cases of these, and also crashes, hangs, helpers
+  that linger, signals, wrapper scripts, and two launchers at once.
 - **Checked as it runs:** the launcher can write only in its records folder, and refuses one that
-  overlaps the installed add-ons.
+  overlaps the installed add-ons. It also refuses to run from inside the installed folder.
 
 ## What nothing ensures
 
 - The program isn't confined. It can still get to the installed add-ons by a path of its own, by
   `..`, by a hard link or a second mount, or by a link outside them that's new since the run began
   or is in a folder that can't be listed.
+- An add-on that's a link to somewhere outside the installed folder isn't copied. What a trial does
+  to it is real, and lasts into the next trial.
+- An add-on can be left out though it's healthy: if a trial fails by chance, or if it looks for files
+  above the add-on folder, which is somewhere else during a trial.
 - Damage to the copies is found by the change time that the system keeps for each file. On a disk
-  without one, or after some writes through a memory map, a change that keeps the size, the mode and
-  the modification time is missed.
+  without one, or after some writes through a memory map (as on a tmpfs), a change that
+  keeps the size, the mode and the modification time can be missed.
 
 NOTES.md has the open questions and the finer rules.
