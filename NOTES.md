@@ -79,6 +79,8 @@
   socket. The report lists them all.
 - An add-on that a trial has changed is copied again. If it has been uninstalled meanwhile, the
   launcher stops with exit code 2.
+- The report's last line gives `--records` exactly as it was typed, followed by /run-N. Without that
+  option, it gives the folder's real path.
 - A trial's record keeps the last mebibyte of its output. Records are never removed. They go under
   $XDG_STATE_HOME if that's set. The temporary copy is kept beside them, and if the launcher is
   killed, a later run removes it.

@@ -150,7 +150,8 @@ fn run(options: Options) -> session.Conclusion {
 
   records.with_workspace(top, workspace => {
     io.print_error("Making a temporary copy of the add-ons.")
-    session.run(job, Stage.new(installed, workspace, job.ranked), Records.create(top))
+    stage = Stage.new(installed, workspace, job.ranked)
+    session.run(job, stage, Records.create(top, options.records?.text()))
   })
 }
 

@@ -28,7 +28,16 @@ test "a healthy program is started once, and left to run" {
     result = run_command(launch)
     expect result.exit_code == 0 and Exec.calls.size == 1 and Exec.signals == []
     expect result.stdout
-      == "Started with 2 of 2 add-ons (trial 1).\n\nThe records are in /here/records/run-1\nBye\n"
+      == "Started with 2 of 2 add-ons (trial 1).\n\nThe records are in records/run-1\nBye\n"
+  })
+}
+
+test "the records folder is given as it was typed" {
+  with_tool([works()], () => {
+    folder = each("./records", "records/", "addons/../records", "/here/records")
+    result = run_command("--addons addons --ready Ready --records {folder} --env A sculpt")
+    expect result.stdout.contains("\nThe records are in {folder}/run-1\n")
+    expect read_file("records/run-1/report.txt") is not none
   })
 }
 

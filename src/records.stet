@@ -14,7 +14,8 @@ import ./trials { Trial }
 // One run's records. `location` is for the user to read.
 pub type Records { folder: Path, pub readonly location: Text }
 
-pub fn Records.create(top: Path) -> Records {
+// `typed` is how the user wrote `top`, if they chose it.
+pub fn Records.create(top: Path, typed: Str? = none) -> Records {
   io.make_folders(top)
   numbers =
     io.list_names(top).filter_map(name => u32.of(try (try name.strip_prefix("run-")).to_int()))
@@ -25,7 +26,8 @@ pub fn Records.create(top: Path) -> Records {
 
     // Another launcher may have just taken this number.
     file_details.make_folder(folder, 0o700) catch io.Error { reason: :exists, .. } { continue }
-    return Records { folder, location: io.real_path(folder) }
+    location = if typed is some(name) { "{name}/run-{number}" } else { io.real_path(folder) }
+    return Records { folder, location }
   }
 }
 

@@ -28,6 +28,7 @@ begin
 add clay
 launch 1 --env ADDONS false
 expect_text out 'none is blamed'
+expect_text out "The records are in $(pwd -P)/state/safe-mode/run-1"
 
 echo "a folder that's passed in a variable, and output that would be held back in a pipe"
 begin
