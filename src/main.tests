@@ -61,6 +61,21 @@ test "a broken add-on is left out, explained and recorded" {
   })
 }
 
+test "a set that starts on its second try is kept, with a warning" {
+  // The trials have both, neither and then both again.
+  with_tool([crashes(), works(), works(), works(), works()], () => {
+    expect run_command(launch).stdout == """
+      Started with 2 of 2 add-ons (trial 3).
+
+      The same add-ons started in trial 3 and failed in trial 1, so another run may come out differently.
+
+      The records are in records/run-1
+      Bye
+
+      """
+  })
+}
+
 test "an add-on that can't be read isn't counted as started, or recorded in a trial" {
   with_tool([works()], () => {
     scenarios.main_host().edit_disk(disk => { disk.denied = ["addons/fur"] })

@@ -56,6 +56,10 @@ test "a program that fails with no add-ons blames none" {
   expect search([], Program { broken_from: 1 }).plan is none
 }
 
+test "a first start that fails by chance costs no add-on" {
+  expect omitted(abcd, Program { glitches: [1] }) == []
+}
+
 test "broken add-ons are left out, even if that's all of them" {
   expect omitted(abcd, Program { clashes: [["c"]] }) == ["c"]
   expect omitted(abcd, Program { clashes: [["a"], ["b"], ["c"], ["d"]] }) == abcd
