@@ -24,8 +24,17 @@ pub data Clash { control: Trial, failure: Trial }
 // The search can't go on until this set has been tried.
 data Untried { addons: Addons }
 
-// Every installed add-on is either kept or explained, and each explanation cites a recorded trial
-// that failed with exactly the kept add-ons and that one.
+// This recorded trial failed, and so did an earlier one with the same add-ons.
+spec fn is_second_failure(trial: Trial, history: [Trial]) -> Bool {
+  history.has(trial) and trial.outcome is not :started and any earlier in history {
+    earlier.number < trial.number
+      and earlier.addons == trial.addons
+      and earlier.outcome is not :started
+  }
+}
+
+// Every installed add-on is either kept or explained, and each explanation cites the second of two
+// recorded failures with exactly the kept add-ons and that one.
 spec fn is_justified(
   omissions: [Omission],
   kept: Addons,
@@ -39,10 +48,10 @@ spec fn is_justified(
 
 spec fn is_evidence(omission: Omission, kept: Addons, history: [Trial]) -> Bool {
   not kept.has(omission.addon)
-    and history.has(omission.rejection)
-    and omission.rejection.outcome is not :started
+    and is_second_failure(omission.rejection, history)
     and adds_only(omission.rejection.addons, kept, omission.addon)
     and shows_clash(omission.clash, omission.addon, kept, history)
+    and is_second_failure(omission.clash.failure, history)
 }
 
 // Some of the kept add-ons started without `addon`, and failed with it.
@@ -59,17 +68,18 @@ spec fn adds_only(larger: Addons, smaller: Addons, addon: Text) -> Bool {
   every other: Text { larger.has(other) == (smaller.has(other) or other == addon) }
 }
 
-// Each add-on of `group` that isn't kept failed in a trial that had nothing else but `base`, and
-// kept add-ons that come before it. So none had to make room for one that the user likes less.
+// Each add-on of `group` that isn't kept failed twice with nothing else but `base`, and kept
+// add-ons that come before it. So none had to make room for one that the user likes less.
 spec fn yields_only_to_better(kept: Addons, group: [Text], base: Addons, history: [Trial]) -> Bool {
   every at in 0..group.size {
-    kept.has(group[at])
-      or any trial in history { rules_out(trial, group[at], group[..at], kept, base) }
+    kept.has(group[at]) or any trial in history {
+      is_second_failure(trial, history) and rules_out(trial, group[at], group[..at], kept, base)
+    }
   }
 }
 
 spec fn rules_out(trial: Trial, addon: Text, better: [Text], kept: Addons, base: Addons) -> Bool {
-  trial.outcome is not :started and trial.addons.has(addon) and every other in trial.addons {
+  trial.addons.has(addon) and every other in trial.addons {
     other == addon or base.has(other) or (kept.has(other) and better.has(other))
   }
 }
@@ -114,12 +124,20 @@ pub fn next_step(ranked: [Text], history: [Trial]) -> Step {
   :finish(make_plan(ranked, history) catch untried { return :run_trial(untried.addons) })
 }
 
-// The user is never denied a better set that would have worked. Take any set that doesn't hold all
-// the add-ons of a failed trial. If it has an add-on that was left out, it lacks a kept one that
-// the user likes better.
-pub proof fn no_better_set_is_missed(ranked: [Text], history: [Trial], rival: Addons, at: Size) {
+// The user is never denied a better set that would have worked, even if the trial that's numbered
+// `fluke` failed by chance. Take any set that doesn't hold all the add-ons of another failed trial.
+// If it has an add-on that was left out, it lacks a kept one that the user likes better.
+pub proof fn no_better_set_is_missed(
+  ranked: [Text],
+  history: [Trial],
+  fluke: Size,
+  rival: Addons,
+  at: Size,
+) {
   require every trial in history {
-    trial.outcome is :started or any addon in trial.addons { not rival.has(addon) }
+    trial.outcome is :started
+      or trial.number == fluke
+      or any addon in trial.addons { not rival.has(addon) }
   }
 
   require at < ranked.size and rival.has(ranked[at])

@@ -139,6 +139,24 @@ test "keeps the best set that there is" (clashes: Clashes) {
   expect search(numbered(8), program).plan?.launch.addons == best_by_brute_force(program)
 }
 
+test "one chance failure, in any trial that has add-ons, changes neither the set nor the clashes" (
+  clashes: Clashes,
+) {
+  program = program_with(clashes)
+  steady = search(numbered(8), program)
+  for trial in steady.history {
+    if trial.addons.is_empty() { continue }
+    plan = search(numbered(8), Program { ..program, glitches: [trial.number] }).plan
+    expect plan?.launch.addons == best_by_brute_force(program)
+    expect plan.map(found => blame(found)) == steady.plan.map(found => blame(found))
+  }
+}
+
+// Each add-on that's left out, and those that it's said to clash with.
+fn blame(plan: Plan) -> List<(Text, Addons)> {
+  plan.omissions.map(omission => (omission.addon, omission.clash.control.addons))
+}
+
 test "each reported clash is one of the program's own" (clashes: Clashes) {
   program = program_with(clashes)
   plan = search(numbered(8), program).plan else panic("the empty set starts")
@@ -163,10 +181,20 @@ test "the search ends, with evidence, even if add-ons need others and the progra
   failed = found.history.filter(trial => not trial.has_started()).map(trial => trial.addons)
   expect (found.plan is none) == failed.has(Set())
 
+  // Nothing is repeated before the trial with no add-ons, or once it has failed twice.
+  for at, trial in found.history {
+    before = found.history[..at]
+    same = before.filter(earlier => earlier.addons == trial.addons)
+    expect same.is_empty() or before.any(earlier => earlier.addons.is_empty())
+    expect same.count(earlier => not earlier.has_started()) < 2
+  }
+
   plan = found.plan else return
   kept = plan.launch.addons
-  expect found.history.last() == plan.launch and not failed.has(kept)
-  for addon in numbered(8) { expect kept.has(addon) or failed.has(plus(kept, addon)) }
+  expect found.history.last() == plan.launch and failed.count(addons => addons == kept) < 2
+  for addon in numbered(8) {
+    expect kept.has(addon) or failed.count(addons => addons == plus(kept, addon)) == 2
+  }
 }
 
 test "one broken add-on among forty takes few trials" {
