@@ -1,10 +1,6 @@
 # Notes
 
 ## Open questions about the spec
-- **Is one failing trial enough to leave an add-on out?** Here it is. So if the very first start
-  fails by chance, as a slow one after an update may, the least preferred add-on is said to clash
-  with all the others together. Repeating each trial that the report cites would catch that, at the
-  cost of a few more starts for each omission.
 - **Should an add-on that's installed as a link to somewhere else be copied too?** Here it isn't, so
   a trial can change the real thing, and a lock file that a crash leaves there gets that add-on
   blamed in the next trial. A copy would stop both, but could be huge, and would cut the add-on off
@@ -36,12 +32,13 @@
 ## Rules that must always hold
 1. The set of add-ons that I'm left with really started: the program said that it was ready, and
    then stayed alive and quiet.
-2. No add-on is left out without a recorded trial in which it was added to that very set, and the
-   program failed.
+2. No add-on is left out unless the program failed twice, on record, with it added to that very set.
 3. If the program fails with no add-ons, none is blamed.
 4. My installed add-on folder is never changed.
 5. When add-ons clash, I keep the ones that I like better.
 6. Nothing from one trial is still running, or left in the add-on folder, when the next begins.
+7. Where no add-on needs another, one chance failure, in any trial that has add-ons, doesn't change
+   the set that I'm left with.
 
 ## Other rules
 - Hidden files in the add-on folder are add-ons too.
@@ -61,8 +58,14 @@
   for the final session too.
 - One favorite outweighs any number of less preferred add-ons. A favorite that isn't installed gets
   a warning, and one that's listed twice has its first place.
-- A set that has failed is never tried again. If it had started earlier, the program is tried with
-  no add-ons again, the search goes on, and the report says that the results didn't repeat.
+- The failures that the result rests on are repeated: the first trial's, each that makes an add-on
+  give way or keeps one named in a clash, and each that the report cites. Where nothing fails by
+  chance and no add-on needs another, that costs at most four starts for each omission.
+- A set that starts on its second try works, and the report warns that the results differed. A set
+  that has failed twice in a run is never tried again. The report cites the later failure, and then
+  names the earlier one.
+- The trial with no add-ons comes before any repeat, and one failure there ends the run. It's run
+  again whenever a set fails that had started earlier.
 - The add-on folder is the only thing that's reset between trials. The program's own settings and
   caches aren't.
 - An add-on that looks beside itself finds just the trial's add-ons. But a link from one add-on into

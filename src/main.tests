@@ -42,28 +42,33 @@ test "the records folder is given as it was typed" {
 }
 
 test "a broken add-on is left out, explained and recorded" {
-  // The trials have both, neither, clay, fur and then clay again.
-  with_tool([crashes(), works(), works(), crashes(), works()], () => {
+  // The trials have both, neither, both, clay, fur, fur and then clay again.
+  with_tool([crashes(), works(), crashes(), works(), crashes(), crashes(), works()], () => {
     explanation = """
-      Started with 1 of 2 add-ons (trial 5).
+      Started with 1 of 2 add-ons (trial 7).
 
       Left out fur, which fails on its own.
-        Trial 4, with only fur: the program exited with code 1 before it was ready.
+        Trial 6, with only fur: the program exited with code 1 before it was ready.
           It last printed: oops
-        Trial 1, with fur and all that were kept: the program exited with code 1 before it was ready.
+          It also failed in trial 5.
+        Trial 3, with fur and all that were kept: the program exited with code 1 before it was ready.
           It last printed: oops
+          It also failed in trial 1.
 
       """
     result = run_command(launch)
     expect result.exit_code == 0 and result.stdout.starts_with(explanation)
     expect read_file("records/run-1/report.txt") == explanation
-    expect read_file("records/run-1/trial-004.txt")?.ends_with("  fur\n\nOutput:\noops\n") == true
+    for number in [5, 6] {
+      record = read_file("records/run-1/trial-00{number}.txt")
+      expect record?.ends_with("Add-ons:\n  fur\n\nOutput:\noops\n") == true
+    }
   })
 }
 
 test "a set that starts on its second try is kept, with a warning" {
   // The trials have both, neither and then both again.
-  with_tool([crashes(), works(), works(), works(), works()], () => {
+  with_tool([crashes(), works(), works()], () => {
     expect run_command(launch).stdout == """
       Started with 2 of 2 add-ons (trial 3).
 
@@ -91,8 +96,8 @@ test "an add-on that can't be read isn't counted as started, or recorded in a tr
 }
 
 test "a clash keeps the favorite" {
-  // The trials have both, neither, fur, clay and then fur again.
-  with_tool([crashes(), works(), works(), works(), works()], () => {
+  // The trials have both, neither, both, fur, clay and then fur again.
+  with_tool([crashes(), works(), crashes(), works(), works(), works()], () => {
     write_file("favorites", "gone\nfur\n")
     result = run_command("--favorites favorites {launch}")
     expect result.stdout.contains("Left out clay, which clashes with fur.\n")

@@ -4,7 +4,7 @@ import printf { replace_control_chars }
 import system
 import unix
 import ./search { Omission, Plan }
-import ./trials { Addons, Ending, Outcome, Trial }
+import ./trials { Addons, Ending, Outcome, Trial, earlier_failure }
 
 pub fn describe_ending(ending: Ending) -> Text {
   match ending {
@@ -41,11 +41,11 @@ pub fn explain_plan(plan: Plan, installed: Size, history: [Trial]) -> Text {
   kept = plan.launch.addons.size
   var text =
     "Started with {kept.with_commas()} of {count(installed)} (trial {plan.launch.number}).\n"
-  for omission in plan.omissions { text.add("\n{explain_omission(omission)}") }
+  for omission in plan.omissions { text.add("\n{explain_omission(omission, history)}") }
   text + warn_if_erratic(history)
 }
 
-fn explain_omission(omission: Omission) -> Text {
+fn explain_omission(omission: Omission, history: [Trial]) -> Text {
   control = omission.clash.control
   failure = omission.clash.failure
   name = replace_control_chars(omission.addon)
@@ -56,24 +56,31 @@ fn explain_omission(omission: Omission) -> Text {
     else => "Left out {name}, which clashes with {partners} together.\n"
   }
 
-  text.add(cite(failure, if control.addons.is_empty() { "only {name}" } else { "only these" }))
-  if not control.addons.is_empty() { text.add(cite(control, "only {partners}")) }
+  text.add(
+    cite(failure, if control.addons.is_empty() { "only {name}" } else { "only these" }, history)
+  )
+  if not control.addons.is_empty() { text.add(cite(control, "only {partners}", history)) }
   if omission.rejection.number != failure.number {
-    text.add(cite(omission.rejection, "{name} and all that were kept"))
+    text.add(cite(omission.rejection, "{name} and all that were kept", history))
   }
 
   text
 }
 
 pub fn explain_bare_failure(bare: Trial, history: [Trial]) -> Text {
-  "The program fails with no add-ons, so none is blamed.\n{cite(bare, "no add-ons")}"
+  "The program fails with no add-ons, so none is blamed.\n{cite(bare, "no add-ons", history)}"
     + warn_if_erratic(history)
 }
 
-fn cite(trial: Trial, contents: Str) -> Text {
-  line = "  Trial {trial.number}, with {contents}: the program {describe(trial.outcome)}.\n"
-  if trial.has_started() or trial.last_line.is_empty() { return line }
-  "{line}    It last printed: {trial.last_line}\n"
+fn cite(trial: Trial, contents: Str, history: [Trial]) -> Text {
+  var text = "  Trial {trial.number}, with {contents}: the program {describe(trial.outcome)}.\n"
+  if trial.has_started() { return text }
+  if not trial.last_line.is_empty() { text.add("    It last printed: {trial.last_line}\n") }
+  if earlier_failure(history, trial) is some(earlier) {
+    text.add("    It also failed in trial {earlier.number}.\n")
+  }
+
+  text
 }
 
 fn warn_if_erratic(history: [Trial]) -> Text {

@@ -26,18 +26,33 @@ test "each omission is explained, with its trials" {
     },
   }
 
-  expect explain_plan(Plan { launch: kept, omissions: [fur, glaze] }, 5, []) == """
+  history = [
+    trial(3, ["fur"], :never_ready),
+    trial(4, ["clay", "wax", "wire", "fur"], crash),
+    trial(5, ["clay", "wax", "glaze"]),
+    trial(6, ["clay", "wax", "glaze"], crash),
+    trial(7, ["clay", "wax", "wire", "glaze"], crash),
+    trial(8, ["clay", "wax"], crash),
+  ]
+
+  expect explain_plan(Plan { launch: kept, omissions: [fur, glaze] }, 5, history) == """
     Started with 3 of 5 add-ons (trial 20).
 
     Left out fur, which fails on its own.
       Trial 11, with only fur: the program was killed by SIGSEGV before it was ready.
         It last printed: loading fur
+        It also failed in trial 3.
       Trial 9, with fur and all that were kept: the program didn't print its ready message in time.
+        It also failed in trial 4.
 
     Left out glaze, which clashes with clay and wax together.
       Trial 14, with only these: the program exited with code 3 just after it was ready.
+        It also failed in trial 6.
       Trial 15, with only clay and wax: the program started.
       Trial 10, with glaze and all that were kept: the program was ready, but didn't go quiet in time.
+        It also failed in trial 7.
+
+    The same add-ons started in trial 5 and failed in trial 6, so another run may come out differently.
 
     """
 }

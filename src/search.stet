@@ -1,9 +1,9 @@
 // Decides which add-ons to try next, and which to keep.
 //
 // The search has no state of its own. Each step runs it from the top against the trials so far,
-// until it needs the result of a set that hasn't been tried. That takes far less time than starting
-// a program does, and it means that every conclusion rests on a recorded trial.
-import ./trials { Addons, Trial, plus }
+// until it needs a trial that hasn't been run. That takes far less time than starting a program
+// does, and it means that every conclusion rests on a recorded trial.
+import ./trials { Addons, Trial, earlier_failure, plus }
 
 pub type Step =
   | run_trial(Addons)
@@ -21,7 +21,7 @@ pub data Omission { addon: Text, rejection: Trial, clash: Clash }
 // Without the control, a failure might only mean that one of the others lacked something it needs.
 pub data Clash { control: Trial, failure: Trial }
 
-// The search can't go on until this set has been tried.
+// The search can't go on until this set has been tried, or tried again.
 data Untried { addons: Addons }
 
 // This recorded trial failed, and so did an earlier one with the same add-ons.
@@ -171,6 +171,10 @@ fn make_plan(ranked: [Text], history: [Trial]) -> Plan {
   bare = trial_of(history, Set())
   if is_relapse(history) { fail Untried { addons: Set() } }
 
+  // A first start is the likeliest to fail by chance, and splitting up could part add-ons that need
+  // each other.
+  confirm(history, everything)
+
   // An add-on may have failed only because it needs another that was restored after it. So each one
   // that's left out is tried again, until none of them can be added.
   var best = restore(history, bare, ranked)
@@ -187,10 +191,16 @@ fn make_plan(ranked: [Text], history: [Trial]) -> Plan {
   }
 }
 
-// Returns the latest trial of exactly these add-ons. A set that has failed is never tried again, so
-// one failure outweighs any earlier success.
+// Returns the latest trial of exactly these add-ons. A set that has failed twice is never tried
+// again, so that outweighs any earlier success.
 fn trial_of(history: [Trial], addons: Addons) -> Trial {
   history.last_where(trial => trial.addons == addons) else fail Untried { addons }
+}
+
+// A failure may be chance, so the result only rests on one that has been repeated. If the set
+// starts on its second try, the next step finds that trial instead, and takes another course.
+fn confirm(history: [Trial], failure: Trial) {
+  if earlier_failure(history, failure) is none { fail Untried { addons: failure.addons } }
 }
 
 // Each trial stops the program of the one before, so the chosen set has to be started again unless
@@ -227,7 +237,10 @@ fn restore(history: [Trial], working: Trial, group: [Text]) -> Trial {
 
   trial = trial_of(history, Set.of(group).union(working.addons))
   if trial.has_started() { return trial }
-  if group.size <= 1 { return copy working }
+  if group.size <= 1 {
+    confirm(history, trial)
+    return copy working
+  }
 
   half = group.size / 2
   with_first = restore(history, working, group[..half])
@@ -258,6 +271,7 @@ fn retry_each(history: [Trial], working: Trial, ranked: [Text]) -> Retry {
     if working.addons.has(addon) { continue }
     trial = trial_of(history, plus(working.addons, addon))
     if trial.has_started() { return :restored(trial) }
+    confirm(history, trial)
     omissions.push(Omission {
       addon,
       rejection: trial,
@@ -286,13 +300,18 @@ fn narrow(history: [Trial], omission: Omission, ranked: [Text]) -> Clash {
   proved require shows_clash(omission.clash, omission.addon, omission.clash.control.addons, history)
   claim if succeeds {
     shows_clash(result, omission.addon, omission.clash.control.addons, history)
+      and is_second_failure(result.failure, history)
   }
 
   var clash = omission.clash
   loop {
     partners = ranked.filter(addon => clash.control.addons.has(addon))
     narrower = drop_bystanders(history, clash, omission.addon, partners)
-    if narrower.control.addons == clash.control.addons { return clash }
+    if narrower.control.addons == clash.control.addons {
+      confirm(history, clash.failure)
+      return clash
+    }
+
     clash = narrower
   }
 }
@@ -308,6 +327,7 @@ fn drop_bystanders(history: [Trial], clash: Clash, addon: Text, group: [Text]) -
   if not failure.has_started() {
     control = trial_of(history, rest)
     if control.has_started() { return Clash { control, failure } }
+    confirm(history, control)
   }
 
   if group.size <= 1 { return copy clash }

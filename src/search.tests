@@ -60,6 +60,15 @@ test "a first start that fails by chance costs no add-on" {
   expect omitted(abcd, Program { glitches: [1] }) == []
 }
 
+test "nor does it part two add-ons that need each other" {
+  expect omitted(abcd, Program { needs: [("a", "d"), ("d", "a")], glitches: [1] }) == []
+}
+
+test "one failure with no add-ons ends the search, though a repeat would have started" {
+  found = search(abcd, Program { glitches: [1, 2] })
+  expect found.plan is none and found.history.size == 2
+}
+
 test "broken add-ons are left out, even if that's all of them" {
   expect omitted(abcd, Program { clashes: [["c"]] }) == ["c"]
   expect omitted(abcd, Program { clashes: [["a"], ["b"], ["c"], ["d"]] }) == abcd
@@ -197,8 +206,15 @@ test "the search ends, with evidence, even if add-ons need others and the progra
   }
 }
 
+test "repeats cost at most four starts for each omission" (clashes: Clashes) {
+  found = search(numbered(8), program_with(clashes))
+  plan = found.plan else panic("the empty set starts")
+  sets = Set.of(found.history.map(trial => trial.addons.keys().sorted()))
+  expect found.history.size - sets.size <= 4 * plan.omissions.size
+}
+
 test "one broken add-on among forty takes few trials" {
-  expect search(numbered(40), Program { clashes: [["{each(0..40)}"]] }).history.size <= 16
+  expect search(numbered(40), Program { clashes: [["{each(0..40)}"]] }).history.size <= 18
 }
 
 test "a pair that clashes among forty takes few trials" {

@@ -19,6 +19,15 @@ pub data Trial { number: Size, addons: Addons, outcome: Outcome, last_line: Text
 
 pub fn Trial.has_started(self) -> Bool { @outcome is :started }
 
+// Returns a trial before this one in which the same add-ons failed.
+pub fn earlier_failure(history: [Trial], trial: Trial) -> read Trial? {
+  history.first_where(
+    other => other.number < trial.number
+      and other.addons == trial.addons
+      and not other.has_started()
+  )
+}
+
 pub fn plus(addons: Addons, addon: Str) -> Addons {
   var more = addons
   more.add(addon)
