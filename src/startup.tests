@@ -16,6 +16,11 @@ test "silence without the ready message isn't a start" {
   expect startup.outcome(10s) == :never_ready
 }
 
+test "a colored ready message counts" {
+  startup = after_hearing([("\u{1b}[1;32mRea\u{1b}[", 1s), ("K\u{1b}(B\u{1b}[mdy\n", 2s)])
+  expect startup.outcome(5s) == :started
+}
+
 test "more output begins the settling period again" {
   startup = after_hearing([("Ready\n", 1s), ("Loading brushes\n", 3s)])
   expect startup.outcome(5999ms) is none

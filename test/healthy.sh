@@ -64,3 +64,24 @@ The program fails with no add-ons, so none is blamed.
 
 The records are in rec/run-1
 END
+
+echo "a colored ready message, which comes in two pieces"
+new_case : "printf '\033[1;32mModeler\033['; sleep 0.1; printf 'K\033(B\033[m is ready\n'"
+add clay :
+expect_report 0 addons <<'END'
+Started with 1 of 1 add-on (trial 1).
+
+The records are in rec/run-1
+END
+expect_text rec/run-1/trial-001.txt "$(printf '\033[1;32mModeler\033[K\033(B\033[m is ready')"
+
+echo "a colored word that spoils the ready message"
+new_case : "printf 'Modeler is \033[31mnot \033[0mready\n'; sleep 3"
+add clay :
+expect_report 1 addons 1s <<'END'
+The program fails with no add-ons, so none is blamed.
+  Trial 2, with no add-ons: the program didn't print its ready message in time.
+    It last printed: Modeler is not ready
+
+The records are in rec/run-1
+END
