@@ -96,7 +96,7 @@ const longest_gap = 250ms
 // Watches the program until it has started or failed. It may still be running either way.
 pub fn Running.watch(edit self, criteria: Criteria) -> Observation {
   // A program has only started if it printed the ready message,
-  claim if succeeds and result.outcome is :started { output_read().contains(criteria.ready) }
+  claim if succeeds and result.outcome is :started { startup.says(output_read(), criteria.ready) }
 
   // and a whole settling period passed after each piece of its output,
   claim if succeeds and result.outcome is :started {
@@ -122,7 +122,7 @@ pub fn Running.watch(edit self, criteria: Criteria) -> Observation {
   }
 
   claim if succeeds and result.outcome is :never_ready and criteria.ready.size > 0 {
-    not output_read().contains(criteria.ready)
+    not startup.says(output_read(), criteria.ready)
   }
 
   // `now` is how long the program has been watched, and `moment` is when it was last looked at.

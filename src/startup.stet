@@ -1,9 +1,15 @@
 // Judges one start of the program by what it prints, and when. Times count from that start.
+import ./colors
 import ./trials { Ending, Outcome }
 
 // The program has to print `ready`, and then nothing at all for `settle`. That silence has to begin
 // within `timeout`, but may end after it.
 pub data Criteria { ready: Text, settle: Duration, timeout: Duration }
+
+// The message is in the output as it stands, or once its color and cursor codes are skipped.
+pub spec fn says(output: [u8], message: [u8]) -> Bool {
+  output.contains(message) or colors.visible(output).contains(message)
+}
 
 pub type Startup {
   pub readonly criteria: Criteria,
@@ -48,7 +54,7 @@ pub fn Startup.deadline(self) -> Duration {
 // Returns the outcome for a program that's still running, or none if it's too soon to tell.
 pub fn Startup.outcome(self, now: Duration) -> Outcome? {
   claim if result is some(:started) {
-    @heard.contains(@criteria.ready) and now >= @last_output_at + @criteria.settle
+    says(@heard, @criteria.ready) and now >= @last_output_at + @criteria.settle
   }
 
   claim if now >= @deadline() { result is not none }

@@ -52,3 +52,44 @@ test "the ready message is found however the output is cut up" (pieces: List<Pie
   startup = after_hearing(pieces.map(piece => (piece.text, 1s)))
   expect startup.is_ready == pieces.map(piece => piece.text).join("").contains("Ready")
 }
+
+table Insert    | printed: Str        | shown: Str {
+  color         | "\u{1b}[1;32m"      | ""
+  reset         | "\u{1b}[m"          | ""
+  hide_cursor   | "\u{1b}[?25l"       | ""
+  cursor_shape  | "\u{1b}[2 q"        | ""
+  ends_in_r     | "\u{1b}[1;1R"       | ""
+  two_lines     | "\u{1b}[\u{1b}[\nK" | ""
+  character_set | "\u{1b}(B"          | ""
+  other_set     | "\u{1b}(0"          | "\u{1b}(0"
+  half_a_set    | "\u{1b}("           | "\u{1b}("
+  lone_escape   | "\u{1b}"            | "\u{1b}"
+  word          | "not"               | "not"
+}
+
+type Gap = Int where 0 <= it <= 5
+type Inserts = List<(Gap, Insert)> where it.size <= 5
+type PieceSize = Int where 1 <= it <= 12
+
+test "codes never hide the ready message, wherever they are and however they're cut up" (
+  inserts: Inserts,
+  piece_size: PieceSize,
+) {
+  var printed = "", shown = ""
+  for at, letter in "Ready\n".char_list() {
+    for (gap, insert) in inserts {
+      if gap != at { continue }
+      printed.add(insert.printed)
+      shown.add(insert.shown)
+    }
+
+    printed.push_char(letter)
+    shown.push_char(letter)
+  }
+
+  // A message that's given with its codes matches too.
+  ready = each("Ready", printed)
+  var startup = Startup.new(Criteria { ready, settle: 3s, timeout: 10s })
+  for piece in printed.bytes.chunks(piece_size) { startup.hear(piece, 1s) }
+  expect (startup.outcome(4s) == :started) == (printed.contains(ready) or shown.contains(ready))
+}
