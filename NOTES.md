@@ -8,10 +8,6 @@
 - **Should an add-on find what's beside the installed folder?** Here a path such as `../../lib`
   leads nowhere, unless it's a link, so an add-on that needs one is said to fail on its own. Links
   to those neighbors would mend that, but would be more ways back to the installed add-ons.
-- **How exactly should the ready message match?** Here it's those very bytes, anywhere. So `ready`
-  also matches "Loading ready-made", and a crash after a quiet spell then comes too late to be seen.
-  And a message with a color code in the middle never matches. It could ignore colors, or have to
-  be a whole line.
 - **Does "quiet" mean silent, or only "doesn't crash"?** Here it means both: the program stays
   alive and prints nothing for the whole settling period. So a program that logs all the time
   needs a `--settle` that's shorter than the gaps in its log, and an add-on that does so is left
@@ -45,7 +41,10 @@
 - The program gets the launcher's working folder, so the launcher refuses to run from inside the
   installed add-on folder.
 - The ready message counts anywhere in standard output or standard error, even inside a longer
-  line or word, and case matters.
+  line or word, and case matters. So `ready` also matches "Loading ready-made".
+- It counts in the output as it stands, or once color and cursor codes are skipped: ESC [ up to the
+  next ASCII letter, and ESC ( B. The codes still break the silence, and stay in the records. "It
+  last printed" leaves them out, even one that's cut off at the end.
 - A program that ends before it has settled has failed, even with exit code 0. So a wrapper script
   has to wait for the real program.
 - While the launcher is paused, as by Ctrl-Z, neither the timeout nor the settling period runs.

@@ -3,6 +3,7 @@
 import printf { replace_control_chars }
 import system
 import unix
+import ./colors
 import ./search { Omission, Plan }
 import ./trials { Addons, Ending, Outcome, Trial, earlier_failure }
 
@@ -110,12 +111,12 @@ pub fn explain_withheld(links: Set<Text>) -> Text {
 // As much of a line as is worth quoting. The trial's record has the rest.
 const quoted_bytes = 200
 
-// Returns the last line that has any text in it, without its colors.
+// Returns the last line that has any text in it, without its color and cursor codes.
 pub fn last_line(output: [u8]) -> Text {
-  for line in reverse output.utf8_lossy().split_in(line_ends).list() {
-    text = without_colors(line)
-    if not text.is_blank() {
-      return replace_control_chars(text.trim().first_bytes(quoted_bytes))
+  var filter = colors.Filter()
+  for line in reverse filter.pass(output).utf8_lossy().split_in(line_ends).list() {
+    if not line.is_blank() {
+      return replace_control_chars(line.trim().first_bytes(quoted_bytes))
     }
   }
 
@@ -123,20 +124,6 @@ pub fn last_line(output: [u8]) -> Text {
 }
 
 const line_ends = ascii_set("\r\n")
-const escape_parameters = ascii_set("0123456789;:?")
-
-// A color, like a cursor movement, is ESC [ and some numbers, and then a letter.
-fn without_colors(line: Str) -> Text {
-  var text = "", is_first = true
-  for piece in line.split_text("\u{1b}[") {
-    end = piece.skip(0, escape_parameters)
-    is_sequence = not is_first and piece.get(end) is some(letter) and letter.is_letter()
-    text.add(if is_sequence { piece[end + 1..] } else { piece })
-    is_first = false
-  }
-
-  text
-}
 
 fn count(addons: Int) -> Text { addons.with_noun("add-on", "add-ons") }
 

@@ -81,7 +81,9 @@ test "a name can't forge a line of a record" {
 
 test "the last line is quoted without its colors" {
   expect last_line("one\n50%\r\u{1b}[1;31mtwo\u{1b}[0m\n\u{1b}[0m\n \n") == "two"
-  expect last_line("a\u{1b}[é\u{7}") == "aé\u{fffd}"
+  expect last_line("one\n\u{1b}[2 qtwo\u{1b}(B\u{1b}[>4;\nm\n\u{1b}(B") == "two"
+  expect last_line("a\u{1b}[é\u{7}") == "a"
+  expect last_line("a\u{1b}é\u{7}") == "a\u{fffd}é\u{fffd}"
   expect last_line("") == ""
 }
 

@@ -15,21 +15,34 @@ pub type Startup {
   pub readonly criteria: Criteria,
   is_ready: Bool = false,
   pub readonly last_output_at: Duration = 0s,
-  // The end of the output so far, since the ready message may arrive in pieces.
+  // The end of the output so far, with its codes and without, since the ready message may arrive in
+  // pieces.
   recent: List<u8> = [],
+  recent_text: List<u8> = [],
+  filter: colors.Filter,
   pub readonly heard: ProofOnly<List<u8>> = proof_only([]),
 }
-  claim if @is_ready { @heard.contains(@criteria.ready) } else { @heard.ends_with(@recent) }
+  claim @filter.heard == @heard
+  claim if @is_ready { says(@heard, @criteria.ready) }
 
   // The ready message is never missed, however the output is cut up.
-  claim if not @is_ready and @criteria.ready.size > 0 {
-    not @heard.contains(@criteria.ready) and @recent.size >= min(@heard.size, @criteria.ready.size)
+  claim if not @is_ready {
+    is_awaited(@criteria.ready, @heard, @recent)
+      and is_awaited(@criteria.ready, colors.visible(@heard), @recent_text)
   }
+
+// The message hasn't been in `heard`, and `recent` is enough of the end of that to hold its start.
+spec fn is_awaited(message: [u8], heard: [u8], recent: [u8]) -> Bool {
+  heard.ends_with(recent)
+    and if message.size > 0 {
+      not heard.contains(message) and recent.size >= min(heard.size, message.size)
+    }
+}
 
 pub fn Startup.new(criteria: Criteria) -> Startup {
   claim result.criteria == criteria and result.heard.size == 0
 
-  Startup { criteria }
+  Startup { criteria, filter: colors.Filter() }
 }
 
 pub fn Startup.hear(edit self, output: [u8], now: Duration) {
@@ -37,13 +50,28 @@ pub fn Startup.hear(edit self, output: [u8], now: Duration) {
 
   @heard = proof_only(@heard + output)
   @last_output_at = now
+  text = @filter.pass(output)
   if @is_ready { return }
 
-  @recent.extend(output)
-  proof contains_in_longer(@heard[..@heard.size - @recent.size], @recent, @criteria.ready)
-  proof found_in_recent(old @heard, old @recent, output, @criteria.ready)
-  @is_ready = @recent.contains(@criteria.ready)
-  @recent = copy @recent.last_items(@criteria.ready.size)
+  @is_ready = look_for(@criteria.ready, output, edit @recent, proof_only(old @heard))
+    or look_for(@criteria.ready, text, edit @recent_text, proof_only(colors.visible(old @heard)))
+}
+
+// Whether the message has come, now that `piece` has followed `heard`.
+fn look_for(message: [u8], piece: [u8], edit recent: List<u8>, heard: ProofOnly<List<u8>>) -> Bool {
+  proved require is_awaited(message, heard, recent)
+  claim if result {
+    (heard + piece).contains(message)
+  } else {
+    is_awaited(message, heard + piece, recent)
+  }
+
+  proof contains_in_longer(heard[..heard.size - recent.size], recent + piece, message)
+  proof found_in_recent(heard, recent, piece, message)
+  recent.extend(piece)
+  is_found = recent.contains(message)
+  recent = copy recent.last_items(message.size)
+  is_found
 }
 
 // When there will be an outcome, if the program prints nothing more.

@@ -27,6 +27,12 @@ test "more output begins the settling period again" {
   expect startup.outcome(6s) == :started
 }
 
+test "a code breaks the silence like any other output" {
+  startup = after_hearing([("Ready\n", 1s), ("\u{1b}[K", 3s)])
+  expect startup.outcome(5999ms) is none
+  expect startup.outcome(6s) == :started
+}
+
 test "the settling period may run past the timeout, but not begin after it" {
   expect after_hearing([("Ready\n", 10s)]).outcome(11s) is none
   expect after_hearing([("Ready\n", 10s)]).outcome(13s) == :started
