@@ -189,6 +189,12 @@ test "from inside an add-on, the add-on folder has just the trial's add-ons too"
   }
 }
 
+test "an add-on finds what's beside the installed folder" {
+  var stage = new_stage()
+  folder = stage.prepare(Set.of(["fur"]))
+  expect io.read_text(system.any_path("{folder}/{each("..", "fur/../..")}/outside")) == "outside"
+}
+
 type Permissions = Int where 0 <= it <= 0o777
 type Modes = List<(Permissions, u16)> where it.size <= 5
 

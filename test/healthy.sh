@@ -85,3 +85,28 @@ The program fails with no add-ons, so none is blamed.
 
 The records are in rec/run-1
 END
+
+echo "add-ons that load what's beside the add-on folder"
+new_case :
+mkdir -p app/lib app/plugins/clay
+echo : | tee app/lib/mesh.sh > app/version.sh
+echo '. "$addon/../../lib/mesh.sh"' > app/plugins/clay/main.sh
+echo '. "$addons/../version.sh"' > app/plugins/wax
+expect_report 0 app/plugins <<'END'
+Started with 2 of 2 add-ons (trial 1).
+
+The records are in rec/run-1
+END
+
+echo "one that goes back in by the add-on folder's name, and damages another"
+new_case :
+mkdir plugins
+echo : > plugins/clay
+echo 'echo "exit 1" > "$addons/../plugins/clay" || exit 1' > plugins/wax
+for run in 1 2; do
+  expect_report 0 plugins <<END
+Started with 2 of 2 add-ons (trial 1).
+
+The records are in rec/run-$run
+END
+done
