@@ -195,6 +195,44 @@ test "an add-on finds what's beside the installed folder" {
   expect io.read_text(system.any_path("{folder}/{each("..", "fur/../..")}/outside")) == "outside"
 }
 
+// The launcher has uses of its own for most of these names.
+table Neighbor | name: Str {
+  lib          | "lib"
+  hidden       | ".config"
+  addons       | "addons"
+  copies       | "copies"
+  spares       | "spares"
+  targets      | "targets"
+  clock        | "clock"
+  trial        | "trial"
+}
+
+type Rounds = List<(Neighbor, Choice)> where it.size <= 4
+
+// A neighbor is added before each trial, as the program might add one.
+test "every way up finds the neighbors of the day, and the trial's add-ons under their folder's name" (
+  rounds: Rounds,
+) {
+  io.make_folders("installed/wax")
+  file_details.make_symlink("fur", "installed/fur-alias")
+  var stage = new_stage(), present = Set<Text>()
+  for (neighbor, choice) in rounds {
+    io.make_folders(system.any_path(neighbor.name))
+    io.save(system.any_path("{neighbor.name}/mesh"), neighbor.name)
+    present.add(neighbor.name)
+    addons: Addons = Set.of(choice.map(addon => copy addon.name))
+    folder = stage.prepare(addons)
+    inner = addons.filter(addon => addon != "clay.so").map(addon => "{folder}/{addon}/../..")
+    for up in inner + ["{folder}/.."] {
+      for name in present {
+        expect io.read_text(system.any_path("{up}/{name}/mesh")) == name
+      }
+
+      expect Set.of(io.list_names(system.any_path("{up}/installed"))) == addons
+    }
+  }
+}
+
 type Permissions = Int where 0 <= it <= 0o777
 type Modes = List<(Permissions, u16)> where it.size <= 5
 
@@ -383,7 +421,7 @@ fn expect_same_files(original: Str, staged: Str, steps: Int) {
   }
 }
 
-fn expect_safe_and_whole(links: [(Holder, Target)]) {
+fn lay(links: [(Holder, Target)]) {
   for folder in ["shared/deep", "installed-too"] {
     io.make_folders(system.any_path(folder))
     io.save(system.any_path("{folder}/brush"), folder)
@@ -393,12 +431,16 @@ fn expect_safe_and_whole(links: [(Holder, Target)]) {
     link = system.any_path("{holder.path}/link{at}")
     file_details.make_symlink(system.any_path(target.path), link)
   }
+}
 
+fn expect_safe_and_whole(links: [(Holder, Target)]) {
+  lay(links)
   before = installed_now()
   var stage = new_stage(), visited = Set<Text>()
   folder = stage.prepare(Set.of(io.list_names("installed")).difference(stage.absent))
   expect_same_files("installed", folder, 4)
-  scribble(folder, edit visited)
+  for up in ["{folder}/..", "{folder}/fur/../.."] { expect_same_files("/here", up, 3) }
+  for start in [folder, "{folder}/..", "{folder}/fur/../.."] { scribble(start, edit visited) }
   expect installed_now() == before
 }
 
@@ -411,6 +453,31 @@ test "however links are laid, a trial can read the same files, and can't change 
   links: Links,
 ) {
   expect_safe_and_whole(links)
+}
+
+// Whether names and links lead from `folder` to fur's main.py, other than through the workspace.
+fn leads_to_fur(folder: Str, edit visited: Set<Text>) -> Bool {
+  real = io.real_path(system.any_path(folder))
+  if visited.has(real) or real == "/here/work" { return false }
+  visited.add(real)
+  for name in io.list_names(system.any_path(real)) {
+    found = (io.stat(system.any_path("{real}/{name}")) catch _ { none }) else continue
+    if name == "main.py" { return true }
+    if found.kind is :folder and leads_to_fur("{real}/{name}", edit visited) { return true }
+  }
+
+  false
+}
+
+test "however links are laid, no neighbor leads to an add-on that isn't in the trial" (
+  links: Links,
+) {
+  lay(links)
+  var stage = new_stage()
+  for addon in ["fur", "clay.so"] {
+    var visited = Set<Text>()
+    expect leads_to_fur("{stage.prepare(Set.of([addon]))}/..", edit visited) == (addon == "fur")
+  }
 }
 
 test "what can't be copied is listed, and the rest is still copied" {
