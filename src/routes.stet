@@ -11,11 +11,17 @@ pub fn part_below(path: Str, folder: Str) -> Str? {
   if rest.starts_with("/") { rest } else { none }
 }
 
-pub fn join(folder: Str, name: Str) -> Text { "{folder.trim_suffix("/")}/{name}" }
+fn join(folder: Str, name: Str) -> Text { "{folder.trim_suffix("/")}/{name}" }
 
 // Whether a program that goes to a path would be turned away for the same reason.
-pub fn is_dead_end(reason: system.FsError) -> Bool {
+fn is_dead_end(reason: system.FsError) -> Bool {
   reason is :denied | :missing | :invalid | :not_folder | :not_file
+}
+
+// A trial can do without what the program couldn't read either. Any other failure is passed on.
+pub fn dead_end_reason(failure: io.Error) -> system.FsError {
+  if not is_dead_end(failure.reason) { fail failure }
+  failure.reason
 }
 
 // The search never enters `installed`, or `workspace`, whose links are known to be safe.
@@ -54,6 +60,52 @@ pub fn folders_leading_back(start: Str, bounds: Bounds) -> Set<Text>? {
   }
 
   leading_back
+}
+
+// What a stand-in has at one of its paths. Those are written like "" or "/a/b", and so are places.
+pub type Part =
+  | folder
+  | way_out(real: Text)    // a link to something from which there's no way back
+  | way_back(place: Text)  // a link in place of one to the installed folder, or into it
+  | same_as(path: Text)    // a link to another of the stand-in's folders
+  | dead_end(system.FsError)
+
+// Lays out what stands in for `start`, with each folder before what it holds. Only the folders in
+// `leading_back` are rebuilt, so if `start` isn't one of them, that's just a link.
+pub fn plan_stand_in(start: Str, leading_back: Set<Text>, installed: Str) -> List<(Text, Part)> {
+  // Links can go in circles, so each folder is rebuilt just once.
+  var rebuilt = Map<Text, Text>(), waiting = Deque<(Text, Text)>(), parts = List<(Text, Part)>()
+  waiting.push_back(("", start))
+  while waiting.pop_front() is some((path, real)) {
+    if rebuilt.get(real) is some(other) {
+      parts.push((path, :same_as(other)))
+      continue
+    }
+
+    if not leading_back.has(real) {
+      place = part_below(real, installed)
+      parts.push((path, if place is some(rest) { :way_back(rest) } else { :way_out(real) }))
+      continue
+    }
+
+    names = io.list_names(any_path(real)) catch e {
+      parts.push((path, :dead_end(dead_end_reason(e))))
+      continue
+    }
+
+    parts.push((path, :folder))
+    rebuilt[real] = path
+    for name in names {
+      inner = io.real_path(any_path(join(real, name))) catch e {
+        parts.push(("{path}/{name}", :dead_end(dead_end_reason(e))))
+        continue
+      }
+
+      waiting.push_back(("{path}/{name}", inner))
+    }
+  }
+
+  parts
 }
 
 data Place { path: Text, is_folder: Bool }

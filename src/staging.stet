@@ -170,7 +170,7 @@ fn Stage.copy_addon(edit self, name: Str) {
   var waiting: List<Text> = [name], folders = List<(Text, Metadata)>()
   while waiting.pop() is some(path) {
     original = @examine(path) catch e {
-      @skip(path, e)
+      @uncopied[path] = routes.dead_end_reason(e)
       continue
     }
 
@@ -207,12 +207,6 @@ fn mode_of_copy(original: Metadata) -> Mode {
   }
 }
 
-// The copies can do without what the program couldn't read either. Any other failure is passed on.
-fn Stage.skip(edit self, path: Str, failure: io.Error) {
-  if not routes.is_dead_end(failure.reason) { fail failure }
-  @uncopied[path] = failure.reason
-}
-
 type Original = file(Metadata) | folder(Metadata, names: List<Text>) | link(real_target: Text)
 
 // Fails unless this path in the installed folder can be read.
@@ -235,31 +229,14 @@ fn Stage.copy_link(edit self, link: Str, target: Str) {
     return
   }
 
-  // Links can go in circles, so each folder gets just one stand-in.
-  var stand_ins = Map<Text, Text>(), waiting = Deque<(Text, Text)>()
-  waiting.push_back((link, target))
-  while waiting.pop_front() is some((path, real)) {
-    if not leading_back.has(real) or stand_ins.has(real) {
-      inside = stand_ins.get(real) else routes.part_below(real, @real_installed)
-      destination = if inside is some(rest) { @among_copies(copy rest) } else { copy real }
-      @link("copies/{path}", destination)
-      continue
-    }
-
-    names = io.list_names(system.any_path(real)) catch e {
-      @skip(path, e)
-      continue
-    }
-
-    io.make_folders(@own("copies/{path}"), durable: false)
-    stand_ins[real] = "/{path}"
-    for name in names {
-      inner = io.real_path(system.any_path(routes.join(real, name))) catch e {
-        @skip("{path}/{name}", e)
-        continue
-      }
-
-      waiting.push_back(("{path}/{name}", inner))
+  for (rest, part) in routes.plan_stand_in(target, leading_back, @real_installed) {
+    path = "copies/{link}{rest}"
+    match part {
+      :folder => io.make_folders(@own(path), durable: false)
+      :way_out(real) => @link(path, real)
+      :way_back(place) => @link(path, @among_copies(place))
+      :same_as(other) => @link(path, @among_copies("/{link}{other}"))
+      :dead_end(reason) => @uncopied["{link}{rest}"] = reason
     }
   }
 }
