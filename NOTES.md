@@ -5,9 +5,6 @@
   a trial can change the real thing, and a lock file that a crash leaves there gets that add-on
   blamed in the next trial. A copy would stop both, but could be huge, and would cut the add-on off
   from the files around it.
-- **Should an add-on find what's beside the installed folder?** Here a path such as `../../lib`
-  leads nowhere, unless it's a link, so an add-on that needs one is said to fail on its own. Links
-  to those neighbors would mend that, but would be more ways back to the installed add-ons.
 - **Does "quiet" mean silent, or only "doesn't crash"?** Here it means both: the program stays
   alive and prints nothing for the whole settling period. So a program that logs all the time
   needs a `--settle` that's shorter than the gaps in its log, and an add-on that does so is left
@@ -35,6 +32,7 @@
 6. Nothing from one trial is still running, or left in the add-on folder, when the next begins.
 7. Where no add-on needs another, one chance failure, in any trial that has add-ons, doesn't change
    the set that I'm left with.
+8. No trial changes my installed add-on folder by way of its neighbors.
 
 ## Other rules
 - Hidden files in the add-on folder are add-ons too.
@@ -79,6 +77,14 @@
 - Such a link is missing from the trials if it leads to more than 10,000 folders, as one to / would,
   or if a disk error hides where it leads. So is an unreadable file, a broken link, a pipe or a
   socket. The report lists them all.
+- Going up from the trial's add-on folder, or from an add-on in it, leads to a stand-in for the
+  folder that really holds the installed one. It has the neighbors as they are when the trial begins,
+  and a hidden folder with the trial's copies. The trial's folder has the installed one's name there.
+- The neighbors follow the rules for links that lead out, but each way back shows just the trial's
+  add-ons, so a neighbor's link into one that's left out is broken. A link among them that was
+  broken already is missing, and the report doesn't list it.
+- Once the neighbors lead to more than 10,000 folders, or can't be searched, the rest of the run goes
+  without them. A report that leaves out an add-on then says so.
 - An add-on that a trial has changed is copied again. If it has been uninstalled meanwhile, the
   launcher stops with exit code 2.
 - The report's last line gives `--records` exactly as it was typed, followed by /run-N. Without that

@@ -150,7 +150,7 @@ fn run(options: Options) -> session.Conclusion {
 
   records.with_workspace(top, workspace => {
     io.print_error("Making a temporary copy of the add-ons.")
-    stage = Stage.new(installed, workspace, job.ranked)
+    stage = Stage.new(installed, workspace, top, job.ranked)
     session.run(job, stage, Records.create(top, options.records?.text()))
   })
 }

@@ -5,6 +5,7 @@ import system
 import unix
 import ./colors
 import ./search { Omission, Plan }
+import ./staging { max_surveyed_folders }
 import ./trials { Addons, Ending, Outcome, Trial, earlier_failure }
 
 pub fn describe_ending(ending: Ending) -> Text {
@@ -106,6 +107,12 @@ pub fn explain_withheld(links: Set<Text>) -> Text {
   if links.is_empty() { return "" }
   lines = names(links).map(path => "  {path}\n")
   "\nThese links could lead back to the installed add-ons, so the trials ran without them:\n{lines.join("")}"
+}
+
+pub fn warn_if_isolated(plan: Plan, lacks_neighbors: Bool) -> Text {
+  if plan.omissions.is_empty() or not lacks_neighbors { return "" }
+  "\nThe trials ran without what's beside the add-on folder, since that leads to more than "
+    + "{max_surveyed_folders.with_commas()} folders or couldn't be searched. An add-on that was left out may only need something there.\n"
 }
 
 // As much of a line as is worth quoting. The trial's record has the rest.

@@ -24,8 +24,13 @@ pub fn dead_end_reason(failure: io.Error) -> system.FsError {
   failure.reason
 }
 
-// The search never enters `installed`, or `workspace`, whose links are known to be safe.
-pub data Bounds { installed: Text, workspace: Text, max_folders: Size }
+// The search never enters `installed`, or `workspace`, whose links are known to be safe. It does
+// enter `uncounted`, but that and the folders in it don't count toward `max_folders`.
+pub data Bounds { installed: Text, workspace: Text, max_folders: Size, uncounted: Text? = none }
+
+fn Bounds.counts(self, folder: Str) -> Bool {
+  part_below(folder, @uncounted else return true) is none
+}
 
 // Of the folders that can be reached from `start`, returns those from which the installed folder
 // can be. It returns none if it can't tell, or if there's a way back and more than `max_folders` to
@@ -33,7 +38,7 @@ pub data Bounds { installed: Text, workspace: Text, max_folders: Size }
 pub fn folders_leading_back(start: Str, bounds: Bounds) -> Set<Text>? {
   // For each folder that has been found, the folders that lead straight to it.
   var sources = Map<Text, List<Text>>.of_pairs([(start, [])])
-  var waiting: List<Text> = [start], entrances = List<Text>()
+  var waiting: List<Text> = [start], entrances = List<Text>(), count = 1
   while waiting.pop() is some(folder) {
     if part_below(folder, bounds.workspace) is not none { continue }
 
@@ -44,12 +49,16 @@ pub fn folders_leading_back(start: Str, bounds: Bounds) -> Set<Text>? {
       if part_below(next.path, bounds.installed) is not none {
         entrances.push(folder)
       } else if next.is_folder {
-        if not sources.has(next.path) { waiting.push(next.path) }
+        if not sources.has(next.path) {
+          waiting.push(next.path)
+          if bounds.counts(next.path) { count += 1 }
+        }
+
         sources.get_or_insert(next.path, []).push(folder)
       }
     }
 
-    if not entrances.is_empty() and sources.size > bounds.max_folders { return none }
+    if not entrances.is_empty() and count > bounds.max_folders { return none }
   }
 
   var leading_back = Set<Text>()
@@ -106,6 +115,17 @@ pub fn plan_stand_in(start: Str, leading_back: Set<Text>, installed: Str) -> Lis
   }
 
   parts
+}
+
+// Lays out a stand-in for the folder that holds the installed one. It returns none if that can't be
+// searched, or leads to more than `max_folders` other folders.
+pub fn plan_neighbors(bounds: Bounds) -> List<(Text, Part)>? {
+  (above, _) = bounds.installed.cut_last('/')
+  parent = if above.is_empty() { "/" } else { above }
+  leading_back =
+    try folders_leading_back(parent, Bounds { ..bounds, max_folders: bounds.max_folders + 1 })
+  parts = plan_stand_in(parent, leading_back, bounds.installed) catch _ { return none }
+  if parts.first() is some((_, :folder)) { parts } else { none }
 }
 
 data Place { path: Text, is_folder: Bool }

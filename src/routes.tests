@@ -46,3 +46,24 @@ test "a folder above the installed one leads back, even if it can't be listed" {
   file_details.chmod("/here", 0o311)
   expect survey("/here") == ["/here"]
 }
+
+fn has_neighbors(max_folders: Size) -> Bool {
+  bounds = Bounds {
+    installed: "/here/installed",
+    workspace: "/here/records/work",
+    max_folders,
+    uncounted: "/here/records",
+  }
+
+  plan_neighbors(bounds) is not none
+}
+
+test "the limit on neighbors counts each folder once, but not the add-ons or the records" {
+  for folder in ["installed/fur", "records/work", "records/run-1", "lib/deep", "/far/away"] {
+    io.make_folders(any_path(folder))
+  }
+
+  file_details.make_symlink("/far", "lib/out")
+  file_details.make_symlink("lib", "alias")
+  expect has_neighbors(max_folders: 4) and not has_neighbors(max_folders: 3)
+}

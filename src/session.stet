@@ -96,6 +96,7 @@ fn Session.search_and_follow(edit self) -> Conclusion {
           report.explain_plan(plan, @job.ranked.size, @history)
             + report.explain_uncopied(@stage.uncopied)
             + report.explain_withheld(@stage.withheld)
+            + report.warn_if_isolated(plan, @stage.lacks_neighbors)
         )
 
         io.print_error("The program is running. What it saves in its add-on folder won't be kept.")

@@ -1,13 +1,18 @@
 // Builds the add-on folder for each trial, out of links. A program can write through a link, so the
 // links lead to a copy of the installed add-ons, and never to the originals.
 //
-//     WORKSPACE/addons/NAME    a link to the copy of each add-on that's in this trial
-//     WORKSPACE/copies/NAME    those copies and no others, since an add-on may look beside itself
-//     WORKSPACE/spares/NAME    the copies of the other add-ons
-//     WORKSPACE/targets/NAME   a link to a copy, wherever it is, for the add-ons' own links to use
+//     trial/FOLDER/NAME      a link to the copy of each add-on that's in this trial
+//     trial/.copies-X/NAME   those copies and no others, since an add-on may look beside itself
+//     trial/NEIGHBOR         what's beside the installed folder, whose name is FOLDER
+//     spare/.copies-X/NAME   the copies of the other add-ons
+//     spare/NEIGHBOR         a link to the same in trial/
+//     targets/NAME           a link to a copy, wherever it is, for the add-ons' own links to use
+//
+// Those are in the workspace. X is its name, which can't be guessed, so no neighbor is in the way.
 //
 // An add-on's own link may lead to a folder outside, from which the originals can be reached. Its
 // copy is then a stand-in: a folder of links to what that one holds, with each way back redirected.
+// In the same way, trial/ stands in for the folder that holds the installed one.
 import file_details
 import io
 import system
@@ -22,9 +27,14 @@ type Mode = Int where 0 <= it <= 0o7777
 pub type Stage {
   installed: Path,
   workspace: Path,
-  // The same two folders, as absolute paths that have no links in them.
+  // The same two folders and that of the records, as absolute paths that have no links in them.
   real_installed: Text,
   real_workspace: Text,
+  real_records: Text,
+  // Where three folders are, in the workspace.
+  links_folder: Text,
+  copies_folder: Text,
+  spares_folder: Text,
   // The installed folder's mode, which a program may check before it loads anything from there.
   folder_mode: Mode,
   // How each add-on's copy looked when it was fresh.
@@ -41,16 +51,25 @@ pub type Stage {
   pub readonly withheld: Set<Text> = Set(),
   // The add-ons of which there's nothing to load, so that no trial can have them.
   pub readonly absent: Addons = Set(),
+  // Whether the trials go without what's beside the installed folder.
+  pub readonly lacks_neighbors: Bool = false,
 }
 
 // `workspace` is an empty folder, and `names` are the installed add-ons.
-pub fn Stage.new(installed: Path, workspace: Path, names: [Text]) -> Stage {
+pub fn Stage.new(installed: Path, workspace: Path, records: Path, names: [Text]) -> Stage {
   folder = file_details.metadata(installed, follow: true) else fail io.error(installed, :missing)
+  real_installed = io.real_path(installed)
+  real_workspace = io.real_path(workspace)
+  hidden = ".copies-{last_name(real_workspace)}"
   var stage = Stage {
     installed,
     workspace,
-    real_installed: io.real_path(installed),
-    real_workspace: io.real_path(workspace),
+    real_installed,
+    real_workspace,
+    real_records: io.real_path(records),
+    links_folder: "trial/{last_name(real_installed)}",
+    copies_folder: "trial/{hidden}",
+    spares_folder: "spare/{hidden}",
     folder_mode: mode_of_copy(folder),
   }
 
@@ -87,18 +106,22 @@ pub fn Stage.prepare(edit self, addons: Addons) -> Text {
   }
 
   @link_targets()
-  io.make_folders(@own("addons"), durable: false)
+  io.make_folders(@own(@links_folder), durable: false)
+  @link_neighbors()
 
   // Some disks list a folder in the order that it was filled, and that may be the load order.
   for name in addons.keys().sorted() { @offer(name) }
-  for folder in ["addons", "copies"] { file_details.chmod(@own(folder), @folder_mode | 0o700) }
+  for folder in [@links_folder, @copies_folder] {
+    file_details.chmod(@own(folder), @folder_mode | 0o700)
+  }
+
   fingerprints.wait_for_tick(@own("clock"))
-  "{@real_workspace}/addons"
+  "{@real_workspace}/{@links_folder}"
 }
 
 // Where an add-on's copy is, in the workspace.
 fn Stage.place(self, name: Str) -> Text {
-  if @spares.has(name) { "spares/{name}" } else { "copies/{name}" }
+  if @spares.has(name) { "{@spares_folder}/{name}" } else { "{@copies_folder}/{name}" }
 }
 
 // Moves a copy to the spares, or back.
@@ -124,27 +147,31 @@ fn Stage.link_targets(self) {
 // it mustn't pass for one with it.
 fn Stage.offer(self, name: Str) {
   if not @has_copy(name) { fail io.error(below(@installed, name), :missing) }
-  @link("addons/{name}", "{@real_workspace}/copies/{name}")
+  @link("{@links_folder}/{name}", "{@real_workspace}/{@copies_folder}/{name}")
 }
 
 fn Stage.has_copy(self, name: Str) -> Bool {
-  io.stat(@own("copies/{name}").any_links()) is not none
+  io.stat(@own("{@copies_folder}/{name}").any_links()) is not none
 }
 
-const copy_folders: List<Text> = ["copies", "spares"]
-
-// Leaves nothing in the workspace but the folders of copies.
+// Leaves nothing in the workspace but the folders of copies. It goes from the top down, since a
+// trial may have put a link in place of any folder.
 fn Stage.reset_workspace(self) {
-  leftovers.reclaim_folder(@workspace)
-  for folder in copy_folders { leftovers.reclaim_folder(@own(folder)) }
-  for name in io.list_names(@workspace) {
-    if not copy_folders.has(name) { leftovers.remove(@own(name)) }
+  clear_except(@workspace, ["trial", "spare"])
+  for folder in ["trial", "spare"] { clear_except(@own(folder), [last_name(@copies_folder)]) }
+  for folder in [@copies_folder, @spares_folder] { leftovers.reclaim_folder(@own(folder)) }
+}
+
+fn clear_except(folder: Path, kept: [Str]) {
+  leftovers.reclaim_folder(folder)
+  for name in io.list_names(folder) {
+    if not kept.has(name) { leftovers.remove(below(folder, name)) }
   }
 }
 
 // Keeps what one trial did to the copies from deciding the next.
 fn Stage.undo_changes(edit self) {
-  for folder in copy_folders {
+  for folder in [@copies_folder, @spares_folder] {
     for name in io.list_names(@own(folder)) {
       path = "{folder}/{name}"
       if not @fresh.has(name) or path != @place(name) { leftovers.remove(@own(path)) }
@@ -176,11 +203,11 @@ fn Stage.copy_addon(edit self, name: Str) {
 
     match original {
       :file(details) => {
-        io.copy_file(below(@installed, path), @own("copies/{path}"), durable: false)
-        match_details(@own("copies/{path}"), details)
+        io.copy_file(below(@installed, path), @own("{@copies_folder}/{path}"), durable: false)
+        match_details(@own("{@copies_folder}/{path}"), details)
       }
       :folder(details, names) => {
-        io.make_folders(@own("copies/{path}"), durable: false)
+        io.make_folders(@own("{@copies_folder}/{path}"), durable: false)
         folders.push((path, details))
         for inner in names { waiting.push("{path}/{inner}") }
       }
@@ -189,7 +216,7 @@ fn Stage.copy_addon(edit self, name: Str) {
   }
 
   // Filling a folder changes its time, and its mode may not allow that.
-  for (path, details) in folders { match_details(@own("copies/{path}"), details) }
+  for (path, details) in folders { match_details(@own("{@copies_folder}/{path}"), details) }
   @fresh[name] = @fingerprint(name)
 }
 
@@ -230,7 +257,7 @@ fn Stage.copy_link(edit self, link: Str, target: Str) {
   }
 
   for (rest, part) in routes.plan_stand_in(target, leading_back, @real_installed) {
-    path = "copies/{link}{rest}"
+    path = "{@copies_folder}/{link}{rest}"
     match part {
       :folder => io.make_folders(@own(path), durable: false)
       :way_out(real) => @link(path, real)
@@ -242,7 +269,7 @@ fn Stage.copy_link(edit self, link: Str, target: Str) {
 }
 
 // Enough for the folder of a program's settings, and few enough to search in about a second.
-const max_surveyed_folders = 10_000
+pub const max_surveyed_folders = 10_000
 
 fn Stage.survey(edit self, target: Str) -> Set<Text>? {
   if @surveys.get(target) is some(known) { return known }
@@ -251,19 +278,52 @@ fn Stage.survey(edit self, target: Str) -> Set<Text>? {
     return Set()
   }
 
-  found = routes.folders_leading_back(target, routes.Bounds {
-    installed: @real_installed,
-    workspace: @real_workspace,
-    max_folders: max_surveyed_folders,
-  })
-
+  found = routes.folders_leading_back(target, @bounds())
   @surveys[target] = found
   found
 }
 
+// The neighbors are surveyed for every trial, since the one before may have added a file that an
+// add-on needs, or a way back. Once that has been given up on, it isn't tried again.
+fn Stage.link_neighbors(edit self) {
+  for (rest, part) in @survey_neighbors() {
+    path = "trial{rest}"
+    if path == @links_folder { continue }
+    match part {
+      :folder => io.make_folders(@own(path), durable: false)
+      :way_out(real) => @link(path, real)
+      :way_back(place) => @link(path, "{@real_workspace}/{@links_folder}{place}")
+      :same_as(other) => @link(path, "{@real_workspace}/trial{other}")
+      :dead_end(_) => {}
+    }
+  }
+
+  // An add-on that's a link to another may be among the spares, and go up from there.
+  if not @targets.has_any(@spares) { return }
+  for name in io.list_names(@own("trial")) {
+    if "spare/{name}" != @spares_folder { @link("spare/{name}", "{@real_workspace}/trial/{name}") }
+  }
+}
+
+fn Stage.survey_neighbors(edit self) -> List<(Text, routes.Part)> {
+  if @lacks_neighbors { return [] }
+  routes.plan_neighbors(routes.Bounds { ..@bounds(), uncounted: @real_records }) else {
+    @lacks_neighbors = true
+    return []
+  }
+}
+
+fn Stage.bounds(self) -> routes.Bounds {
+  routes.Bounds {
+    installed: @real_installed,
+    workspace: @real_workspace,
+    max_folders: max_surveyed_folders,
+  }
+}
+
 // Returns where a link has to lead, for a place in the installed folder such as "" or "/a/b".
 fn Stage.among_copies(edit self, place: Str) -> Text {
-  (name, _) = (place.strip_prefix("/") else return "{@real_workspace}/copies").cut('/')
+  (name, _) = (place.strip_prefix("/") else return "{@real_workspace}/{@copies_folder}").cut('/')
   @targets.add(name)
   "{@real_workspace}/targets{place}"
 }
@@ -286,3 +346,5 @@ fn Stage.own(self, path: Str) -> Path { below(@workspace, path) }
 fn below(folder: Path, path: Str) -> Path {
   folder.inside(path) else panic("the path is made of names from a listing")
 }
+
+fn last_name(path: Str) -> Str { path.cut_last('/').1 else panic("the path has a slash") }

@@ -13,7 +13,7 @@ with Fs, Disk, FileInfo, FileControl = installed_disk()
 
 fn new_stage() -> Stage {
   io.make_folders("work")
-  Stage.new("installed", "work", io.list_names("installed"))
+  Stage.new("installed", "work", "work", io.list_names("installed"))
 }
 
 // What a program can see of one file or folder.
@@ -39,15 +39,15 @@ fn installed_now() -> List<(Text, io.Stat)> {
 
 test "each trial's folder has links to just its add-ons" {
   var stage = new_stage()
-  expect stage.prepare(Set.of(["fur", "clay.so"])) == "/here/work/addons"
-  expect io.list("work/addons").map(entry => (entry.name, entry.stat.kind))
+  expect stage.prepare(Set.of(["fur", "clay.so"])) == "/here/work/trial/installed"
+  expect io.list("work/trial/installed").map(entry => (entry.name, entry.stat.kind))
     == [("clay.so", :link), ("fur", :link)]
-  expect io.read_text("work/addons/fur/data/tips") == "installed/fur/data/tips"
+  expect io.read_text("work/trial/installed/fur/data/tips") == "installed/fur/data/tips"
 
   _ = stage.prepare(Set.of(["clay.so"]))
-  expect io.list_names("work/addons") == ["clay.so"]
+  expect io.list_names("work/trial/installed") == ["clay.so"]
   _ = stage.prepare(Set())
-  expect io.list_names("work/addons") == []
+  expect io.list_names("work/trial/installed") == []
 }
 
 test "what a trial writes reaches neither the installed add-ons nor the next trial" {
@@ -55,18 +55,18 @@ test "what a trial writes reaches neither the installed add-ons nor the next tri
   var stage = new_stage()
   both: Addons = Set.of(["fur", "clay.so"])
   _ = stage.prepare(both)
-  io.open_to_write("work/addons/clay.so").add("damage")
-  io.save("work/addons/fur/cache", "stale")
-  io.remove("work/addons/fur/main.py")
-  io.save("work/addons/index", "stale")
-  io.save("work/copies/index", "stale")
+  io.open_to_write("work/trial/installed/clay.so").add("damage")
+  io.save("work/trial/installed/fur/cache", "stale")
+  io.remove("work/trial/installed/fur/main.py")
+  io.save("work/trial/installed/index", "stale")
+  io.save("work/trial/.copies-work/index", "stale")
   expect installed_now() == before
 
   _ = stage.prepare(both)
-  expect io.read_text("work/addons/clay.so") == "installed/clay.so"
-  expect io.list_names("work/addons/fur") == ["data", "main.py"]
-  expect io.list_names("work/addons") == ["clay.so", "fur"]
-  expect io.list_names("work/copies") == ["clay.so", "fur"]
+  expect io.read_text("work/trial/installed/clay.so") == "installed/clay.so"
+  expect io.list_names("work/trial/installed/fur") == ["data", "main.py"]
+  expect io.list_names("work/trial/installed") == ["clay.so", "fur"]
+  expect io.list_names("work/trial/.copies-work") == ["clay.so", "fur"]
 }
 
 table Victim | path: Str {
@@ -77,7 +77,8 @@ table Victim | path: Str {
   subfolder  | "fur/data"
   all_links  | "."
   all_copies | "fur/.."
-  workspace  | ".."
+  parent     | ".."
+  workspace  | "../.."
 }
 
 type Damage =
@@ -91,7 +92,7 @@ type Damage =
   | swap_for_link
 
 // Does what an add-on might, as far as the damage before it allows.
-fn inflict(damage: Damage, victim: Victim, folder: Str = "work/addons") {
+fn inflict(damage: Damage, victim: Victim, folder: Str = "work/trial/installed") {
   path = system.any_path(io.real_path(system.any_path("{folder}/{victim.path}")))
   before = file_details.metadata(path, follow: false) else return
   match damage {
@@ -124,8 +125,10 @@ fn expect_fresh_addons_after(trials: [List<(Damage, Victim)>]) {
     }
 
     expect seen_in(stage.prepare(both)) == installed and seen_in("installed") == installed
-    expect io.list_names("work") == ["addons", "copies", "spares", "targets"]
-    expect io.list_names("work/copies") == ["clay.so", "fur"]
+    expect io.list_names("work") == ["spare", "targets", "trial"]
+    expect io.list_names("work/trial") == [".copies-work", "installed", "outside", "work"]
+    expect io.read_text("work/trial/outside") == "outside"
+    expect io.list_names("work/trial/.copies-work") == ["clay.so", "fur"]
   }
 }
 
@@ -138,12 +141,12 @@ test "damage to an add-on that isn't in the trial is undone too" {
   installed = seen_in("installed")
   var stage = new_stage()
   _ = stage.prepare(Set())
-  io.save("work/copies/fur", "in the way")
+  io.save("work/trial/.copies-work/fur", "in the way")
   victim = each(Victim.top_file, :inner_file, :top_folder, :subfolder, :all_copies)
-  inflict(each(Damage.all), victim, "work/spares") catch _ {}
+  inflict(each(Damage.all), victim, "work/spare/.copies-work") catch _ {}
 
   expect seen_in(stage.prepare(Set.of(["fur", "clay.so"]))) == installed
-  expect io.list_names("work/spares") == []
+  expect io.list_names("work/spare/.copies-work") == []
 }
 
 type Deeds = List<(Damage, Victim)> where it.size <= 4
@@ -195,7 +198,7 @@ test "an add-on finds what's beside the installed folder" {
   expect io.read_text(system.any_path("{folder}/{each("..", "fur/../..")}/outside")) == "outside"
 }
 
-// The launcher has uses of its own for most of these names.
+// Most of these are names that a launcher might want for itself.
 table Neighbor | name: Str {
   lib          | "lib"
   hidden       | ".config"
@@ -233,6 +236,51 @@ test "every way up finds the neighbors of the day, and the trial's add-ons under
   }
 }
 
+test "the neighbors are those of the folder that really holds the add-ons, and none from higher up" {
+  io.make_folders("app/plugins")
+  io.save("app/version", "2")
+  file_details.make_symlink("app/plugins", "alias")
+  io.make_folders("work")
+  var stage = Stage.new("alias", "work", "work", [])
+  folder = stage.prepare(Set())
+  expect io.list_names(system.any_path("{folder}/..")) == [".copies-work", "plugins", "version"]
+  expect not io.exists(system.any_path("{folder}/../../outside"))
+}
+
+test "a neighbor isn't protected, but a way back that a trial leaves in it is redirected" {
+  io.make_folders("lib")
+  before = installed_now()
+  var stage = new_stage()
+  lib = "{stage.prepare(Set.of(["fur"]))}/../lib"
+  io.save(system.any_path("{lib}/cache"), "")
+  expect io.list_names("lib") == ["cache"]
+
+  file_details.make_symlink("/here/installed", "lib/back")
+  _ = stage.prepare(Set.of(["fur"]))
+  io.save(system.any_path("{lib}/back/made"), "")
+  expect installed_now() == before
+}
+
+test "a file that's made beside the add-on folder is found by either way up, until the next trial" {
+  var stage = new_stage()
+  folder = stage.prepare(Set.of(["fur"]))
+  io.save(system.any_path("{folder}/../note"), "")
+  expect io.exists(system.any_path("{folder}/fur/../../note"))
+  expect not io.exists(system.any_path("{stage.prepare(Set())}/../note"))
+}
+
+test "no neighbors are offered if there's no telling where they lead" {
+  var stage = new_stage()
+  if each(false, true) {
+    file_details.chmod("/here", 0o311)
+  } else {
+    Fs.list_with_stat.answer_next(:failed(:other))
+  }
+
+  _ = stage.prepare(Set.of(["fur"]))
+  expect stage.lacks_neighbors and io.list_names("work/trial") == [".copies-work", "installed"]
+}
+
 type Permissions = Int where 0 <= it <= 0o777
 type Modes = List<(Permissions, u16)> where it.size <= 5
 
@@ -257,7 +305,7 @@ test "the add-on folder is as private as the installed one" {
   file_details.chmod("installed", mode)
   var stage = new_stage()
   _ = stage.prepare(Set.of(["fur"]))
-  for folder in ["work/addons", "work/addons/fur/.."] {
+  for folder in ["work/trial/installed", "work/trial/installed/fur/.."] {
     real = system.any_path(io.real_path(system.any_path(folder)))
     expect file_details.metadata(real, follow: true)?.mode == mode
   }
@@ -294,13 +342,13 @@ test "damage that comes right after the copying is undone too" {
 test "an add-on that a trial left alone isn't copied again" {
   var stage = new_stage()
   _ = stage.prepare(Set.of(["fur", "clay.so"]))
-  before = io.stat("work/copies/fur/main.py")
-  _ = seen_in("work/addons")
+  before = io.stat("work/trial/.copies-work/fur/main.py")
+  _ = seen_in("work/trial/installed")
   inflict(:forge, :top_file)
   Fs.denied = ["installed/fur/main.py"]
 
   _ = stage.prepare(Set.of(["fur", "clay.so"]))
-  expect io.stat("work/copies/fur/main.py") == before and stage.uncopied.is_empty()
+  expect io.stat("work/trial/.copies-work/fur/main.py") == before and stage.uncopied.is_empty()
 }
 
 test "no link leads back into the installed folder" {
@@ -312,15 +360,19 @@ test "no link leads back into the installed folder" {
   file_details.make_symlink("../outside", "installed/elsewhere")
   var stage = new_stage()
   _ = stage.prepare(Set.of(["fur", "elsewhere"]))
-  expect io.real_path("work/addons/fur/absolute") == "/here/work/spares/clay.so"
-  expect io.real_path("work/addons/fur/roundabout") == "/here/work/spares/clay.so"
+  expect io.real_path("work/trial/installed/fur/absolute")
+    == "/here/work/spare/.copies-work/clay.so"
+  expect io.real_path("work/trial/installed/fur/roundabout")
+    == "/here/work/spare/.copies-work/clay.so"
 
   _ = stage.prepare(Set.of(["fur", "elsewhere", "clay.so"]))
-  expect io.real_path("work/addons/fur/absolute") == "/here/work/copies/clay.so"
-  expect io.real_path("work/addons/fur/roundabout") == "/here/work/copies/clay.so"
-  expect io.real_path("work/addons/fur/top") == "/here/work/copies"
-  expect io.real_path("work/addons/fur/neighbor") == "/here/installed-too"
-  expect io.real_path("work/addons/elsewhere") == "/here/outside"
+  expect io.real_path("work/trial/installed/fur/absolute")
+    == "/here/work/trial/.copies-work/clay.so"
+  expect io.real_path("work/trial/installed/fur/roundabout")
+    == "/here/work/trial/.copies-work/clay.so"
+  expect io.real_path("work/trial/installed/fur/top") == "/here/work/trial/.copies-work"
+  expect io.real_path("work/trial/installed/fur/neighbor") == "/here/installed-too"
+  expect io.real_path("work/trial/installed/elsewhere") == "/here/outside"
 }
 
 test "a link to a folder above the installed one leads to all but the originals" {
@@ -330,7 +382,7 @@ test "a link to a folder above the installed one leads to all but the originals"
   var stage = new_stage()
   _ = stage.prepare(Set.of(["fur", "clay.so"]))
 
-  up = "work/addons/fur/up{rest}"
+  up = "work/trial/installed/fur/up{rest}"
   io.save(system.any_path("{up}/installed/made"), "")
   io.save(system.any_path("{up}/made"), "")
   expect installed_now() == before
@@ -347,7 +399,7 @@ test "a link is left out if it leads above the installed folder, to one that can
   file_details.chmod("/here", 0o311)
   stage = new_stage()
 
-  expect io.list_names("work/copies/fur") == ["data", "main.py"]
+  expect io.list_names("work/trial/.copies-work/fur") == ["data", "main.py"]
   expect stage.uncopied == Map.of_pairs([("fur/up", :denied)])
 }
 
@@ -356,10 +408,10 @@ test "a link is withheld if there's no telling where it leads" {
   file_details.make_symlink("../shared", "installed/wax")
   io.make_folders("work")
   Fs.list_with_stat.answer_next(:failed(:other))
-  stage = Stage.new("installed", "work", ["wax"])
+  stage = Stage.new("installed", "work", "work", ["wax"])
 
   expect stage.withheld == Set.of(["wax"]) and stage.absent == Set.of(["wax"])
-  expect io.list_names("work/copies") == [] and stage.uncopied.is_empty()
+  expect io.list_names("work/trial/.copies-work") == [] and stage.uncopied.is_empty()
 }
 
 // Where a generated link is, and where it leads. Nothing is named "new".
@@ -487,7 +539,7 @@ test "what can't be copied is listed, and the rest is still copied" {
   var stage = new_stage()
   _ = stage.prepare(Set.of(["fur"]))
 
-  expect io.list_names("work/addons/fur") == ["main.py"]
+  expect io.list_names("work/trial/installed/fur") == ["main.py"]
   expect stage.uncopied
     == Map.of_pairs([("clay.so", :denied), ("fur/data", :denied), ("fur/broken", :missing)])
   expect stage.absent == Set.of(["clay.so"])

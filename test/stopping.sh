@@ -27,7 +27,7 @@ add clay 'echo $$ >> pids'
 start_session "$modeler"
 "$PROGRAM" --addons addons --ready 'is ready' --settle 200ms "$modeler" '{addons}' > second 2>&1
 expect_text second run-2
-cmp addons/clay state/safe-mode/temporary-addons/*/addons/clay
+cmp addons/clay state/safe-mode/temporary-addons/*/trial/addons/clay
 stop_session
 
 echo "the program runs on when nobody reads the launcher's output"
