@@ -269,6 +269,18 @@ test "a file that's made beside the add-on folder is found by either way up, unt
   expect not io.exists(system.any_path("{stage.prepare(Set())}/../note"))
 }
 
+test "a neighbor that can't be looked up doesn't hide a way back through another" {
+  io.make_folders("lib")
+  file_details.make_symlink("/here/installed", "lib/back")
+  before = installed_now()
+  var stage = new_stage()
+
+  // One such name, as of another user's mount, fails the listing of the whole folder.
+  Fs.list_with_stat.answer_next(:failed(:denied))
+  io.save(system.any_path("{stage.prepare(Set())}/../lib/back/made"), "")
+  expect installed_now() == before
+}
+
 test "no neighbors are offered if there's no telling where they lead" {
   var stage = new_stage()
   if each(false, true) {
