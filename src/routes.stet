@@ -132,7 +132,7 @@ data Place { path: Text, is_folder: Bool }
 
 // Returns a folder's subfolders and the places that its links lead to, or none if it can't tell.
 fn exits(folder: Str) -> List<Place>? {
-  entries = io.list(any_path(folder)) catch e {
+  entries = reachable_entries(folder) catch e {
     return if is_dead_end(e.reason) { some([]) } else { none }
   }
 
@@ -148,6 +148,21 @@ fn exits(folder: Str) -> List<Place>? {
   }
 
   places
+}
+
+// `io.list` is quicker, but fails if any one name can't be looked up.
+fn reachable_entries(folder: Str) -> List<io.Entry> {
+  io.list(any_path(folder)) catch e {
+    if not is_dead_end(e.reason) { fail e }
+    io.list_names(any_path(folder)).filter_map(name => {
+      stat = io.stat_no_follow(any_path(join(folder, name))) catch failure {
+        if not is_dead_end(failure.reason) { fail failure }
+        none
+      }
+
+      some(io.Entry { name, stat: try stat })
+    })
+  }
 }
 
 // A write through a broken link makes the file that it names, so that has a destination too.
