@@ -1,26 +1,12 @@
 # Notes
 
 ## Open questions about the spec
-- **Should an add-on that's installed as a link to somewhere else be copied too?** Here it isn't, so
-  a trial can change the real thing, and a lock file that a crash leaves there gets that add-on
-  blamed in the next trial. A copy would stop both, but could be huge, and would cut the add-on off
-  from the files around it.
-- **Does "quiet" mean silent, or only "doesn't crash"?** Here it means both: the program stays
-  alive and prints nothing for the whole settling period. So a program that logs all the time
-  needs a `--settle` that's shorter than the gaps in its log, and an add-on that does so is left
-  out.
-- **What should the links lead to?** A program can write through a link, so links to the installed
-  add-ons couldn't keep the promise that their folder never changes. Here they lead to a temporary
-  copy. That takes disk space, and what an add-on saves in its own folder is lost at the end.
-  A program that goes to the installed folder by a path of its own would need a sandbox to stop it.
-- **Can add-ons need one another?** The spec only has clashes, and a trial can't tell a broken add-on
-  from one that lacks another. Here an add-on is tried again after the others are restored, which
-  brings it back once what it needs is there. But two that need each other may both be left out,
-  and one that needs a less preferred add-on may lose a clash, unless that one is listed before it.
-  One that needs a second add-on and clashes with a third is only said to fail on its own.
-- **What about an add-on with nothing to load,** such as a broken link or an unreadable file? No
-  trial can have it, so it can't have the failing trial that rule 2 asks for. Here it counts as
-  installed but not as started, it isn't blamed, and the report says why it couldn't be tried.
+- **Does rule 8 cover going into a neighbor and up again,** as in `../lib/../plugins`? Here it
+  doesn't. `lib` is a link to the real folder, so `..` from there is the real parent, and a write by
+  that path changes the installed add-ons, as it can behind any link that leads out. Stand-ins for
+  all the neighbors' folders would stop that path, but would lose every new file that the program
+  saves in them, and a program that resolves a file's real path would still get out. Only confining
+  the program would close it.
 
 ## Rules that must always hold
 1. The set of add-ons that I'm left with really started: the program said that it was ready, and
@@ -36,6 +22,10 @@
 
 ## Other rules
 - Hidden files in the add-on folder are add-ons too.
+- An add-on with nothing to load, such as a broken link or an unreadable file, counts as installed
+  but not as started. It isn't blamed, and the report says why it couldn't be tried.
+- The launcher doesn't guess which add-ons need others. One that's left out is tried again after the
+  others are restored, which brings it back once what it needs is there.
 - The program gets the launcher's working folder, so the launcher refuses to run from inside the
   installed add-on folder.
 - The ready message counts anywhere in standard output or standard error, even inside a longer
@@ -43,6 +33,7 @@
 - It counts in the output as it stands, or once color and cursor codes are skipped: ESC [ up to the
   next ASCII letter, and ESC ( B. The codes still break the silence, and stay in the records. "It
   last printed" leaves them out, even one that's cut off at the end.
+- Quiet means alive and silent: the program prints nothing for the whole settling period.
 - A program that ends before it has settled has failed, even with exit code 0. So a wrapper script
   has to wait for the real program.
 - While the launcher is paused, as by Ctrl-Z, neither the timeout nor the settling period runs.
@@ -67,6 +58,8 @@
   caches aren't.
 - An add-on that looks beside itself finds just the trial's add-ons. But a link from one add-on into
   another always works, even if that other is left out.
+- The links lead to a temporary copy, and the program isn't confined. An add-on that's a link to
+  somewhere else isn't copied.
 - The copies have the installed modes and times, but belong to the user, and no file among them is
   set-user-ID. A sparse file's copy takes its full size.
 - Links among the add-ons are resolved by the launcher, so one to /dev/stdout leads to its output.

@@ -12,20 +12,24 @@ it has to choose, it keeps your favorites. It explains each add-on that it left 
 
 That tries a stand-in modeling program, and prints a report like this one:
 
-    Started with 4 of 6 add-ons (trial 16).
+    Started with 4 of 6 add-ons (trial 23).
 
     Left out fur, which fails on its own.
-      Trial 12, with only fur: the program was killed by SIGSEGV before it was ready.
+      Trial 18, with only fur: the program was killed by SIGSEGV before it was ready.
         It last printed: fur: undefined symbol: mesh_v1
-      Trial 11, with fur and all that were kept: the program was killed by SIGSEGV before it was ready.
+        It also failed in trial 17.
+      Trial 15, with fur and all that were kept: the program was killed by SIGSEGV before it was ready.
         It last printed: fur: undefined symbol: mesh_v1
+        It also failed in trial 14.
 
     Left out clay, which clashes with glaze.
-      Trial 15, with only these: the program was killed by SIGSEGV just after it was ready.
+      Trial 22, with only these: the program was killed by SIGSEGV just after it was ready.
         It last printed: two add-ons own the B key
-      Trial 4, with only glaze: the program started.
-      Trial 7, with clay and all that were kept: the program was killed by SIGSEGV just after it was ready.
+        It also failed in trial 21.
+      Trial 5, with only glaze: the program started.
+      Trial 16, with clay and all that were kept: the program was killed by SIGSEGV just after it was ready.
         It last printed: two add-ons own the B key
+        It also failed in trial 9.
 
 The program and its arguments come last. `{addons}` in an argument stands for a temporary folder of
 links, which has the add-ons of one trial. If the program takes its add-on folder from a variable
@@ -34,16 +38,24 @@ instead, name that with `--env`.
 | Option | |
 |-|-|
 | `--addons FOLDER` | The installed add-ons. Each file or folder in it is one add-on |
-| `--ready TEXT` | What the program prints once it has started |
+| `--ready TEXT` | What the program prints once it has started. Color and cursor codes in its output are skipped |
 | `--settle TIME` | How long it then has to stay alive and silent (3s) |
 | `--timeout TIME` | How long it may take to get ready and fall silent (60s) |
 | `--env NAME` | A variable to set to the temporary folder |
 | `--favorites FILE` | Add-on names, one to a line, most wanted first. The others follow by name |
 | `--records FOLDER` | Where the report and each trial's output go (~/.local/state/safe-mode) |
 
-One broken add-on among forty takes about a dozen trials, and a healthy program is started just
-once. The links lead to a temporary copy of the add-ons, so **whatever the program saves in its
-add-on folder is lost when it ends.** The launcher stays until you quit the program.
+One broken add-on among forty takes at most 18 trials, since the failures that matter are repeated,
+and a healthy program is started just once. The links lead to a temporary copy of the add-ons, so
+**whatever the program saves in its add-on folder is lost when it ends.** The launcher stays until
+you quit the program.
+
+An add-on that goes up, as to `../lib`, finds what's beside the installed folder. Those neighbors are
+the real ones, and aren't protected. There are two limits:
+- Higher folders aren't offered.
+- If the neighbors lead to more than 10,000 folders in all, not counting the add-ons and the records,
+  none is offered. The same goes if they can't be searched. A report that leaves out an add-on then
+  says so. Near that limit, or with tens of thousands of neighbors, each trial can take a second more.
 
 | Exit code | |
 |-|-|
@@ -57,19 +69,19 @@ add-on folder is lost when it ends.** The launcher stays until you quit the prog
 **The set that you're left with started.**
 - The search only ends with a set of add-ons whose trial was the latest one, and was a success. The
   program that's left running is the very process of that trial.
-- A trial is only judged a success if the ready message was in the output read from the program, a
-  whole settling period passed after each piece of that output, and the program hadn't ended by
-  then. The message and the times are the ones that you gave.
+- A trial is only judged a success if the ready message was in the output read from the program,
+  with or without its color and cursor codes, a whole settling period passed after each piece of that
+  output, and the program hadn't ended by then. The message and the times are the ones that you gave.
 - A trial is only judged a failure if the program ended, or the timeout had passed. It never times out
-  waiting for a ready message that was read, however the output was cut up.
+  waiting for a ready message that was read, however the output was colored or cut up.
 - Giving the program its add-on folder, reading the terminal, and asking the system whether the
   program has ended, are only tested.
 
-**Each omission has a recorded failure.**
-- Every add-on that can be tried and isn't in that set is listed as left out, with a failed trial of
-  exactly that set and that add-on. Each clash has a pair of trials that differ only by that add-on:
-  one success and one failure. An add-on with nothing to load, such as a broken link, isn't tried.
-  Finding and reporting those is only tested.
+**Each omission has two recorded failures.**
+- Every add-on that can be tried and isn't in that set is listed as left out, with the second of two
+  failed trials of exactly that set and that add-on. Each clash has a pair of trials that differ only
+  by that add-on: a success, and a second failure. An add-on with nothing to load, such as a broken
+  link, isn't tried. Finding and reporting those is only tested.
 - The search knows of every trial that ran, and of no other. A trial only counts once its record has
   been saved, with the add-ons that its folder was prepared with, and the outcome and the output
   that were seen. The wording of the records and the report is only tested.
@@ -77,10 +89,10 @@ add-on folder is lost when it ends.** The launcher stays until you quit the prog
   the search blames none, and cites that trial. It gives up for no other reason.
 
 **You keep the add-ons that you like better.**
-- Each add-on that's left out failed in a trial that had nothing else but add-ons that you like
-  better, and keep. So no better set would have started, provided that a set which has failed would
-  also fail with more add-ons. That needn't be so if one add-on needs another, or if the program
-  fails at random.
+- Each add-on that's left out failed twice with nothing else but add-ons that you like better, and
+  keep. So no better set would have started, even if one trial failed by chance, provided that each
+  other set which has failed would also fail with more add-ons. That needn't be so if one add-on
+  needs another, or if the program fails by chance more than once.
 - The search gets the add-ons with the favorites first, in the order that they're listed, and
   ranking neither loses an add-on nor makes one up. Splitting the favorites file into names is only
   tested.
@@ -95,28 +107,36 @@ add-on folder is lost when it ends.** The launcher stays until you quit the prog
 
 - **Tested on made-up programs:** that the search ends, that it keeps the best set (against trying
   every set), that a clash names no bystander, and that a start is recognized at the right moment
-  (against a plain timeline), and isn't missed because the launcher was paused.
+  (against a plain timeline), and isn't missed because the launcher was paused. That one chance
+  failure changes neither the set nor the clashes, that a set which has failed twice isn't tried
+  again, and that repeats follow the trial with no add-ons and cost at most four starts an omission.
 - **Tested on a simulated disk, with generated cases:** that each trial finds the add-ons as they're
   installed, whatever the trials before did to their contents, modes, times or folders. That an
-  add-on finds only the trial's add-ons beside it. And that however links are laid, in the add-ons
-  or outside them, a trial can read the same files but can't change the installed folder by
-  following them.
+  add-on finds only the trial's add-ons beside it, and the neighbors above it. And that however links
+  are laid, in the add-ons, among the neighbors or elsewhere, a trial can read the same files but
+  can't change the installed folder by following them.
 - **Tested on real processes and files:** the main cases of these, and also crashes, hangs, helpers
-  that linger, signals, wrapper scripts, and two launchers at once.
+  that linger, signals, wrapper scripts, two launchers at once, and the limit on neighbors.
 - **Checked as it runs:** the launcher can write only in its records folder, and refuses one that
   overlaps the installed add-ons. It also refuses to run from inside the installed folder.
 
 ## What nothing ensures
 
-- The program isn't confined. It can still get to the installed add-ons by a path of its own, by
-  `..`, by a hard link or a second mount, or by a link outside them that's new since the run began
-  or is in a folder that can't be listed.
+- The program isn't confined. It can still get to the installed add-ons by a path of its own, by a
+  hard link or a second mount, or by `..` from a neighbor or from where a link has led it, as in
+  `../lib/../plugins`. So it can by a link outside them that's in a folder that can't be listed, or
+  that's new since the run began (for the neighbors, since the trial began).
 - An add-on that's a link to somewhere outside the installed folder isn't copied. What a trial does
   to it is real, and lasts into the next trial.
-- An add-on can be left out though it's healthy: if a trial fails by chance, or if it looks for files
-  above the add-on folder, which is somewhere else during a trial.
+- An add-on can be left out though it's healthy: if the same set fails by chance twice, or if it
+  looks for files beyond the two limits on neighbors. So can one that logs all the time, unless
+  `--settle` is shorter than the gaps in its log.
+- The launcher doesn't guess which add-ons need others. Two that need each other may both be left
+  out. One that needs a less preferred add-on may lose a clash, unless that one is listed before it.
+  One that needs a second add-on and clashes with a third is only said to fail on its own.
+- The ready message may match inside a word, and a crash after a quiet spell then goes unseen.
 - Damage to the copies is found by the change time that the system keeps for each file. On a disk
   without one, or after some writes through a memory map (as on a tmpfs), a change that
   keeps the size, the mode and the modification time can be missed.
 
-NOTES.md has the open questions and the finer rules.
+NOTES.md has the open question and the finer rules.
