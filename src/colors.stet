@@ -57,10 +57,7 @@ pub fn Filter.pass(edit self, piece: [u8]) -> List<u8> {
   claim @heard == old @heard + piece and visible(@heard) == visible(old @heard) + result
 
   var text = List<u8>()
-  for at, byte in piece {
-    invariant @heard == old @heard + piece[..at] and @progress == progress_after(@heard)
-    invariant visible(@heard) == visible(old @heard) + text
-
+  for byte in piece {
     proof resumes(@heard, [byte])
     show(@progress, byte, edit text)
     @progress = advance(@progress, byte)
@@ -99,8 +96,6 @@ proof fn resumes(start: [u8], rest: [u8]) {
     resumes(before, [last])
     resumes(before, [last] + rest)
     resumes_after_byte(progress_after(before), last, rest)
-    prove start == before + [last]
-    prove start + rest == before + ([last] + rest)
   }
 }
 
