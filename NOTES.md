@@ -71,13 +71,14 @@
   or if a disk error hides where it leads. So is an unreadable file, a broken link, a pipe or a
   socket. The report lists them all.
 - Going up from the trial's add-on folder, or from an add-on in it, leads to a stand-in for the
-  folder that really holds the installed one. It has the neighbors as they are when the trial begins,
-  and a hidden folder with the trial's copies. The trial's folder has the installed one's name there.
+  folder that really holds the installed one. It has the neighbors as they are when the trial
+  begins, and a hidden folder with the trial's copies. The trial's folder has the installed one's
+  name there.
 - The neighbors follow the rules for links that lead out, but each way back shows just the trial's
   add-ons, so a neighbor's link into one that's left out is broken. A link among them that was
   broken already is missing, and the report doesn't list it.
-- Once the neighbors lead to more than 10,000 folders, or can't be searched, the rest of the run goes
-  without them. A report that leaves out an add-on then says so.
+- Once the neighbors lead to more than 10,000 folders, or can't be searched, the rest of the run
+  goes without them. A report that leaves out an add-on then says so.
 - An add-on that a trial has changed is copied again. If it has been uninstalled meanwhile, the
   launcher stops with exit code 2.
 - The report's last line gives `--records` exactly as it was typed, followed by /run-N. Without that

@@ -50,12 +50,13 @@ and a healthy program is started just once. The links lead to a temporary copy o
 **whatever the program saves in its add-on folder is lost when it ends.** The launcher stays until
 you quit the program.
 
-An add-on that goes up, as to `../lib`, finds what's beside the installed folder. Those neighbors are
-the real ones, and aren't protected. There are two limits:
+An add-on that goes up, as to `../lib`, finds what's beside the installed folder. Those neighbors
+are the real ones, and aren't protected. There are two limits:
 - Higher folders aren't offered.
-- If the neighbors lead to more than 10,000 folders in all, not counting the add-ons and the records,
-  none is offered. The same goes if they can't be searched. A report that leaves out an add-on then
-  says so. Near that limit, or with tens of thousands of neighbors, each trial can take a second more.
+- If the neighbors lead to more than 10,000 folders in all, not counting the add-ons and the
+  records, none is offered. The same goes if they can't be searched. A report that leaves out an
+  add-on then says so. Near that limit, or with tens of thousands of neighbors, each trial can take
+  a second more.
 
 | Exit code | |
 |-|-|
@@ -70,18 +71,19 @@ the real ones, and aren't protected. There are two limits:
 - The search only ends with a set of add-ons whose trial was the latest one, and was a success. The
   program that's left running is the very process of that trial.
 - A trial is only judged a success if the ready message was in the output read from the program,
-  with or without its color and cursor codes, a whole settling period passed after each piece of that
-  output, and the program hadn't ended by then. The message and the times are the ones that you gave.
-- A trial is only judged a failure if the program ended, or the timeout had passed. It never times out
-  waiting for a ready message that was read, however the output was colored or cut up.
+  with or without its color and cursor codes, a whole settling period passed after each piece of
+  that output, and the program hadn't ended by then. The message and the times are the ones that you
+  gave.
+- A trial is only judged a failure if the program ended, or the timeout had passed. It never times
+  out waiting for a ready message that was read, however the output was colored or cut up.
 - Giving the program its add-on folder, reading the terminal, and asking the system whether the
   program has ended, are only tested.
 
 **Each omission has two recorded failures.**
 - Every add-on that can be tried and isn't in that set is listed as left out, with the second of two
-  failed trials of exactly that set and that add-on. Each clash has a pair of trials that differ only
-  by that add-on: a success, and a second failure. An add-on with nothing to load, such as a broken
-  link, isn't tried. Finding and reporting those is only tested.
+  failed trials of exactly that set and that add-on. Each clash has a pair of trials that differ
+  only by that add-on: a success, and a second failure. An add-on with nothing to load, such as a
+  broken link, isn't tried. Finding and reporting those is only tested.
 - The search knows of every trial that ran, and of no other. A trial only counts once its record has
   been saved, with the add-ons that its folder was prepared with, and the outcome and the output
   that were seen. The wording of the records and the report is only tested.
@@ -112,9 +114,9 @@ the real ones, and aren't protected. There are two limits:
   again, and that repeats follow the trial with no add-ons and cost at most four starts an omission.
 - **Tested on a simulated disk, with generated cases:** that each trial finds the add-ons as they're
   installed, whatever the trials before did to their contents, modes, times or folders. That an
-  add-on finds only the trial's add-ons beside it, and the neighbors above it. And that however links
-  are laid, in the add-ons, among the neighbors or elsewhere, a trial can read the same files but
-  can't change the installed folder by following them.
+  add-on finds only the trial's add-ons beside it, and the neighbors above it. And that however
+  links are laid, in the add-ons, among the neighbors or elsewhere, a trial can read the same files
+  but can't change the installed folder by following them.
 - **Tested on real processes and files:** the main cases of these, and also crashes, hangs, helpers
   that linger, signals, wrapper scripts, two launchers at once, and the limit on neighbors.
 - **Checked as it runs:** the launcher can write only in its records folder, and refuses one that

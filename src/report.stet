@@ -112,7 +112,8 @@ pub fn explain_withheld(links: Set<Text>) -> Text {
 pub fn warn_if_isolated(plan: Plan, lacks_neighbors: Bool) -> Text {
   if plan.omissions.is_empty() or not lacks_neighbors { return "" }
   "\nThe trials ran without what's beside the add-on folder, since that leads to more than "
-    + "{max_surveyed_folders.with_commas()} folders or couldn't be searched. An add-on that was left out may only need something there.\n"
+    + "{max_surveyed_folders.with_commas()} folders or couldn't be searched. "
+    + "An add-on that was left out may only need something there.\n"
 }
 
 // As much of a line as is worth quoting. The trial's record has the rest.
