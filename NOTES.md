@@ -1,12 +1,12 @@
 # Notes
 
 ## Open questions about the spec
-- **Does rule 8 cover going into a neighbor and up again,** as in `../lib/../plugins`? Here it
-  doesn't. `lib` is a link to the real folder, so `..` from there is the real parent, and a write by
-  that path changes the installed add-ons, as it can behind any link that leads out. Stand-ins for
-  all the neighbors' folders would stop that path, but would lose every new file that the program
-  saves in them, and a program that resolves a file's real path would still get out. Only confining
-  the program would close it.
+- **Do chance failures on different days add up to "two reused failures"?** Here they don't: a
+  failure isn't reused once the same set has started after it. Otherwise a program whose first start
+  sometimes fails would lose its working set, and a healthy add-on, for good on the second such day.
+- **Is there "nothing to reuse" if every earlier trial had the one add-on that has changed,** as
+  after a run in which all of them started? Today's search could then take 18 starts, where eight
+  are allowed. So if just one add-on is new or changed, that run is still built on.
 
 ## Rules that must always hold
 1. The set of add-ons that I'm left with really started: the program said that it was ready, and
@@ -18,7 +18,13 @@
 6. Nothing from one trial is still running, or left in the add-on folder, when the next begins.
 7. Where no add-on needs another, one chance failure, in any trial that has add-ons, doesn't change
    the set that I'm left with.
-8. No trial changes my installed add-on folder by way of its neighbors.
+8. No trial changes my installed add-on folder by way of its neighbors. Going into a neighbor and up
+   again, as in `../lib/../plugins`, is a path of the program's own, which this doesn't cover.
+9. No add-on is left out on the strength of an earlier trial whose add-ons, program file or watched
+   paths differed from what this run found, even if they were updated while that earlier run was
+   going on.
+10. Where nothing fails by chance, changes unseen or needs another add-on, `--reuse` leaves me the
+    same set as a fresh search, whatever I've installed, updated, removed or reordered.
 
 ## Other rules
 - Hidden files in the add-on folder are add-ons too.
@@ -86,3 +92,23 @@
 - A trial's record keeps the last mebibyte of its output. Records are never removed. They go under
   $XDG_STATE_HOME if that's set. The temporary copy is kept beside them, and if the launcher is
   killed, a later run removes it.
+- Every run that finds a working set saves its notes after report.txt, and before it prints the
+  report. If either can't be saved, it stops with exit code 2. No other run notes anything.
+- The latest noted run is the one with the highest number. The program, its arguments and the
+  watched paths are compared as they were typed, but the order of the `--watch` options doesn't
+  matter. A run whose working folder has no path, as when it was removed, reuses nothing.
+- If that run's notes are damaged or unreadable, no older run is used in its place. Damaged notes of
+  a run with other options don't matter.
+- A record is gone if it can't be read, or no longer begins with its trial's outcome and add-ons.
+- A run finds the add-ons, the program and the watched paths as they are before its first trial.
+  Whatever changes after that has changed for the next run, even if it's put back.
+- A new mode, owner or hard link is a change too. What can't be looked through always counts as
+  changed, except for a folder that the program couldn't enter either.
+- A watched path that's in the add-on folder or the records adds nothing. But what an add-on links
+  to is part of any watched folder that it's in. A watched link that's broken is missing.
+- One reused failure and one in this run make two. This run's first failure is always followed by a
+  trial with no add-ons.
+- If a set that started in a reused trial fails twice in this run, all that was reused is dropped,
+  and standard error says so. This run's own trials still count, and their numbers go on.
+- If a set has started in several runs, the report cites the first of those runs. Only that start
+  and the latest run's are passed on, so the notes don't grow from day to day.
