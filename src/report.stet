@@ -62,7 +62,7 @@ fn explain_omission(omission: Omission, history: [Trial]) -> Text {
     cite(failure, if control.addons.is_empty() { "only {name}" } else { "only these" }, history)
   )
   if not control.addons.is_empty() { text.add(cite(control, "only {partners}", history)) }
-  if omission.rejection.number != failure.number {
+  if omission.rejection != failure {
     text.add(cite(omission.rejection, "{name} and all that were kept", history))
   }
 
@@ -75,21 +75,39 @@ pub fn explain_bare_failure(bare: Trial, history: [Trial]) -> Text {
 }
 
 fn cite(trial: Trial, contents: Str, history: [Trial]) -> Text {
-  var text = "  Trial {trial.number}, with {contents}: the program {describe(trial.outcome)}.\n"
+  var text = "  Trial {label(trial)}, with {contents}: the program {describe(trial.outcome)}.\n"
   if trial.has_started() { return text }
   if not trial.last_line.is_empty() { text.add("    It last printed: {trial.last_line}\n") }
   if earlier_failure(history, trial) is some(earlier) {
-    text.add("    It also failed in trial {earlier.number}.\n")
+    text.add("    It also failed in trial {label(earlier)}.\n")
   }
 
   text
 }
 
+fn label(trial: Trial) -> Text {
+  if trial.run is some(run) { "{trial.number} of run-{run}" } else { "{trial.number}" }
+}
+
+pub fn mention_reuse(plan: Plan, history: [Trial]) -> Text {
+  if not plan.omissions.any(omission => cites_reused(omission, history)) { return "" }
+  "\nEarlier trials were reused. Run without --reuse to try everything again.\n"
+}
+
+// A reused failure comes before any of this run, so it's enough to look at the earlier of each two.
+fn cites_reused(omission: Omission, history: [Trial]) -> Bool {
+  control = omission.clash.control
+  (control.is_reused() and not control.addons.is_empty())
+    or earlier_failure(history, omission.clash.failure)?.is_reused() == true
+    or earlier_failure(history, omission.rejection)?.is_reused() == true
+}
+
 fn warn_if_erratic(history: [Trial]) -> Text {
-  for failure in history {
+  own = history.filter(trial => not trial.is_reused())
+  for failure in own {
     if failure.has_started() { continue }
-    success = history.first_where(trial => trial.has_started() and trial.addons == failure.addons)
-      else continue
+    success =
+      own.first_where(trial => trial.has_started() and trial.addons == failure.addons) else continue
     return "\nThe same add-ons started in trial {success.number} and failed in trial {failure.number}, "
       + "so another run may come out differently.\n"
   }

@@ -68,6 +68,57 @@ test "the user is told if the same add-ons both started and failed" {
     """
 }
 
+fn of_run(run: Int, original: Trial) -> Trial { Trial { ..original, run } }
+
+test "a reused trial is named with its run, and isn't compared with this run's" {
+  bare = of_run(1, trial(2, []))
+  failure = of_run(1, trial(3, ["fur"], crash))
+  rejection = trial(3, ["clay", "fur"], crash)
+  launch = trial(4, ["clay"])
+  history = [
+    of_run(1, trial(1, ["fur"], crash)),
+    bare,
+    failure,
+    of_run(2, trial(8, ["clay"], crash)),
+    of_run(2, trial(9, ["clay", "fur"], crash)),
+    rejection,
+    launch,
+  ]
+
+  fur = Omission { addon: "fur", rejection, clash: Clash { control: bare, failure } }
+  expect explain_plan(Plan { launch, omissions: [fur] }, 2, history) == """
+    Started with 1 of 2 add-ons (trial 4).
+
+    Left out fur, which fails on its own.
+      Trial 3 of run-1, with only fur: the program was killed by SIGSEGV before it was ready.
+        It also failed in trial 1 of run-1.
+      Trial 3, with fur and all that were kept: the program was killed by SIGSEGV before it was ready.
+        It also failed in trial 9 of run-2.
+
+    """
+}
+
+test "reuse is mentioned just when the report cites a reused trial" {
+  partners: List<Text> = if each(false, true) { ["clay"] } else { [] }
+  var history = [
+    trial(1, partners + ["fur"], crash),
+    trial(2, ["clay", "wax", "fur"], crash),
+    trial(3, partners),
+    trial(4, ["wax"]),
+    trial(5, partners + ["fur"], crash),
+    trial(6, ["clay", "wax", "fur"], crash),
+  ]
+
+  history[each(0..4)].run = 1
+  clash = Clash { control: history[2], failure: history[4] }
+  plan = Plan {
+    launch: trial(7, ["clay", "wax"]),
+    omissions: [Omission { addon: "fur", rejection: history[5], clash }],
+  }
+
+  expect mention_reuse(plan, history).is_empty() != explain_plan(plan, 3, history).contains("run-1")
+}
+
 test "links that were withheld are listed" {
   expect explain_withheld(Set()) == ""
   expect explain_withheld(Set.of(["wine/z:"]))

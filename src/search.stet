@@ -27,9 +27,7 @@ data Untried { addons: Addons }
 // This recorded trial failed, and so did an earlier one with the same add-ons.
 spec fn is_second_failure(trial: Trial, history: [Trial]) -> Bool {
   history.has(trial) and trial.outcome is not :started and any earlier in history {
-    earlier.number < trial.number
-      and earlier.addons == trial.addons
-      and earlier.outcome is not :started
+    earlier.is_before(trial) and earlier.addons == trial.addons and earlier.outcome is not :started
   }
 }
 
@@ -124,19 +122,19 @@ pub fn next_step(ranked: [Text], history: [Trial]) -> Step {
   :finish(make_plan(ranked, history) catch untried { return :run_trial(untried.addons) })
 }
 
-// The user is never denied a better set that would have worked, even if the trial that's numbered
-// `fluke` failed by chance. Take any set that doesn't hold all the add-ons of another failed trial.
-// If it has an add-on that was left out, it lacks a kept one that the user likes better.
+// The user is never denied a better set that would have worked, even if the trial `fluke` failed by
+// chance. Take any set that doesn't hold all the add-ons of another failed trial. If it has an
+// add-on that was left out, it lacks a kept one that the user likes better.
 pub proof fn no_better_set_is_missed(
   ranked: [Text],
   history: [Trial],
-  fluke: Size,
+  fluke: Trial,
   rival: Addons,
   at: Size,
 ) {
   require every trial in history {
     trial.outcome is :started
-      or trial.number == fluke
+      or (trial.run == fluke.run and trial.number == fluke.number)
       or any addon in trial.addons { not rival.has(addon) }
   }
 

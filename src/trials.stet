@@ -13,18 +13,32 @@ pub type Outcome =
   | never_ready
   | never_quiet
 
-// Trials are numbered from 1, in the order that they ran. `last_line` ends what the program
-// printed.
-pub data Trial { number: Size, addons: Addons, outcome: Outcome, last_line: Text = "" }
+// Each run numbers its trials from 1, in the order that they ran. `last_line` ends what the program
+// printed. If the trial is reused, `run` is the number of the earlier run that has its record.
+pub data Trial {
+  number: Size,
+  addons: Addons,
+  outcome: Outcome,
+  last_line: Text = "",
+  run: Int? = none,
+}
 
 pub fn Trial.has_started(self) -> Bool { @outcome is :started }
+
+pub fn Trial.is_reused(self) -> Bool { @run is not none }
+
+pub fn Trial.is_before(self, other: Trial) -> Bool {
+  // No trial is its own repeat.
+  claim if result { @run != other.run or @number != other.number }
+
+  if @run == other.run { return @number < other.number }
+  (@run else return false) < (other.run else return true)
+}
 
 // Returns a trial before this one in which the same add-ons failed.
 pub fn earlier_failure(history: [Trial], trial: Trial) -> read Trial? {
   history.first_where(
-    other => other.number < trial.number
-      and other.addons == trial.addons
-      and not other.has_started()
+    other => other.is_before(trial) and other.addons == trial.addons and not other.has_started()
   )
 }
 
