@@ -3,7 +3,7 @@
 // The search has no state of its own. Each step runs it from the top against the trials so far,
 // until it needs a trial that hasn't been run. That takes far less time than starting a program
 // does, and it means that every conclusion rests on a recorded trial.
-import ./trials { Addons, Trial, earlier_failure, plus }
+import ./trials { Addons, Trial, cited_start, earlier_failure, plus }
 
 pub type Step =
   | run_trial(Addons)
@@ -86,11 +86,12 @@ spec fn has_started_bare(history: [Trial]) -> Bool {
   any trial in history { trial.addons.size == 0 and trial.outcome is :started }
 }
 
-// `ranked` has every installed add-on, with the user's favorite first.
+// `ranked` has every installed add-on, with the user's favorite first. `history` has any trials
+// that are reused, and then this run's.
 pub fn next_step(ranked: [Text], history: [Trial]) -> Step {
-  // The set that the user is left with started, in the latest trial.
+  // The set that the user is left with started, in the latest trial, which was in this run.
   claim if result is :finish(plan) {
-    history.last() == plan.launch and plan.launch.outcome is :started
+    history.last() == plan.launch and plan.launch.outcome is :started and plan.launch.run is none
   }
 
   claim if result is :finish(plan) {
@@ -148,7 +149,9 @@ pub proof fn no_better_set_is_missed(
 fn make_plan(ranked: [Text], history: [Trial]) -> Plan {
   proved require every trial in history { trial.addons.size > 0 or trial.outcome is :started }
   claim if succeeds {
-    history.last() == result.launch and result.launch.outcome is :started
+    history.last() == result.launch
+      and result.launch.outcome is :started
+      and result.launch.run is none
   }
 
   claim if succeeds {
@@ -161,13 +164,14 @@ fn make_plan(ranked: [Text], history: [Trial]) -> Plan {
 
   claim if succeeds and result.omissions.size > 0 { has_started_bare(history) }
 
+  if casts_doubt_on_program(history) { fail Untried { addons: Set() } }
+
   everything = trial_of(history, Set.of(ranked))
   if everything.has_started() {
     return Plan { launch: running(history, everything), omissions: [] }
   }
 
   bare = trial_of(history, Set())
-  if is_relapse(history) { fail Untried { addons: Set() } }
 
   // A first start is the likeliest to fail by chance, and splitting up could part add-ons that need
   // each other.
@@ -189,10 +193,11 @@ fn make_plan(ranked: [Text], history: [Trial]) -> Plan {
   }
 }
 
-// Returns the latest trial of exactly these add-ons. A set that has failed twice is never tried
-// again, so that outweighs any earlier success.
+// Returns a trial that shows how exactly these add-ons last fared. A set that has failed twice is
+// never tried again, so that outweighs any earlier success.
 fn trial_of(history: [Trial], addons: Addons) -> Trial {
-  history.last_where(trial => trial.addons == addons) else fail Untried { addons }
+  latest = history.last_where(trial => trial.addons == addons) else fail Untried { addons }
+  if latest.has_started() { cited_start(history, latest) } else { latest }
 }
 
 // A failure may be chance, so the result only rests on one that has been repeated. If the set
@@ -202,18 +207,25 @@ fn confirm(history: [Trial], failure: Trial) {
 }
 
 // Each trial stops the program of the one before, so the chosen set has to be started again unless
-// it was the last one tried.
+// it was the last one tried in this run.
 fn running(history: [Trial], chosen: Trial) -> Trial {
-  if history.last() != chosen { fail Untried { addons: chosen.addons } }
-  chosen
+  if history.last() is some(latest)
+      and not latest.is_reused()
+      and latest.has_started()
+      and latest.addons == chosen.addons {
+    return latest
+  }
+
+  fail Untried { addons: chosen.addons }
 }
 
-// Whether the latest trial failed with a set that had started before. The program itself may have
-// broken meanwhile, so it's then tried with no add-ons again.
-fn is_relapse(history: [Trial]) -> Bool {
+// Whether the latest trial is this run's first failure, or failed with a set that had started
+// before. The program itself may be broken, so it's then tried with no add-ons.
+fn casts_doubt_on_program(history: [Trial]) -> Bool {
   latest = history.last() else return false
-  not latest.has_started()
-    and history.any(trial => trial.has_started() and trial.addons == latest.addons)
+  if latest.is_reused() or latest.has_started() { return false }
+  history.count(trial => not trial.is_reused() and not trial.has_started()) == 1
+    or history.any(trial => trial.has_started() and trial.addons == latest.addons)
 }
 
 // Adds as much of `group` to a working set as it can, and returns the trial of the result. A group

@@ -1,3 +1,4 @@
+import ./reuse { Earlier }
 import ./trials { Outcome }
 
 // A made-up program. It fails if it has every add-on of one of the `clashes`, or has the first of a
@@ -20,19 +21,22 @@ fn Program.outcome(self, number: Int, addons: Addons) -> Outcome {
   if @accepts(addons) and not is_broken { :started } else { :ended_before_ready(:killed(11)) }
 }
 
-// `plan` is none if no add-on was blamed.
-data Search { history: List<Trial>, plan: Plan? }
+// `history` has this run's trials, and `noted` those that it passes on. `plan` is none if no add-on
+// was blamed.
+data Search { history: List<Trial>, plan: Plan?, noted: List<Trial> = [] }
 
-fn search(ranked: [Text], program: Program) -> Search {
-  var history = List<Trial>()
+fn search(ranked: [Text], program: Program, given: Earlier = Earlier {}) -> Search {
+  var history = List<Trial>(), earlier = given
   loop {
-    match next_step(ranked, history) {
+    known = earlier.trials + history
+    match next_step(ranked, known) {
       :run_trial(addons) => {
         number = history.size + 1
         history.push(Trial { number, addons, outcome: program.outcome(number, addons) })
+        if earlier.is_refuted_by(history) { earlier = Earlier {} }
       }
       :blame_none(_) => return Search { history, plan: none }
-      :finish(plan) => return Search { history, plan }
+      :finish(plan) => return Search { history, plan, noted: reuse.worth_noting(known) }
     }
   }
 }
@@ -220,4 +224,58 @@ test "one broken add-on among forty takes few trials" {
 test "a pair that clashes among forty takes few trials" {
   clash: List<Text> = ["{each(0, 7, 19)}", "{each(20, 31, 39)}"]
   expect search(numbered(40), Program { clashes: [clash] }).history.size <= 32
+}
+
+fn in_run(run: Int, trial: Trial) -> Trial { Trial { ..trial, run: trial.run else run } }
+
+// What the next run has from this search, which was the run with this number.
+fn Search.passed_on(self, run: Int) -> Earlier {
+  Earlier { trials: @noted.map(trial => in_run(run, trial)) }
+}
+
+// The trials behind the omissions, as the next run would name them.
+fn Search.cited(self, run: Int) -> List<Trial> {
+  plan = @plan else panic("the empty set starts")
+  named = plan.omissions.flat_map(one => [one.rejection, one.clash.failure, one.clash.control])
+  (named + named.filter_map(trial => earlier_failure(@noted, trial).map(first => copy first))).map(
+    trial => in_run(run, trial)
+  )
+}
+
+fn Search.tried(self) -> List<Text> { @history.map(trial => trial.addons.keys().sorted().join("")) }
+
+test "if nothing has changed, there's one start, the same trials are cited and none pile up" (
+  clashes: Clashes,
+  needs: Needs,
+) {
+  program = program_with(clashes, needs)
+  first = search(numbered(8), program)
+  var latest = first
+  for run in 2..=4 {
+    latest = search(numbered(8), program, latest.passed_on(run - 1))
+    expect latest.history.size == 1 and latest.plan?.launch == latest.history[0]
+    expect latest.cited(run) == first.cited(1) and latest.noted.size <= first.noted.size + 1
+  }
+}
+
+test "a program that has broken since the earlier run blames none" {
+  earlier = search(abcd, Program { clashes: [["c"]] }).passed_on(1)
+  found = search(abcd, Program { broken_from: 1 }, earlier)
+  expect found.plan is none and found.tried() == ["abd", ""]
+}
+
+test "a first start that fails by chance every day costs no add-on" {
+  var latest = search(abcd, Program { clashes: [["c"]] })
+  for run in 1..=4 {
+    latest = search(abcd, Program { clashes: [["c"]], glitches: [1] }, latest.passed_on(run))
+    expect latest.tried() == ["abd", "", "abd"]
+  }
+}
+
+test "if a set that had started fails twice, the search begins afresh" {
+  earlier = search(abcd, Program { clashes: [["c"]] }).passed_on(1)
+  found = search(abcd, Program { clashes: [["a"]] }, earlier)
+  expect found.tried()[..3] == ["abd", "", "abd"] and found.tried()[3] == "abcd"
+  expect found.tried().count(addons => addons == "abd") == 2 and found.tried().last() == "bcd"
+  expect found.noted.all(trial => not trial.is_reused())
 }

@@ -42,6 +42,16 @@ pub fn earlier_failure(history: [Trial], trial: Trial) -> read Trial? {
   )
 }
 
+// Of the trials that started with the same add-ons as `start`, returns the one for a report to
+// cite. It's the last of the first run that has any, and so stays the same from day to day.
+pub fn cited_start(history: [Trial], start: Trial) -> Trial {
+  claim result.addons == start.addons
+  claim result == start or (history.has(result) and result.outcome is :started)
+
+  starts = history.filter(trial => trial.has_started() and trial.addons == start.addons)
+  starts.last_where(trial => trial.run == starts[0].run) else panic("`start` is in the history")
+}
+
 pub fn plus(addons: Addons, addon: Str) -> Addons {
   var more = addons
   more.add(addon)
