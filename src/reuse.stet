@@ -1,8 +1,9 @@
 // Decides which trials are passed from one run to the next, and for how long they're believed.
 import ./trials { Addons, Trial, cited_start }
 
-// What a search has from an earlier run. It's empty for a fresh search.
-pub data Earlier { trials: List<Trial> = [] }
+// What a search has from an earlier run: the trials that still hold, and the add-ons that are new
+// or have changed since. It's empty for a fresh search.
+pub data Earlier { trials: List<Trial> = [], changed: Addons = Set() }
 
 // Whether a set that started in a reused trial has failed twice among this run's `own` trials. Then
 // something has changed unseen, and no reused trial can be trusted.
@@ -13,7 +14,7 @@ pub fn Earlier.is_refuted_by(self, own: [Trial]) -> Bool {
   )
 }
 
-// Leaves out each failure that was chance, since the same set started later, so that those of
+// Leaves out the failures of a set that started in the end, so that the chance failures of
 // different days don't add up. Of a set's reused starts it keeps one, so that they don't pile up.
 pub fn worth_noting(history: [Trial]) -> List<Trial> {
   claim every trial in result { history.has(trial) }
@@ -23,8 +24,6 @@ pub fn worth_noting(history: [Trial]) -> List<Trial> {
       return not trial.is_reused() or cited_start(history, trial) == trial
     }
 
-    not history.any(
-      later => later.has_started() and trial.is_before(later) and later.addons == trial.addons
-    )
+    history.last_where(other => other.addons == trial.addons)?.has_started() == false
   })
 }

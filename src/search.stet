@@ -87,8 +87,9 @@ spec fn has_started_bare(history: [Trial]) -> Bool {
 }
 
 // `ranked` has every installed add-on, with the user's favorite first. `history` has any trials
-// that are reused, and then this run's.
-pub fn next_step(ranked: [Text], history: [Trial]) -> Step {
+// that are reused, and then this run's. `changed` has the add-ons that are new or have changed
+// since the run that's built on.
+pub fn next_step(ranked: [Text], history: [Trial], changed: Addons) -> Step {
   // The set that the user is left with started, in the latest trial, which was in this run.
   claim if result is :finish(plan) {
     history.last() == plan.launch and plan.launch.outcome is :started and plan.launch.run is none
@@ -120,7 +121,7 @@ pub fn next_step(ranked: [Text], history: [Trial]) -> Step {
     return :blame_none(bare)
   }
 
-  :finish(make_plan(ranked, history) catch untried { return :run_trial(untried.addons) })
+  :finish(make_plan(ranked, history, changed) catch untried { return :run_trial(untried.addons) })
 }
 
 // The user is never denied a better set that would have worked, even if the trial `fluke` failed by
@@ -129,6 +130,7 @@ pub fn next_step(ranked: [Text], history: [Trial]) -> Step {
 pub proof fn no_better_set_is_missed(
   ranked: [Text],
   history: [Trial],
+  changed: Addons,
   fluke: Trial,
   rival: Addons,
   at: Size,
@@ -140,14 +142,27 @@ pub proof fn no_better_set_is_missed(
   }
 
   require at < ranked.size and rival.has(ranked[at])
-  claim if next_step(ranked, history) returns :finish(plan)
+  claim if next_step(ranked, history, changed) returns :finish(plan)
       and not plan.launch.addons.has(ranked[at]) {
     any better in ranked[..at] { plan.launch.addons.has(better) and not rival.has(better) }
   }
 }
 
-fn make_plan(ranked: [Text], history: [Trial]) -> Plan {
-  proved require every trial in history { trial.addons.size > 0 or trial.outcome is :started }
+// A plan, except that the kept add-ons may have started in any trial, even a reused one.
+data Finding { best: Trial, omissions: List<Omission> }
+
+spec fn is_sound(found: Finding, ranked: [Text], history: [Trial]) -> Bool {
+  is_justified(found.omissions, found.best.addons, ranked, history)
+    and yields_only_to_better(found.best.addons, ranked, Set(), history)
+    and (found.omissions.size == 0 or has_started_bare(history))
+}
+
+spec fn never_failed_bare(history: [Trial]) -> Bool {
+  every trial in history { trial.addons.size > 0 or trial.outcome is :started }
+}
+
+fn make_plan(ranked: [Text], history: [Trial], changed: Addons) -> Plan {
+  proved require never_failed_bare(history)
   claim if succeeds {
     history.last() == result.launch
       and result.launch.outcome is :started
@@ -166,10 +181,21 @@ fn make_plan(ranked: [Text], history: [Trial]) -> Plan {
 
   if casts_doubt_on_program(history) { fail Untried { addons: Set() } }
 
-  everything = trial_of(history, Set.of(ranked))
-  if everything.has_started() {
-    return Plan { launch: running(history, everything), omissions: [] }
+  // If the reused trials are a whole fresh search, its finding stands.
+  found = search_afresh(ranked, history) catch untried {
+    if changed.is_empty() and not history.any(trial => trial.is_reused()) { fail untried }
+    build_on_earlier(ranked, history, changed)
   }
+
+  Plan { launch: running(history, found.best), omissions: found.omissions }
+}
+
+fn search_afresh(ranked: [Text], history: [Trial]) -> Finding {
+  proved require never_failed_bare(history)
+  claim if succeeds { is_sound(result, ranked, history) }
+
+  everything = trial_of(history, Set.of(ranked))
+  if everything.has_started() { return Finding { best: everything, omissions: [] } }
 
   bare = trial_of(history, Set())
 
@@ -177,18 +203,123 @@ fn make_plan(ranked: [Text], history: [Trial]) -> Plan {
   // each other.
   confirm(history, everything)
 
-  // An add-on may have failed only because it needs another that was restored after it. So each one
-  // that's left out is tried again, until none of them can be added.
-  var best = restore(history, bare, ranked)
+  found = complete(history, restore(history, bare, ranked), ranked)
+  Finding { ..found, omissions: narrow_each(history, found.omissions, found.best.addons, ranked) }
+}
+
+// Nearly every trial of a fresh search has add-ons that played no part in it, so one update would
+// undo most of them. This search needs only the small trials that show each clash.
+fn build_on_earlier(ranked: [Text], history: [Trial], changed: Addons) -> Finding {
+  proved require never_failed_bare(history)
+  claim if succeeds { is_sound(result, ranked, history) }
+
+  hopeful = trial_of(history, avoid_known_clashes(history, ranked))
+  if not hopeful.has_started() {
+    confirm(history, hopeful)
+    fail Untried { addons: next_probe(history, hopeful.addons, changed, ranked) }
+  }
+
+  found = complete(history, hopeful, ranked)
+  if not found.omissions.is_empty() { _ = trial_of(history, Set()) }
+
+  kept = found.best.addons
+  omissions = found.omissions.map(omission => with_known_clash(history, omission, kept, ranked))
+  Finding { best: found.best, omissions: narrow_each(history, omissions, kept, ranked) }
+}
+
+// Takes each add-on in turn, unless it's known to clash with those that were taken before it.
+fn avoid_known_clashes(history: [Trial], ranked: [Text]) -> Addons {
+  claim yields_only_to_better(result, ranked, Set(), history)
+
+  var taken = Addons()
+  for at, addon in ranked {
+    invariant yields_only_to_better(taken, ranked[..at], Set(), history)
+    invariant every other in taken { ranked[..at].has(other) }
+
+    if known_clashes(history, addon, taken).is_empty() { taken.add(addon) }
+  }
+
+  taken
+}
+
+// Returns each case in which some of `others` started, and failed twice with `addon`.
+fn known_clashes(history: [Trial], addon: Text, others: Addons) -> List<Clash> {
+  claim every clash in result {
+    shows_clash(clash, addon, others, history) and is_second_failure(clash.failure, history)
+  }
+
+  var clashes = List<Clash>()
+  for failure in history {
+    if failure.has_started() or not failure.addons.has(addon) { continue }
+    if failure.addons.size > others.size + 1 { continue }  // This only saves time.
+    if not failure.addons.all(other => other == addon or others.has(other)) { continue }
+    if earlier_failure(history, failure) is none { continue }
+    control = trial_of(history, failure.addons.difference(Set.of([addon]))) catch _ { continue }
+    if control.has_started() { clashes.push(Clash { control, failure }) }
+  }
+
+  clashes
+}
+
+// If an omitted add-on is known to clash with ones that the user likes better, that needn't be
+// narrowed down again. As in a fresh search, the clash that's named is with the best of them.
+fn with_known_clash(
+  history: [Trial],
+  omission: Omission,
+  kept: Addons,
+  ranked: [Text],
+) -> Omission {
+  proved require is_evidence(omission, kept, history)
+  claim result.addon == omission.addon and is_evidence(result, kept, history)
+
+  worse = ranked[(ranked.find(omission.addon) else panic("only ranked add-ons are omitted"))..]
+  clashes = known_clashes(history, omission.addon, kept)
+    .filter(clash => not worse.any(other => clash.control.addons.has(other)))
+  best = clashes.min_by(clash => ranked.map(other => clash.control.addons.has(other)).reversed())
+  Omission { ..omission, clash: best else omission.clash }
+}
+
+// Returns the set to try next, to find a clash in `failing` that isn't known yet. It looks among
+// the changed add-ons if they fail by themselves, and halves its way to the first one that can't
+// join those before it. Once that has failed twice, `known_clashes` has it.
+fn next_probe(history: [Trial], failing: Addons, changed: Addons, ranked: [Text]) -> Addons {
+  suspects = failing.intersection(changed)
+  is_among_them = not trial_of(history, suspects).has_started()
+  group =
+    ranked.filter(addon => if is_among_them { suspects.has(addon) } else { failing.has(addon) })
+
+  // The first `low` of the group start, and the first `high` fail.
+  _ = trial_of(history, Set())
+  var low = 0, high = group.size
+  while high - low > 1 {
+    middle = (low + high) / 2
+    if trial_of(history, Set.of(group[..middle])).has_started() {
+      low = middle
+    } else {
+      high = middle
+    }
+  }
+
+  Set.of(group[..high])
+}
+
+// An add-on may have failed only because it needs another that was restored after it. So each one
+// that's left out is tried again, until none of them can be added.
+fn complete(history: [Trial], working: Trial, ranked: [Text]) -> Finding {
+  proved require history.has(working) and working.outcome is :started
+  proved require yields_only_to_better(working.addons, ranked, Set(), history)
+  claim if succeeds {
+    is_justified(result.omissions, result.best.addons, ranked, history)
+      and yields_only_to_better(result.best.addons, ranked, Set(), history)
+  }
+
+  var best = working
   loop {
     invariant yields_only_to_better(best.addons, ranked, Set(), history)
 
     match retry_each(history, best, ranked) {
       :restored(larger) => best = larger
-      :all_rejected(rejected) => {
-        omissions = narrow_each(history, rejected, best.addons, ranked)
-        return Plan { launch: running(history, best), omissions }
-      }
+      :all_rejected(omissions) => return Finding { best, omissions }
     }
   }
 }

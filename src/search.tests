@@ -29,7 +29,7 @@ fn search(ranked: [Text], program: Program, given: Earlier = Earlier {}) -> Sear
   var history = List<Trial>(), earlier = given
   loop {
     known = earlier.trials + history
-    match next_step(ranked, known) {
+    match next_step(ranked, known, earlier.changed) {
       :run_trial(addons) => {
         number = history.size + 1
         history.push(Trial { number, addons, outcome: program.outcome(number, addons) })
@@ -228,9 +228,12 @@ test "a pair that clashes among forty takes few trials" {
 
 fn in_run(run: Int, trial: Trial) -> Trial { Trial { ..trial, run: trial.run else run } }
 
-// What the next run has from this search, which was the run with this number.
-fn Search.passed_on(self, run: Int) -> Earlier {
-  Earlier { trials: @noted.map(trial => in_run(run, trial)) }
+// What the next run has from this search, which was the run with this number, once the
+// add-ons in `touched` have been added, updated or removed.
+fn Search.passed_on(self, run: Int, touched: [Text] = []) -> Earlier {
+  changed = Set.of(touched)
+  holding = @noted.filter(trial => not trial.addons.has_any(changed))
+  Earlier { trials: holding.map(trial => in_run(run, trial)), changed }
 }
 
 // The trials behind the omissions, as the next run would name them.
@@ -278,4 +281,147 @@ test "if a set that had started fails twice, the search begins afresh" {
   expect found.tried()[..3] == ["abd", "", "abd"] and found.tried()[3] == "abcd"
   expect found.tried().count(addons => addons == "abd") == 2 and found.tried().last() == "bcd"
   expect found.noted.all(trial => not trial.is_reused())
+}
+
+test "a healthy update costs two starts for each omission, and a new broken add-on is tried alone" {
+  first = search(abcd, Program { clashes: [["c"]] })
+  expect search(abcd, Program { clashes: [["c"]] }, first.passed_on(1, ["a"])).tried()
+    == ["abd", "abcd", "", "abcd", "abd"]
+  expect search(abcd, Program { clashes: [["a"], ["c"]] }, first.passed_on(1, ["a"])).tried()
+    == ["abd", "", "abd", "a", "a", "bd", "bcd", "bcd", "bd"]
+}
+
+test "one update among forty takes at most six starts, plus two for each omission" {
+  broken: List<List<Text>> = [["3"], ["17"], ["39"], ["5", "20", "30"]]
+  before = broken.first_items(each(0, 4))
+  first = search(numbered(40), Program { clashes: before })
+  updated = "{each(0, 3, 18, 38, 39)}"
+  var clashes = before.filter(clash => not clash.has(updated))
+  if each(false, true) { clashes.push([updated]) }
+  found = search(numbered(40), Program { clashes }, first.passed_on(1, [updated]))
+  expect found.plan?.omissions.size == clashes.size and found.history.size <= 6 + 2 * clashes.size
+}
+
+test "an add-on comes back once one that it needs is installed" {
+  program = Program { needs: [("a", "d")] }
+  earlier = search(["a", "b", "c"], program).passed_on(1, ["d"])
+  expect search(abcd, program, earlier).plan?.omissions == []
+}
+
+// What the user may do between two runs. The first three install a new version of an add-on.
+type Change = healthy(Pick) | broken(Pick) | clashing(Pick, Picks) | remove(Pick) | prefer(Pick)
+type Day = List<Change> where it.size <= 3
+type Days = List<Day> where it.size <= 6
+
+data Desk { ranked: List<Text>, program: Program }
+
+// Returns the add-on that was added, updated or removed.
+fn Desk.apply(edit self, change: Change) -> Text? {
+  name = match change {
+    :healthy(pick) | :broken(pick) | :clashing(pick, _) | :remove(pick) | :prefer(pick) => "{pick}"
+  }
+
+  if change is :prefer(_) {
+    @ranked.sort_by(addon => addon != name)
+    return none
+  }
+
+  @program.clashes.retain(clash => not clash.has(name))
+  @ranked.push_unique(name)
+  match change {
+    :broken(_) => @program.clashes.push([name])
+    :clashing(_, picks) => @program.clashes.push(picks.map(pick => "{pick}") + [name])
+    :remove(_) => @ranked.retain(addon => addon != name)
+    :healthy(_) | :prefer(_) => {}
+  }
+
+  name
+}
+
+fn Desk.is_in_clash(self, addon: Text) -> Bool {
+  @program.clashes.any(clash => clash.has(addon) and Set.of(clash).size > 1)
+}
+
+test "whatever changes from day to day, the set is a fresh search's, and takes few starts" (
+  clashes: Clashes,
+  days: Days,
+) {
+  var desk = Desk { ranked: numbered(7), program: program_with(clashes) }
+  var latest = search(desk.ranked, desk.program)
+  for at, day in days {
+    before = copy desk
+    touched = day.filter_map(change => desk.apply(change))
+    latest = search(desk.ranked, desk.program, latest.passed_on(at + 1, touched))
+    plan = latest.plan else panic("the empty set starts")
+    expect plan.launch.addons == search(desk.ranked, desk.program).plan?.launch.addons
+    for omission in plan.omissions {
+      expect desk.program.clashes.any(clash => Set.of(clash) == omission.clash.failure.addons)
+    }
+
+    if plan.omissions.is_empty() { expect latest.history.size == 1 }
+    if not day.any(change => change is :prefer(_))
+        and not touched.any(addon => before.is_in_clash(addon) or desk.is_in_clash(addon))
+        and (touched.size == 1 or desk.program.accepts(Set.of(touched))) {
+      expect latest.history.size <= 6 + 2 * plan.omissions.size
+    }
+
+    again = search(desk.ranked, desk.program, latest.passed_on(at + 2))
+    expect again.history.size == 1 and again.cited(at + 3) == latest.cited(at + 2)
+  }
+}
+
+test "one chance failure, in either run, doesn't change the set" (
+  clashes: Clashes,
+  day: Day,
+  glitch: Glitch,
+) {
+  var desk = Desk { ranked: numbered(7), program: program_with(clashes) }
+  steady = search(desk.ranked, desk.program)
+  unlucky = search(desk.ranked, Program { ..desk.program, glitches: [glitch] })
+  touched = day.filter_map(change => desk.apply(change))
+  best = search(desk.ranked, desk.program).plan?.launch.addons
+  expect search(desk.ranked, desk.program, unlucky.passed_on(1, touched)).plan?.launch.addons
+    == best
+
+  earlier = steady.passed_on(1, touched)
+  for trial in search(desk.ranked, desk.program, earlier).history {
+    if trial.addons.is_empty() { continue }
+    erratic = Program { ..desk.program, glitches: [trial.number] }
+    expect search(desk.ranked, erratic, earlier).plan?.launch.addons == best
+  }
+}
+
+test "a search ends, with evidence, even if it reuses trials of quite another program, or a few" (
+  before: (Clashes, Needs, Glitches),
+  now: (Clashes, Needs, Glitches),
+  lost: List<Glitch>,
+  touched: List<Pick>,
+) {
+  var earlier = search(numbered(8), program_with(before.0, before.1, before.2))
+    .passed_on(1, touched.first_items(2).map(pick => "{pick}"))
+  earlier.trials.retain(trial => not lost.any(number => number == trial.number))
+  found = search(numbered(8), program_with(now.0, now.1, now.2), earlier)
+
+  if found.history.find_where(trial => not trial.has_started()) is some(first) {
+    expect found.history[first].addons.is_empty() or found.history[first + 1].addons.is_empty()
+  }
+
+  for at, trial in found.history {
+    own = found.history[..at]
+    known = if earlier.is_refuted_by(own) { copy own } else { earlier.trials + own }
+    expect known.count(other => other.addons == trial.addons and not other.has_started()) < 2
+  }
+
+  kept = (found.plan else return).launch.addons
+  failed = found.noted.filter(trial => not trial.has_started()).map(trial => trial.addons)
+  for addon in numbered(8) {
+    expect kept.has(addon) or failed.count(addons => addons == plus(kept, addon)) == 2
+  }
+}
+
+test "a set that failed, started and failed again is passed on with both failures" {
+  first = search(["a", "b"], Program { clashes: [["b"]], glitches: [4, 8] })
+  expect first.tried()[3..8] == ["a", "a", "b", "b", "a"]
+  found = search(["a", "b"], Program { clashes: [["b"]] }, first.passed_on(1))
+  expect found.tried() == [""] and found.cited(2) == first.cited(1)
 }

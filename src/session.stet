@@ -27,14 +27,14 @@ pub fn run(job: Job, take stage: Stage, take records: Records) -> Conclusion {
   }
 
   // The search is told of every trial that has run, and of no other.
-  claim before search.next_step(_, history) {
+  claim before search.next_step(_, history, _) {
     history.size == attempts.run.calls.size and every trial in history {
       any attempts.run returned attempt { attempt.trial == trial }
     }
   }
 
   // It's also told of every add-on that can be tried, in the user's order.
-  claim before search.next_step(ranked, _) {
+  claim before search.next_step(ranked, _, _) {
     ranked == job.ranked.filter(addon => not stage.absent.has(addon))
   }
 
@@ -85,7 +85,7 @@ fn Session.search_and_follow(edit self) -> Conclusion {
       any attempts.run returned attempt { attempt.trial == trial }
     }
 
-    match search.next_step(candidates, @history) {
+    match search.next_step(candidates, @history, Set()) {
       :run_trial(addons) => @run_trial(addons)
       :blame_none(bare) => {
         @publish(report.explain_bare_failure(bare, @history))
