@@ -1,4 +1,5 @@
 // Tells whether a file or a folder has changed, without reading its contents.
+import bytes { Bytes }
 import file_details
 import file_trees
 import io
@@ -20,6 +21,13 @@ pub data Mark {
   changed: FileTime,
 }
 
+pub Mark is Bytes
+
+pub fn mark(path: [u8], found: Metadata) -> Mark {
+  Metadata { inode, size, mode, modified, changed, .. } = found
+  Mark { path, inode, size, mode, modified, changed }
+}
+
 // Fails with `denied` if there's a folder that can't be looked into.
 pub fn of(path: Path) -> Fingerprint {
   var marks = Fingerprint()
@@ -28,14 +36,42 @@ pub fn of(path: Path) -> Fingerprint {
   file_trees.walk_file_or_folder(path, entry => {
     if entry.event is :failed(reason) { fail file_trees.error_at(entry, reason) }
     if entry.event is :found(_) and file_trees.metadata_of(entry) is some(found) {
-      Metadata { inode, size, mode, modified, changed, .. } = found
-      marks.push(Mark { path: entry.relative_path, inode, size, mode, modified, changed })
+      marks.push(mark(entry.relative_path, found))
     }
 
     :enter
   })
 
   marks
+}
+
+// Like `of`, but leaves out the paths in `skipped`, which are written like a/b, and what's in a
+// folder that this user can't enter. It does fail for one that can be entered but not listed.
+pub fn of_reachable(path: Path, skipped: [Text]) -> Fingerprint {
+  var marks = Fingerprint()
+  file_trees.walk_file_or_folder(path, entry => {
+    below = system.decode_file_name(entry.relative_path)
+    if skipped.has(below) { return :skip }
+    if entry.event is :failed(reason)
+        and not (reason is :denied and path.inside(below) is some(folder) and is_closed(folder)) {
+      fail file_trees.error_at(entry, reason)
+    }
+
+    if entry.event is :found(_) {
+      found = file_trees.metadata_of(entry) catch io.Error { reason: :denied, .. } { none }
+      if found is some(details) { marks.push(mark(entry.relative_path, details)) }
+    }
+
+    :enter
+  })
+
+  marks
+}
+
+// No name can be looked up in a folder that can't be entered, whether it's there or not.
+fn is_closed(folder: Path) -> Bool {
+  _ = io.stat_no_follow("{folder}/any") catch io.Error { reason: :denied, .. } { return true }
+  false
 }
 
 // Longer than a tick of any disk's clock. The slowest count in steps of 2 seconds.

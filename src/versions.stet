@@ -1,0 +1,123 @@
+// Tells which version of the program and of each add-on a run found, for a later run to compare.
+import bytes
+import file_details
+import io
+import sha256
+import system { Stat, any_path }
+import ./fingerprints { Fingerprint }
+import ./routes
+import ./staging { max_surveyed_folders }
+
+// The digest of a fingerprint.
+pub type Version = [u8; 32]
+
+// `program` also covers the watched paths. What can't be vouched for has no version, and so counts
+// as changed.
+pub data Versions { program: List<Version>?, addons: Map<Text, Version> }
+
+pub fn Versions.has_same_program(self, other: Versions) -> Bool {
+  @program is not none and @program == other.program
+}
+
+pub fn Versions.has_same_addon(self, other: Versions, name: Text) -> Bool {
+  @addons.has(name) and @addons.get(name) == other.addons.get(name)
+}
+
+// Where everything is. `program` is none if its file couldn't be found.
+pub data Sources {
+  program: Path?,
+  watched: List<Path>,
+  installed: Path,
+  addons: List<Text>,
+  records: Path,
+}
+
+// Holds the versions that a run began with, for as long as its trials can be said to have had them.
+pub type Tracker { program: List<Tracked>?, addons: Map<Text, Tracked> }
+
+// `skipped` has the real paths of folders that don't count as part of it.
+data Tracked { path: Path, skipped: List<Text>, target: Stat, version: Version }
+
+// This has to come before the add-ons are copied. Any later update then shows in the next run.
+pub fn Tracker.new(sources: Sources, workspace: Path) -> Tracker {
+  real_records = io.real_path(sources.records)
+  bounds = routes.Bounds {
+    installed: io.real_path(sources.installed),
+    workspace: io.real_path(workspace),
+    max_folders: max_surveyed_folders,
+  }
+
+  var addons = Map<Text, Tracked>()
+  for name in sources.addons {
+    path: Path = "{sources.installed}/{name}"
+    if leads_too_far(path.any_links(), bounds) { continue }
+    addons[name] = track(path.any_links(), [real_records]) else continue
+  }
+
+  program = track_program(sources, [bounds.installed, real_records])
+  fingerprints.wait_for_tick("{workspace}/clock")
+  Tracker { program, addons }
+}
+
+fn track_program(sources: Sources, skipped: [Text]) -> List<Tracked>? {
+  var parts: List<Tracked> = [try track(try sources.program, [])]
+  for path in sources.watched { parts.push(try track(path, skipped)) }
+  parts
+}
+
+// No trial gets an add-on that's a link to a folder such as /, so that needn't be looked through.
+fn leads_too_far(addon: Path, bounds: routes.Bounds) -> Bool {
+  real = io.real_path(addon) catch _ { return false }
+  routes.part_below(bounds.installed, real) is not none
+    and routes.folders_leading_back(real, bounds) is none
+}
+
+pub fn Tracker.versions(self) -> Versions {
+  Versions {
+    program: @program.map(parts => parts.map(part => part.version)),
+    addons: Map.of_pairs(@addons.map((name, addon) => (copy name, addon.version))),
+  }
+}
+
+// A change inside a file or a folder can't be undone unseen. But a path can be made to lead to
+// another version and back again, as by a link above it. So this quick check follows each trial.
+pub fn Tracker.drop_swapped(edit self) {
+  @retain(tracked => {
+    now = io.stat(tracked.path) catch _ { none }
+    now?.is_same_file(tracked.target) == true
+  })
+}
+
+// Looks through everything again.
+pub fn Tracker.drop_changed(edit self) {
+  @retain(tracked => track(tracked.path, tracked.skipped)?.version == tracked.version)
+}
+
+fn Tracker.retain(edit self, is_same: fn(Tracked) -> Bool) {
+  if @program is some(parts) and not parts.all(is_same) { @program = none }
+  @addons.retain((_, addon) => is_same(addon))
+}
+
+// Returns none if it can't be looked through, for whatever reason. That only costs a later run some
+// trials, so it mustn't stop this one.
+fn track(path: Path, skipped: [Text]) -> Tracked? {
+  {
+    target = try io.stat(path)
+    own = try file_details.metadata(path, follow: false)
+    var marks = marks_below(io.real_path(path), skipped)
+    if own.kind is :link { marks.push(fingerprints.mark([], own)) }
+    some(Tracked { path, skipped, target, version: sha256.sha256(bytes.encode(marks)) })
+  } catch _ {
+    none
+  }
+}
+
+fn marks_below(real: Str, skipped: [Text]) -> Fingerprint {
+  if skipped.any(folder => routes.part_below(real, folder) is not none) { return [] }
+  fingerprints.of_reachable(
+    any_path(real),
+    skipped.filter_map(
+      folder => routes.part_below(folder, real).map(rest => copy rest.trim_prefix("/"))
+    ),
+  )
+}
