@@ -48,8 +48,12 @@ pub fn of(path: Path) -> Fingerprint {
 // Like `of`, but leaves out the paths in `skipped`, which are written like a/b, and what's in a
 // folder that this user can't enter. It does fail for one that can be entered but not listed.
 pub fn of_reachable(path: Path, skipped: [Text]) -> Fingerprint {
+  // The limits would count `walk_file_or_folder` as a write.
+  top = file_details.metadata(path, follow: false) else fail io.error(path, :missing)
+  if top.kind is not :folder { return [mark([], top)] }
+
   var marks = Fingerprint()
-  file_trees.walk_file_or_folder(path, entry => {
+  file_trees.walk(path, entry => {
     below = system.decode_file_name(entry.relative_path)
     if skipped.has(below) { return :skip }
     if entry.event is :failed(reason)

@@ -9,6 +9,7 @@ import system
 import tasks
 import ./attempts { Job }
 import ./favorites
+import ./notes { Setup }
 import ./program { Invocation }
 import ./records { Records }
 import ./report
@@ -16,17 +17,19 @@ import ./routes
 import ./session
 import ./staging { Stage }
 import ./startup { Criteria }
+import ./versions { Sources, Tracker }
 
 // Starts PROGRAM with as many of its add-ons as work, and explains each one that's left out.
 // Write {addons} in an ARGUMENT where PROGRAM takes its add-on folder, or use --env.
 data Options {
-  addons: cli.File,      // the installed add-on folder, which is only read
-  ready: ReadyMessage,   // what the program prints once it has started
-  settle: Wait = 3s,     // how long the program then has to stay alive and silent
-  timeout: Wait = 60s,   // how long it may take to get ready and fall silent
-  env: cli.Setting?,     // a variable that tells the program where its add-ons are
-  favorites: cli.File?,  // a list of add-ons, one to a line, with the most wanted first
-  records: cli.File?,    // where to keep the records, in place of ~/.local/state/safe-mode
+  addons: cli.File,       // the installed add-on folder, which is only read
+  ready: ReadyMessage,    // what the program prints once it has started
+  settle: Wait = 3s,      // how long the program then has to stay alive and silent
+  timeout: Wait = 60s,    // how long it may take to get ready and fall silent
+  env: cli.Setting?,      // a variable that tells the program where its add-ons are
+  favorites: cli.File?,   // a list of add-ons, one to a line, with the most wanted first
+  records: cli.File?,     // where to keep the records, in place of ~/.local/state/safe-mode
+  watch: List<cli.File>,  // a file or folder that counts as part of the program, for --reuse
   program: cli.Setting,
   arguments: cli.Rest,
 }
@@ -37,6 +40,7 @@ Options is cli.Cli {
   env as "--env NAME"
   favorites as "--favorites FILE"
   records as "--records FOLDER"
+  watch as "--watch PATH"
   program as "PROGRAM"
   arguments as "ARGUMENT"
 }
@@ -106,21 +110,47 @@ fn overlaps(records_top: Path, installed: Path) -> Bool {
   io.is_within(records_top, real) or io.is_within(real, records_top)
 }
 
-// A working folder that has been removed, or that this user can't reach, is somewhere else.
+// Returns none if the folder has been removed, or this user can't reach it.
+fn working_folder() -> Text? {
+  some(io.real_path(".")) catch io.Error { reason: :missing | :denied, .. } { none }
+}
+
 fn is_working_in(installed: Path) -> Bool {
-  here = io.real_path(".") catch io.Error { reason: :missing | :denied, .. } { return false }
-  routes.part_below(here, io.real_path(installed)) is not none
+  routes.part_below(working_folder() else return false, io.real_path(installed)) is not none
+}
+
+// Returns each watched path once, in an order that doesn't depend on the command line's.
+fn watched_paths(options: Options) -> List<cli.File> {
+  var watched = options.watch.sorted_by(file => file.text())
+  watched.dedup_by(file => copy file.text())
+  for file in watched {
+    if io.stat(file.path()) is none { fail io.error(file.path(), :missing) }
+  }
+
+  watched
+}
+
+fn setup_of(options: Options, job: Job, watched: [cli.File]) -> Setup {
+  Setup {
+    installed: io.real_path(options.addons.path()),
+    working_folder: working_folder(),
+    program: options.program.text(),
+    arguments: job.invocation.arguments,
+    variable: options.env?.text(),
+    criteria: job.criteria,
+    watched: watched.map(file => copy file.text()),
+  }
 }
 
 fn run(options: Options) -> session.Conclusion {
   // A start is judged by what the user asked for.
-  claim before session.run(job, _, _) {
+  claim before session.run(job, _, _, _, _) {
     job.criteria.ready == options.ready
       and job.criteria.settle == options.settle
       and job.criteria.timeout == options.timeout
   }
 
-  claim before session.run(job, _, _) {
+  claim before session.run(job, _, _, _, _) {
     last ranked_addons returned ranked and job.ranked == ranked
   }
 
@@ -133,6 +163,7 @@ fn run(options: Options) -> session.Conclusion {
 
   // Copying the add-ons can take a while, so a mistyped program is reported first.
   program.check_exists(job.invocation)
+  watched = watched_paths(options)
 
   // Everything that the launcher writes is in this folder.
   top = records_folder(options)
@@ -148,10 +179,21 @@ fn run(options: Options) -> session.Conclusion {
     }
   }
 
+  setup = setup_of(options, job, watched)
+  sources = Sources {
+    program: program.file_of(job.invocation),
+    watched: watched.map(file => file.path()),
+    installed,
+    addons: job.ranked,
+    records: top,
+  }
+
   records.with_workspace(top, workspace => {
     io.print_error("Making a temporary copy of the add-ons.")
+    var tracker = Tracker.new(sources, workspace)
     stage = Stage.new(installed, workspace, top, job.ranked)
-    session.run(job, stage, Records.create(top, options.records?.text()))
+    tracker.drop_swapped()
+    session.run(job, stage, Records.create(top, options.records?.text()), setup, tracker)
   })
 }
 

@@ -201,3 +201,34 @@ test "no program is started in the installed folder, however that's named" {
     expect Exec.calls == [] and result.exit_code == 2
   })
 }
+
+// The paths of all the notes in the records.
+fn noted() -> List<Text> {
+  var paths = List<Text>()
+  scenarios.main_host().edit_disk(disk => { paths = disk.files.keys() })
+  paths.filter(path => path.contains("/notes-")).sorted()
+}
+
+test "only a run that finds a working set leaves notes" {
+  with_tool([crashes(), crashes(), works(), works(), works(code: 7)], () => {
+    expect run_command(launch).exit_code == 1
+
+    process = start_command(launch)
+    _ = tasks.sleep(2s)
+    process.signal(:term)
+    expect process.wait_for_exit(1m) == 143
+
+    scenarios.main_host().edit_disk(disk => { disk.denied = ["records/run-3/report.txt"] })
+    expect run_command(launch).exit_code == 2 and noted() == []
+
+    expect run_command(launch).exit_code == 3
+    expect noted() is [path] and path.contains("records/run-4/")
+  })
+}
+
+test "a watched path that's missing is named and refused" {
+  with_tool([works()], () => {
+    expect run_command("--watch addons --watch nowhere {launch}")
+      == refusal("nowhere: no such file or folder")
+  })
+}

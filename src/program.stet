@@ -44,6 +44,9 @@ pub fn check_exists(invocation: Invocation) {
   }
 }
 
+// The file that `start` would run.
+pub fn file_of(invocation: Invocation) -> Path? { exec.which(invocation.program) }
+
 pub fn start(invocation: Invocation, addon_folder: Str) -> Running {
   var modes = exec.TerminalModes {}
   modes.set([:opost], false)  // This keeps "\n" from becoming "\r\n".

@@ -2,6 +2,7 @@
 //
 //     run-N/trial-M.txt     a trial's add-ons, outcome and output
 //     run-N/report.txt      what that run concluded
+//     run-N/notes-X         what a later run can reuse, if its options have the digest X
 //     temporary-addons/     a workspace for each run that's going on
 import file_changes
 import file_details
@@ -41,6 +42,8 @@ pub fn Records.save_trial(self, trial: Trial, output: [u8]) {
 }
 
 pub fn Records.save_report(self, text: Str) { io.save("{@folder}/report.txt", text) }
+
+pub fn Records.save_notes(self, name: Str, notes: [u8]) { io.save("{@folder}/{name}", notes) }
 
 // Calls `work` with an empty folder, and removes that afterward. It isn't in /tmp, which may be
 // too small for the add-ons, or mounted so that their libraries can't be loaded.

@@ -2,12 +2,14 @@
 // left running, so the set that the user gets is the very one that was seen to start.
 import io
 import ./attempts { Attempt, Job }
+import ./notes { Setup }
 import ./program
 import ./records { Records }
 import ./report
 import ./search
 import ./staging { Stage }
 import ./trials { Addons, Ending, Trial }
+import ./versions { Tracker }
 
 // `ran` says how the program ended, some time after it had started.
 pub type Conclusion = fails_without_addons | ran(Ending)
@@ -16,11 +18,19 @@ type Session {
   job: Job,
   stage: Stage,
   records: Records,
+  setup: Setup,
+  tracker: Tracker,
   history: List<Trial> = [],
   latest: Attempt? = none,
 }
 
-pub fn run(job: Job, take stage: Stage, take records: Records) -> Conclusion {
+pub fn run(
+  job: Job,
+  take stage: Stage,
+  take records: Records,
+  setup: Setup,
+  take tracker: Tracker,
+) -> Conclusion {
   // The program that the user is left with is that of the plan's last trial.
   claim before Attempt.follow(followed) {
     last search.next_step returned :finish(plan) and followed.trial == plan.launch
@@ -48,6 +58,12 @@ pub fn run(job: Job, take stage: Stage, take records: Records) -> Conclusion {
       and (step is :blame_none(_)) == (result is :fails_without_addons)
   }
 
+  // A run notes its findings only if it has found a working set, and before it prints that.
+  claim before notes.save(_, _, _, _) { last search.next_step returned :finish(_) }
+  claim before Session.print(_, _) {
+    notes.save returned _ or last search.next_step returned :blame_none(_)
+  }
+
   // Each trial has the add-ons that the search asked for, and a record of its own.
   claim before attempts.run(_, number, addons, _, _) {
     last search.next_step returned :run_trial(asked)
@@ -63,7 +79,7 @@ pub fn run(job: Job, take stage: Stage, take records: Records) -> Conclusion {
   claim never uses program.start except [attempts.run]
   claim never uses Stage.prepare except [attempts.run]
 
-  var session = Session { job, stage, records }
+  var session = Session { job, stage, records, setup, tracker }
   conclusion = session.search_and_follow() catch e {
     session.stop_program()
     fail e
@@ -88,16 +104,19 @@ fn Session.search_and_follow(edit self) -> Conclusion {
     match search.next_step(candidates, @history, Set()) {
       :run_trial(addons) => @run_trial(addons)
       :blame_none(bare) => {
-        @publish(report.explain_bare_failure(bare, @history))
+        text = report.explain_bare_failure(bare, @history)
+        @records.save_report(text)
+        @print(text)
         return :fails_without_addons
       }
       :finish(plan) => {
-        @publish(
-          report.explain_plan(plan, @job.ranked.size, @history)
-            + report.explain_uncopied(@stage.uncopied)
-            + report.explain_withheld(@stage.withheld)
-            + report.warn_if_isolated(plan, @stage.lacks_neighbors)
-        )
+        text = report.explain_plan(plan, @job.ranked.size, @history)
+          + report.explain_uncopied(@stage.uncopied)
+          + report.explain_withheld(@stage.withheld)
+          + report.warn_if_isolated(plan, @stage.lacks_neighbors)
+        @records.save_report(text)
+        notes.save(@records, @setup, @tracker.versions(), @history)
+        @print(text)
 
         io.print_error("The program is running. What it saves in its add-on folder won't be kept.")
         edit latest = @latest else panic("a plan's launch is the latest trial")
@@ -118,14 +137,14 @@ fn Session.run_trial(edit self, addons: Addons) {
   io.print_error(report.summary(attempt.trial))
   @history.push(attempt.trial)
   @latest = attempt
+  @tracker.drop_swapped()
 }
 
 fn Session.stop_program(edit self) {
   if @latest.take() is some(attempt) { attempt.stop() }
 }
 
-fn Session.publish(self, text: Str) {
-  @records.save_report(text)
+fn Session.print(self, text: Str) {
   io.write_stdout("{text}\nThe records are in {@records.location}\n") catch e {
     // That's no reason to stop a program that has just started.
     Log.line("safe-mode: the report is in {@records.location}, but wasn't printed: {e}")
