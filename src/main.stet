@@ -13,6 +13,7 @@ import ./notes { Setup }
 import ./program { Invocation }
 import ./records { Records }
 import ./report
+import ./reuse { Earlier }
 import ./routes
 import ./session
 import ./staging { Stage }
@@ -29,6 +30,7 @@ data Options {
   env: cli.Setting?,      // a variable that tells the program where its add-ons are
   favorites: cli.File?,   // a list of add-ons, one to a line, with the most wanted first
   records: cli.File?,     // where to keep the records, in place of ~/.local/state/safe-mode
+  reuse: Bool,            // build on the trials of the latest run like this one
   watch: List<cli.File>,  // a file or folder that counts as part of the program, for --reuse
   program: cli.Setting,
   arguments: cli.Rest,
@@ -144,14 +146,24 @@ fn setup_of(options: Options, job: Job, watched: [cli.File]) -> Setup {
 
 fn run(options: Options) -> session.Conclusion {
   // A start is judged by what the user asked for.
-  claim before session.run(job, _, _, _, _) {
+  claim before session.run(job, _, _, _, _, _) {
     job.criteria.ready == options.ready
       and job.criteria.settle == options.settle
       and job.criteria.timeout == options.timeout
   }
 
-  claim before session.run(job, _, _, _, _) {
+  claim before session.run(job, _, _, _, _, _) {
     last ranked_addons returned ranked and job.ranked == ranked
+  }
+
+  // The versions are taken before anything is copied, and nothing is reused unless that's asked.
+  claim before Stage.new(_, _, _, _) { Tracker.new returned _ }
+  claim before session.run(_, _, _, _, _, given) {
+    if options.reuse {
+      last notes.recall returned found and given == found.earlier
+    } else {
+      given == Earlier {}
+    }
   }
 
   installed = options.addons.path()
@@ -193,7 +205,16 @@ fn run(options: Options) -> session.Conclusion {
     var tracker = Tracker.new(sources, workspace)
     stage = Stage.new(installed, workspace, top, job.ranked)
     tracker.drop_swapped()
-    session.run(job, stage, Records.create(top, options.records?.text()), setup, tracker)
+
+    var earlier = Earlier {}
+    if options.reuse {
+      tracker.drop_changed()  // An update may have come during the copying.
+      recalled = notes.recall(top, setup, tracker.versions(), stage.candidates(job.ranked))
+      io.print_error(recalled.news)
+      earlier = recalled.earlier
+    }
+
+    session.run(job, stage, Records.create(top, options.records?.text()), setup, tracker, earlier)
   })
 }
 

@@ -232,3 +232,78 @@ test "a watched path that's missing is named and refused" {
       == refusal("nowhere: no such file or folder")
   })
 }
+
+// Leaves fur out in run-1, and then has the program play these scripts.
+fn after_first_run(scripts: [Script], scene: fn()) {
+  first = [crashes(), works(), crashes(), works(), crashes(), crashes(), works()]
+  with_tool(first + scripts, () => {
+    write_file("/usr/bin/sculpt", "1.0")
+    scenarios.main_host().edit_disk(disk => {
+      with Fs, Disk, FileInfo, FileControl = edit disk {
+        file_details.chmod("/usr/bin/sculpt", 0o755)
+      }
+    })
+
+    expect run_command(launch).stdout.starts_with("Started with 1 of 2 add-ons (trial 7).")
+    scene()
+  })
+}
+
+test "if nothing has changed, --reuse starts the program once, and without it nothing is reused" {
+  after_first_run([works(), works(), works()], () => {
+    for run in 1..=2 {
+      result = run_command("--reuse {launch}")
+      expect result.stderr.contains("Building on run-{run},")
+      expect result.stdout.starts_with("Started with 1 of 2 add-ons (trial 1).")
+      expect result.stdout.contains("  Trial 6 of run-1, with only fur:")
+    }
+
+    expect run_command(launch).stdout.starts_with("Started with 2 of 2 add-ons (trial 1).")
+  })
+}
+
+test "a run with other options isn't built on" {
+  after_first_run([works()], () => {
+    result = run_command(
+      "--reuse " + each(
+        "--settle 4s {launch}",
+        "--timeout 9s {launch}",
+        "--env A {launch}",
+        "--watch addons {launch}",
+        "{launch} more",
+        launch.replace("Ready", "Read"),
+      )
+    )
+    expect result.stderr.contains("Nothing is reused, since no run with this program")
+    expect result.stdout.starts_with("Started with 2 of 2 add-ons (trial 1).")
+  })
+}
+
+test "nothing is reused if the program has changed or the notes are damaged" {
+  after_first_run([works()], () => {
+    (path, reason) = each(
+      (copy "/usr/bin/sculpt", "the program or a watched path isn't what run-1 had"),
+      (copy noted()[0], "the notes of run-1 are damaged"),
+    )
+
+    write_file(path, "2.0")
+    result = run_command("--reuse {launch}")
+    expect result.stderr.contains("Nothing is reused, since {reason}.")
+    expect result.stdout.starts_with("Started with 2 of 2 add-ons (trial 1).")
+  })
+}
+
+test "launchers that run at once each build on a finished run" {
+  after_first_run([works(), works(), works(), works()], () => {
+    delay = each(0s, 3s, 10s)
+    launchers = List.filled_by(3, _ => {
+      _ = tasks.sleep(delay)
+      start_command("--reuse {launch}")
+    })
+
+    for launcher in launchers { expect launcher.wait_for_exit(5m) == 0 }
+    expect run_command("--reuse {launch}").stderr.contains("Building on run-4,")
+    reports = [2, 3, 4, 5].map(run => read_file("records/run-{run}/report.txt"))
+    expect reports.all(text => text == reports[0] and text?.contains("6 of run-1") == true)
+  })
+}

@@ -3,7 +3,7 @@ import bytes { Bytes }
 import codec
 import sha256
 import ./records { Records }
-import ./reuse
+import ./reuse { Earlier }
 import ./startup { Criteria }
 import ./trials { Trial }
 import ./versions { Versions }
@@ -44,4 +44,43 @@ fn decode(file: [u8]) -> Notes? {
 pub fn save(records: Records, setup: Setup, versions: Versions, history: [Trial]) {
   notes = Notes { versions, trials: reuse.worth_noting(history) }
   records.save_notes(setup.file_name(), encode(notes))
+}
+
+// `news` tells the user which run is built on, or why none is.
+pub data Recalled { earlier: Earlier, news: Text }
+
+fn nothing(reason: Str) -> Recalled {
+  Recalled { earlier: Earlier {}, news: "Nothing is reused, since {reason}." }
+}
+
+// Finds what a run can reuse from the records in `top`.
+pub fn recall(top: Path, setup: Setup, now: Versions, candidates: [Text]) -> Recalled {
+  claim if succeeds {
+    every trial in result.earlier.trials {
+      last decode returned some(noted) and reuse.is_unchanged(trial.addons, noted.versions, now)
+    }
+  }
+
+  if setup.working_folder is none { return nothing("the working folder has no path") }
+  (run, file) = records.latest_notes(top, setup.file_name())
+    else return nothing("no run with this program, these options and these folders has left notes")
+  notes = decode(file else return nothing("the notes of run-{run} can't be read"))
+    else return nothing("the notes of run-{run} are damaged")
+
+  recorded = notes.trials
+    .map(trial => Trial { ..trial, run: trial.run else run })
+    .filter(trial => records.has_record(top, trial))
+  earlier = reuse.carry_over(recorded, notes.versions, now, candidates)
+  if earlier != Earlier {} {
+    count = earlier.trials.size.with_noun("trial", "trials")
+    Recalled { earlier, news: "Building on run-{run}, with {count} to reuse." }
+  } else if now.program is none {
+    nothing("the program or a watched path can't be checked for changes")
+  } else if not notes.versions.has_same_program(now) {
+    nothing("the program or a watched path isn't what run-{run} had")
+  } else {
+    nothing(
+      "each trial of run-{run} has lost its record, or had an add-on that has changed or gone"
+    )
+  }
 }

@@ -1,3 +1,8 @@
+import io
+import system { FakeDisk }
+
+with Fs, Disk, FileInfo, FileControl = FakeDisk.new()
+
 test "notes read back, unless a byte is changed or they're cut short" (notes: Notes, pick: Size) {
   var file = encode(notes)
   expect decode(file) == notes
@@ -6,4 +11,89 @@ test "notes read back, unless a byte is changed or they're cut short" (notes: No
   expect decode(file[..at]) is none
   file[at] ^= 1
   expect decode(file) is none
+}
+
+fn usual() -> Setup {
+  Setup {
+    installed: "/addons",
+    working_folder: "/here",
+    program: "sculpt",
+    arguments: [],
+    variable: "A",
+    criteria: Criteria { ready: "Ready", settle: 1s, timeout: 9s },
+    watched: [],
+  }
+}
+
+const abc: List<Text> = ["a", "b", "c"]
+
+fn after_updating(updated: [Text]) -> Versions {
+  Versions {
+    program: some([]),
+    addons: Map.of(abc, name => (copy name, version(updated.has(name)))),
+  }
+}
+
+fn version(is_updated: Bool) -> versions.Version {
+  if is_updated { [2; 32] } else { [1; 32] }
+}
+
+// Records and notes a run with a trial for each of these sets, whose add-ons are letters.
+fn note_run(sets: [Text], setup: Setup) {
+  run = Records.create("top")
+  var history = List<Trial>()
+  for at, letters in sets {
+    addons = Set.of(letters.char_list().map(letter => "{letter}"))
+    history.push(Trial { number: at + 1, addons, outcome: :started })
+    run.save_trial(history[at], "")
+  }
+
+  save(run, setup, after_updating([]), history)
+}
+
+fn recalled(updated: [Text] = [], candidates: [Text] = abc) -> Earlier {
+  recall("top", usual(), after_updating(updated), candidates).earlier
+}
+
+test "a trial is reused unless it had an add-on that has changed, gone or become unreadable" {
+  note_run(["abc", "", "a", "bc"], usual())
+  expect recalled().trials.map(trial => trial.number) == [1, 2, 3, 4]
+  expect recalled(["a"]).trials.map(trial => trial.number) == [2, 4]
+  expect recalled(["a"], abc + ["d"]).changed == Set.of(["a", "d"])
+  expect recalled([], ["a", "b"]).trials.map(trial => trial.number) == [2, 3]
+}
+
+test "a trial isn't reused if its record is gone, empty or another's" {
+  note_run(["abc", "", "a"], usual())
+  match each(0..3) {
+    0 => io.remove("top/run-1/trial-003.txt")
+    1 => io.save("top/run-1/trial-003.txt", "")
+    else => io.copy_file("top/run-1/trial-001.txt", "top/run-1/trial-003.txt")
+  }
+
+  expect recalled().trials.map(trial => trial.number) == [1, 2]
+}
+
+test "with no trial left, a run is only built on to know the one add-on that has changed" {
+  note_run(["abc"], usual())
+  expect recalled(["a"]) == Earlier { changed: Set.of(["a"]) }
+  expect recalled(["a", "b"]) == Earlier {} and recalled(["a"], ["a", "b"]) == Earlier {}
+}
+
+test "the run that's built on is the latest with notes and the same folders" {
+  for _ in 0..10 { note_run(["a"], usual()) }
+  _ = Records.create("top")
+  note_run(["a"], Setup { ..usual(), installed: "/others" })
+  note_run(["a"], Setup { ..usual(), working_folder: "/there" })
+  io.save("top/run-14", "")
+  expect recalled().trials.first()?.run == 10
+
+  io.save("top/run-10/{usual().file_name()}", "")
+  expect recalled() == Earlier {}
+}
+
+test "two working folders that have no path aren't taken for the same" {
+  setup = Setup { ..usual(), working_folder: none }
+  note_run(["a"], setup)
+  expect recall("top", setup, after_updating([]), abc).earlier == Earlier {}
 }

@@ -18,9 +18,7 @@ pub type Records { folder: Path, pub readonly location: Text }
 // `typed` is how the user wrote `top`, if they chose it.
 pub fn Records.create(top: Path, typed: Str? = none) -> Records {
   io.make_folders(top)
-  numbers =
-    io.list_names(top).filter_map(name => u32.of(try (try name.strip_prefix("run-")).to_int()))
-  var number = Int(numbers.max() else 0)
+  var number = Int(run_numbers(top).max() else 0)
   loop {
     number += 1
     folder: Path = "{top}/run-{number}"
@@ -32,18 +30,49 @@ pub fn Records.create(top: Path, typed: Str? = none) -> Records {
   }
 }
 
+fn run_numbers(top: Path) -> List<u32> {
+  io.list_names(top).filter_map(name => u32.of(try (try name.strip_prefix("run-")).to_int()))
+}
+
+fn record_name(trial: Trial) -> Text { "trial-{trial.number.zero_pad(3)}.txt" }
+
 pub fn Records.save_trial(self, trial: Trial, output: [u8]) {
   claim if succeeds {
     any io.save(_, saved, _) returned _ { saved == report.record_heading(trial).bytes + output }
   }
 
-  name = "trial-{trial.number.zero_pad(3)}.txt"
-  io.save("{@folder}/{name}", concat([report.record_heading(trial), output]))
+  io.save("{@folder}/{record_name(trial)}", concat([report.record_heading(trial), output]))
 }
 
 pub fn Records.save_report(self, text: Str) { io.save("{@folder}/report.txt", text) }
 
 pub fn Records.save_notes(self, name: Str, notes: [u8]) { io.save("{@folder}/{name}", notes) }
+
+// Returns the latest run that has notes of this name, and their bytes if they can be read.
+pub fn latest_notes(top: Path, name: Str) -> (Int, List<u8>?)? {
+  for run in reverse run_numbers(top).sorted() {
+    file = some(io.read("{top}/run-{run}/{name}")) catch e {
+      if e.reason is :missing | :not_folder { continue }
+      none
+    }
+
+    return (run, file)
+  }
+
+  none
+}
+
+// Whether a reused trial's record is still there, and is that trial's.
+pub fn has_record(top: Path, trial: Trial) -> Bool {
+  run = trial.run else panic("the trial is reused")
+  heading = report.record_heading(trial)
+  found = file_details.open_regular_file("{top}/run-{run}/{record_name(trial)}")
+      .read_exact(0, heading.size) catch _ {
+    none
+  }
+
+  found is some(start) and start == heading.bytes
+}
 
 // Calls `work` with an empty folder, and removes that afterward. It isn't in /tmp, which may be
 // too small for the add-ons, or mounted so that their libraries can't be loaded.

@@ -6,6 +6,7 @@ import ./notes { Setup }
 import ./program
 import ./records { Records }
 import ./report
+import ./reuse { Earlier }
 import ./search
 import ./staging { Stage }
 import ./trials { Addons, Ending, Trial }
@@ -20,7 +21,8 @@ type Session {
   records: Records,
   setup: Setup,
   tracker: Tracker,
-  history: List<Trial> = [],
+  earlier: Earlier,
+  history: List<Trial> = [],  // This has just this run's trials.
   latest: Attempt? = none,
 }
 
@@ -30,17 +32,19 @@ pub fn run(
   take records: Records,
   setup: Setup,
   take tracker: Tracker,
+  earlier: Earlier,
 ) -> Conclusion {
   // The program that the user is left with is that of the plan's last trial.
   claim before Attempt.follow(followed) {
     last search.next_step returned :finish(plan) and followed.trial == plan.launch
   }
 
-  // The search is told of every trial that has run, and of no other.
+  // The search is told of every trial that has run, and of no other, except that those which are
+  // reused come first until they're dropped.
   claim before search.next_step(_, history, _) {
-    history.size == attempts.run.calls.size and every trial in history {
-      any attempts.run returned attempt { attempt.trial == trial }
-    }
+    is_what_ran(history)
+      or (history.first_items(earlier.trials.size) == earlier.trials
+        and is_what_ran(history[earlier.trials.size..]))
   }
 
   // It's also told of every add-on that can be tried, in the user's order.
@@ -79,7 +83,7 @@ pub fn run(
   claim never uses program.start except [attempts.run]
   claim never uses Stage.prepare except [attempts.run]
 
-  var session = Session { job, stage, records, setup, tracker }
+  var session = Session { job, stage, records, setup, tracker, earlier }
   conclusion = session.search_and_follow() catch e {
     session.stop_program()
     fail e
@@ -89,19 +93,27 @@ pub fn run(
   conclusion
 }
 
+spec fn is_what_ran(history: [Trial]) -> Bool {
+  history.size == attempts.run.calls.size and every trial in history {
+    any attempts.run returned attempt { attempt.trial == trial }
+  }
+}
+
 fn Session.search_and_follow(edit self) -> Conclusion {
   proved require @history.is_empty() and @latest is none
 
-  candidates = @job.ranked.filter(addon => not @stage.absent.has(addon))
+  candidates = @stage.candidates(@job.ranked)
   loop {
     invariant @latest?.trial == @history.last()
+    invariant @earlier.trials.is_empty() or identical(@earlier, old @earlier)
     invariant @history.size == attempts.run.calls.size
     invariant Attempt.stop.calls.size == max(@history.size - 1, 0)
     invariant every trial in @history {
       any attempts.run returned attempt { attempt.trial == trial }
     }
 
-    match search.next_step(candidates, @history, Set()) {
+    known = copy @earlier.trials + copy @history
+    match search.next_step(candidates, known, @earlier.changed) {
       :run_trial(addons) => @run_trial(addons)
       :blame_none(bare) => {
         text = report.explain_bare_failure(bare, @history)
@@ -110,12 +122,13 @@ fn Session.search_and_follow(edit self) -> Conclusion {
         return :fails_without_addons
       }
       :finish(plan) => {
-        text = report.explain_plan(plan, @job.ranked.size, @history)
+        text = report.explain_plan(plan, @job.ranked.size, known)
           + report.explain_uncopied(@stage.uncopied)
           + report.explain_withheld(@stage.withheld)
           + report.warn_if_isolated(plan, @stage.lacks_neighbors)
+          + report.mention_reuse(plan, known)
         @records.save_report(text)
-        notes.save(@records, @setup, @tracker.versions(), @history)
+        notes.save(@records, @setup, @tracker.versions(), known)
         @print(text)
 
         io.print_error("The program is running. What it saves in its add-on folder won't be kept.")
@@ -138,6 +151,11 @@ fn Session.run_trial(edit self, addons: Addons) {
   @history.push(attempt.trial)
   @latest = attempt
   @tracker.drop_swapped()
+
+  if @earlier.is_refuted_by(@history) {
+    io.print_error("These add-ons had started in an earlier run, so nothing is reused after all.")
+    @earlier = Earlier {}
+  }
 }
 
 fn Session.stop_program(edit self) {

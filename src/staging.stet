@@ -119,6 +119,11 @@ pub fn Stage.prepare(edit self, addons: Addons) -> Text {
   "{@real_workspace}/{@links_folder}"
 }
 
+// Returns those of these add-ons that a trial can have.
+pub fn Stage.candidates(self, names: [Text]) -> List<Text> {
+  names.filter(name => not @absent.has(name))
+}
+
 // Where an add-on's copy is, in the workspace.
 fn Stage.place(self, name: Str) -> Text {
   if @spares.has(name) { "{@spares_folder}/{name}" } else { "{@copies_folder}/{name}" }
