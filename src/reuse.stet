@@ -26,6 +26,13 @@ pub fn carry_over(noted: [Trial], then: Versions, now: Versions, candidates: [Te
 
   if not then.has_same_program(now) { return Earlier {} }
   same = Set.of(candidates.filter(addon => then.has_same_addon(now, addon)))
+  prove every addon: Text {
+    same.has(addon)
+      == (candidates.has(addon)
+        and then.addons.get(addon) is some(found)
+        and now.addons.get(addon) == found)
+  }
+
   holding = noted.filter(trial => same.has_all(trial.addons))
   changed = Set.of(candidates).difference(same)
 

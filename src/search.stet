@@ -148,6 +148,38 @@ pub proof fn no_better_set_is_missed(
   }
 }
 
+// Two searches keep the same add-ons, whatever either of them has reused, unless a set that started
+// in one holds all the add-ons of a trial that failed in the other.
+pub proof fn reuse_keeps_the_same_set(
+  ranked: [Text],
+  fresh: [Trial],
+  reusing: [Trial],
+  changed: Addons,
+) {
+  require never_belies(fresh, reusing) and never_belies(reusing, fresh)
+  claim if next_step(ranked, fresh, Set()) returns :finish(one)
+      and next_step(ranked, reusing, changed) returns :finish(other) {
+    every addon in ranked {
+      one.launch.addons.has(addon) == other.launch.addons.has(addon)
+    }
+  }
+
+  if next_step(ranked, fresh, Set()) returns :finish(one)
+      and next_step(ranked, reusing, changed) returns :finish(other) {
+    agree_up_to(ranked.size, ranked, fresh, reusing, one.launch, other.launch)
+  }
+}
+
+spec fn never_belies(starts: [Trial], failures: [Trial]) -> Bool {
+  every start in starts {
+    every failure in failures {
+      start.outcome is not :started
+        or failure.outcome is :started
+        or any addon in failure.addons { not start.addons.has(addon) }
+    }
+  }
+}
+
 // A plan, except that the kept add-ons may have started in any trial, even a reused one.
 data Finding { best: Trial, omissions: List<Omission> }
 
@@ -250,6 +282,10 @@ fn known_clashes(history: [Trial], addon: Text, others: Addons) -> List<Clash> {
 
   var clashes = List<Clash>()
   for failure in history {
+    invariant every clash in clashes {
+      shows_clash(clash, addon, others, history) and is_second_failure(clash.failure, history)
+    }
+
     if failure.has_started() or not failure.addons.has(addon) { continue }
     if failure.addons.size > others.size + 1 { continue }  // This only saves time.
     if not failure.addons.all(other => other == addon or others.has(other)) { continue }
@@ -327,6 +363,8 @@ fn complete(history: [Trial], working: Trial, ranked: [Text]) -> Finding {
 // Returns a trial that shows how exactly these add-ons last fared. A set that has failed twice is
 // never tried again, so that outweighs any earlier success.
 fn trial_of(history: [Trial], addons: Addons) -> Trial {
+  claim if succeeds { history.has(result) and result.addons == addons }
+
   latest = history.last_where(trial => trial.addons == addons) else fail Untried { addons }
   if latest.has_started() { cited_start(history, latest) } else { latest }
 }
@@ -430,7 +468,9 @@ fn narrow_each(
   ranked: [Text],
 ) -> List<Omission> {
   proved require is_justified(omissions, kept, ranked, history)
-  claim if succeeds { is_justified(result, kept, ranked, history) }
+  claim if succeeds {
+    is_justified(result, kept, ranked, history) and result.size == omissions.size
+  }
 
   omissions.map(omission => Omission { ..omission, clash: narrow(history, omission, ranked) })
 }
@@ -499,4 +539,24 @@ proof fn halves_join(
   }
 
   claim yields_only_to_better(both, group, base, history)
+}
+
+// At the first add-on that only one of them kept, the other's reason would rule out that one's set.
+proof fn agree_up_to(
+  end: Int,
+  ranked: [Text],
+  fresh: [Trial],
+  reusing: [Trial],
+  one: Trial,
+  other: Trial,
+) {
+  require 0 <= end <= ranked.size
+  require never_belies(fresh, reusing) and never_belies(reusing, fresh)
+  require fresh.has(one) and one.outcome is :started
+  require reusing.has(other) and other.outcome is :started
+  require yields_only_to_better(one.addons, ranked, Set(), fresh)
+  require yields_only_to_better(other.addons, ranked, Set(), reusing)
+  claim every addon in ranked[..end] { one.addons.has(addon) == other.addons.has(addon) }
+
+  if end > 0 { agree_up_to(end - 1, ranked, fresh, reusing, one, other) }
 }
