@@ -372,6 +372,10 @@ fn trial_of(history: [Trial], addons: Addons) -> Trial {
 // A failure may be chance, so the result only rests on one that has been repeated. If the set
 // starts on its second try, the next step finds that trial instead, and takes another course.
 fn confirm(history: [Trial], failure: Trial) {
+  claim if succeeds and history.has(failure) and failure.outcome is not :started {
+    is_second_failure(failure, history)
+  }
+
   if earlier_failure(history, failure) is none { fail Untried { addons: failure.addons } }
 }
 
@@ -418,6 +422,10 @@ fn restore(history: [Trial], working: Trial, group: [Text]) -> Trial {
   if trial.has_started() { return trial }
   if group.size <= 1 {
     confirm(history, trial)
+    prove every at in 0..group.size {
+      rules_out(trial, group[at], group[..at], working.addons, working.addons)
+    }
+
     return copy working
   }
 
