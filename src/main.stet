@@ -158,6 +158,7 @@ fn run(options: Options) -> session.Conclusion {
 
   // The versions are taken before anything is copied, and nothing is reused unless that's asked.
   claim before Stage.new(_, _, _, _) { Tracker.new returned _ }
+  claim before notes.recall(_, _, now, _) { last Tracker.versions returned now }
   claim before session.run(_, _, _, _, _, given) {
     if options.reuse {
       last notes.recall returned found and given == found.earlier
@@ -204,7 +205,7 @@ fn run(options: Options) -> session.Conclusion {
     io.print_error("Making a temporary copy of the add-ons.")
     var tracker = Tracker.new(sources, workspace)
     stage = Stage.new(installed, workspace, top, job.ranked)
-    tracker.drop_swapped()
+    tracker.drop_swapped(program.file_of(job.invocation))
 
     var earlier = Earlier {}
     if options.reuse {

@@ -150,7 +150,7 @@ fn Session.run_trial(edit self, addons: Addons) {
   io.print_error(report.summary(attempt.trial))
   @history.push(attempt.trial)
   @latest = attempt
-  @tracker.drop_swapped()
+  @tracker.drop_swapped(program.file_of(@job.invocation))
 
   if @earlier.is_refuted_by(@history) {
     io.print_error("These add-ons had started in an earlier run, so nothing is reused after all.")

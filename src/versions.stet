@@ -81,7 +81,12 @@ pub fn Tracker.versions(self) -> Versions {
 
 // A change inside a file or a folder can't be undone unseen. But a path can be made to lead to
 // another version and back again, as by a link above it. So this quick check follows each trial.
-pub fn Tracker.drop_swapped(edit self) {
+// `program` is where that's found now, since another may have come before it on PATH.
+pub fn Tracker.drop_swapped(edit self, program: Path?) {
+  if @program is some([first, ..]) and program?.display() != first.path.display() {
+    @program = none
+  }
+
   @retain(tracked => {
     now = io.stat(tracked.path) catch _ { none }
     now?.is_same_file(tracked.target) == true

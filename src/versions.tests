@@ -111,9 +111,17 @@ test "what was another version during a trial has changed, though it's put back"
   install_wax()
   var tracker = new_tracker("store/wax/main")
   relink("wax-2", "store/wax")
-  tracker.drop_swapped()
+  tracker.drop_swapped("bin/wrapper")
   relink("wax-1", "store/wax")
   expect changed_since(tracker, "store/wax/main") == ["wax", "program"]
+}
+
+test "a program that another has hidden on PATH for a time has changed" {
+  var tracker = new_tracker()
+  tracker.drop_swapped("bin/wrapper")
+  expect changed_since(tracker) == []
+  tracker.drop_swapped("local/wrapper")
+  expect changed_since(tracker) == ["program"]
 }
 
 test "a second look drops just what has changed" {
