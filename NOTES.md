@@ -2,7 +2,7 @@
 
 ## Open questions about the spec
 - **Do chance failures on different days add up to "two reused failures"?** Here they don't: a
-  failure isn't reused once the same set has started after it. Otherwise a program whose first start
+  failure isn't reused if its set started when last tried. Otherwise a program whose first start
   sometimes fails would lose its working set, and a healthy add-on, for good on the second such day.
 - **Is there "nothing to reuse" if every earlier trial had the one add-on that has changed,** as
   after a run in which all of them started? Today's search could then take 18 starts, where eight

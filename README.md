@@ -44,6 +44,8 @@ instead, name that with `--env`.
 | `--env NAME` | A variable to set to the temporary folder |
 | `--favorites FILE` | Add-on names, one to a line, most wanted first. The others follow by name |
 | `--records FOLDER` | Where the report and each trial's output go (~/.local/state/safe-mode) |
+| `--reuse` | Build on the trials of an earlier run |
+| `--watch PATH` | A file or folder that counts as part of the program, such as the real one behind a wrapper script. It may be repeated |
 
 One broken add-on among forty takes at most 18 trials, since the failures that matter are repeated,
 and a healthy program is started just once. The links lead to a temporary copy of the add-ons, so
@@ -65,11 +67,34 @@ are the real ones, and aren't protected. There are two limits:
 | 2 | The launcher couldn't do its job, as with a wrong option or a full disk |
 | 3 | The program started, and later failed |
 
+## Reusing a search
+
+Every run that finds a working set leaves notes in its records. `--reuse` builds on the latest such
+run that had the same add-on folder, working folder, program, arguments, `--ready`, `--settle`,
+`--timeout`, `--env` and `--watch`. Your favorites may differ. Standard error says which run that
+is, or why there's none, and the report cites its trials as in "Trial 6 of run-1".
+
+A trial isn't reused if its record is gone, or if one of its add-ons has changed or gone. None is if
+the program's file or a watched path has changed. The add-ons and the records don't count as part of
+a watched folder. The set that you're left with always has to start again, and if a set that once
+started now fails twice, the search begins afresh.
+
+If nothing has changed, or all the add-ons now work, the program is started once. After healthy
+updates, or a single one that's broken, it takes at most six starts plus two for each omission,
+unless one of those add-ons is or was in a clash.
+
+Something has changed if anything in it was added, removed, replaced or written, even with its size
+and modification time kept. If it's itself a link, what it leads to counts too. **Other changes go
+unseen,** such as those to libraries, drivers, settings, variables, the add-on folder's neighbors,
+or what a link inside an add-on or a watched folder leads to. In `sh modeler`, the program's file is
+`sh`. An add-on that such a change has mended stays left out, so name those paths with `--watch`,
+or run without `--reuse`.
+
 ## What's proved
 
 **The set that you're left with started.**
-- The search only ends with a set of add-ons whose trial was the latest one, and was a success. The
-  program that's left running is the very process of that trial.
+- The search only ends with a set of add-ons whose trial was this run's latest, and was a success.
+  The program that's left running is the very process of that trial.
 - A trial is only judged a success if the ready message was in the output read from the program,
   with or without its color and cursor codes, a whole settling period passed after each piece of
   that output, and the program hadn't ended by then. The message and the times are the ones that you
@@ -84,11 +109,12 @@ are the real ones, and aren't protected. There are two limits:
   failed trials of exactly that set and that add-on. Each clash has a pair of trials that differ
   only by that add-on: a success, and a second failure. An add-on with nothing to load, such as a
   broken link, isn't tried. Finding and reporting those is only tested.
-- The search knows of every trial that ran, and of no other. A trial only counts once its record has
-  been saved, with the add-ons that its folder was prepared with, and the outcome and the output
-  that were seen. The wording of the records and the report is only tested.
-- No add-on is blamed until the program has started with none. Once a trial with none has failed,
-  the search blames none, and cites that trial. It gives up for no other reason.
+- The search knows of every trial that ran, and of no other but those that are reused. A trial only
+  counts once its record has been saved, with the add-ons that its folder was prepared with, and the
+  outcome and the output that were seen. The wording of the records and the report is only tested.
+- No add-on is blamed until the program has started with none, in this run or a reused trial. Once a
+  trial with none has failed, the search blames none, and cites that trial. It gives up for no other
+  reason.
 
 **You keep the add-ons that you like better.**
 - Each add-on that's left out failed twice with nothing else but add-ons that you like better, and
@@ -98,6 +124,14 @@ are the real ones, and aren't protected. There are two limits:
 - The search gets the add-ons with the favorites first, in the order that they're listed, and
   ranking neither loses an add-on nor makes one up. Splitting the favorites file into names is only
   tested.
+
+**Reusing a search doesn't change its answer.**
+- Nothing is reused without `--reuse`. A trial is only reused if its notes give the same versions of
+  its add-ons, the program and the watched paths as this run has. Working those versions out,
+  so that any change alters them, and finding the right notes and records, are only tested.
+- A search that reuses trials keeps the same add-ons as a fresh one, provided that no set which
+  started in one of them holds all the add-ons of a trial that failed in the other.
+- Notes are only saved once a working set is found, and then before the report is printed.
 
 **Trials take turns.**
 - Each trial's program is stopped and waited for before the next trial's folder is prepared. That
@@ -112,13 +146,16 @@ are the real ones, and aren't protected. There are two limits:
   (against a plain timeline), and isn't missed because the launcher was paused. That one chance
   failure changes neither the set nor the clashes, that a set which has failed twice isn't tried
   again, and that repeats follow the trial with no add-ons and cost at most four starts an omission.
+  With `--reuse`, the numbers of starts given above, that the same trials are cited if nothing has
+  changed, and that all that was reused is dropped when a set no longer starts.
 - **Tested on a simulated disk, with generated cases:** that each trial finds the add-ons as they're
   installed, whatever the trials before did to their contents, modes, times or folders. That an
   add-on finds only the trial's add-ons beside it, and the neighbors above it. And that however
   links are laid, in the add-ons, among the neighbors or elsewhere, a trial can read the same files
   but can't change the installed folder by following them.
 - **Tested on real processes and files:** the main cases of these, and also crashes, hangs, helpers
-  that linger, signals, wrapper scripts, two launchers at once, and the limit on neighbors.
+  that linger, signals, wrapper scripts, two launchers at once, the limit on neighbors, and updates
+  that come between runs or during one.
 - **Checked as it runs:** the launcher can write only in its records folder, and refuses one that
   overlaps the installed add-ons. It also refuses to run from inside the installed folder.
 
@@ -135,10 +172,15 @@ are the real ones, and aren't protected. There are two limits:
   `--settle` is shorter than the gaps in its log.
 - The launcher doesn't guess which add-ons need others. Two that need each other may both be left
   out. One that needs a less preferred add-on may lose a clash, unless that one is listed before it.
-  One that needs a second add-on and clashes with a third is only said to fail on its own.
+  One that needs a second add-on and clashes with a third is only said to fail on its own. With
+  `--reuse`, two that need each other can stay left out after the add-on at fault has been mended.
 - The ready message may match inside a word, and a crash after a quiet spell then goes unseen.
 - Damage to the copies is found by the change time that the system keeps for each file. On a disk
   without one, or after some writes through a memory map (as on a tmpfs), a change that
-  keeps the size, the mode and the modification time can be missed.
+  keeps the size, the mode and the modification time can be missed. `--reuse` finds updates in the
+  same way. On a disk that keeps coarser times than the records' one, it can also miss the second of
+  two such changes within one tick of that disk's clock.
+- `--reuse` doesn't see a link or a folder above the program being swapped for another and put back
+  within a single trial.
 
-NOTES.md has the open question and the finer rules.
+NOTES.md has the open questions and the finer rules.
