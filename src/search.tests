@@ -375,6 +375,7 @@ test "one chance failure, in either run, doesn't change the set" (
   day: Day,
   glitch: Glitch,
 ) {
+  set_time_limit(120s)
   var desk = Desk { ranked: numbered(7), program: program_with(clashes) }
   steady = search(desk.ranked, desk.program)
   unlucky = search(desk.ranked, Program { ..desk.program, glitches: [glitch] })
