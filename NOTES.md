@@ -1,12 +1,12 @@
 # Notes
 
 ## Open questions about the spec
-- **Do chance failures on different days add up to "two reused failures"?** Here they don't: a
-  failure isn't reused if its set started when last tried. Otherwise a program whose first start
-  sometimes fails would lose its working set, and a healthy add-on, for good on the second such day.
-- **Is there "nothing to reuse" if every earlier trial had the one add-on that has changed,** as
-  after a run in which all of them started? Today's search could then take 18 starts, where eight
-  are allowed. So if just one add-on is new or changed, that run is still built on.
+- **Does `--keep-runs` remove an old run whose trials the report cites?** Here it doesn't, since
+  rule 2 needs them on record. So with `--reuse`, more than N runs can stay. That covers every trial
+  that the report names, for as long as its launcher is running. The reports of finished runs keep
+  nothing, even if they're among the newest N, so one of those may cite a run that has gone.
+- **Is run-007 "run- and a number"?** Here it isn't, so it stays and isn't counted. The launcher
+  never writes a sign, a leading zero or a number beyond 64 bits, so such a folder is the user's.
 
 ## Rules that must always hold
 1. The set of add-ons that I'm left with really started: the program said that it was ready, and
@@ -25,6 +25,8 @@
    going on.
 10. Where nothing fails by chance, changes unseen or needs another add-on, `--reuse` leaves me the
     same set as a fresh search, whatever I've installed, updated, removed or reordered.
+11. Nothing of mine is removed but old runs, and none of those without `--keep-runs`.
+12. The newest N runs are left whole.
 
 ## Other rules
 - Hidden files in the add-on folder are add-ons too.
@@ -89,9 +91,8 @@
   launcher stops with exit code 2.
 - The report's last line gives `--records` exactly as it was typed, followed by /run-N. Without that
   option, it gives the folder's real path.
-- A trial's record keeps the last mebibyte of its output. Records are never removed. They go under
-  $XDG_STATE_HOME if that's set. The temporary copy is kept beside them, and if the launcher is
-  killed, a later run removes it.
+- A trial's record keeps the last mebibyte of its output. Records go under $XDG_STATE_HOME if that's
+  set. The temporary copy is kept beside them, and if the launcher is killed, a later run removes it.
 - Every run that finds a working set saves its notes after report.txt, and before it prints the
   report. If either can't be saved, it stops with exit code 2. No other run notes anything.
 - The latest noted run is the one with the highest number. The program, its arguments and the
@@ -108,7 +109,18 @@
   to is part of any watched folder that it's in. A watched link that's broken is missing.
 - One reused failure and one in this run make two. This run's first failure is always followed by a
   trial with no add-ons.
+- The failures of a set that started in the end aren't passed on, so chance failures on different
+  days don't add up.
+- If just one of three or more add-ons is new or changed, a run is still built on, even if all its
+  trials had that add-on.
 - If a set that started in a reused trial fails twice in this run, all that was reused is dropped,
   and standard error says so. This run's own trials still count, and their numbers go on.
 - If a set has started in several runs, the report cites the first of those runs. Only that start
   and the latest run's are passed on, so the notes don't grow from day to day.
+- `--keep-runs` removes old runs after the notes are saved. A run that stays because it's in use
+  doesn't take the place of one of the newest N, and the launch's own run stays even if others have
+  overtaken it.
+- While a launcher searches, every run whose trials it may reuse stays too.
+- An old run goes with all that's in it, including its notes, so `--reuse` builds on the latest run
+  that's left. No link in it is followed. Its permissions aren't changed, so a read-only run can't
+  be removed. One that can't be removed may be left in part, and a later launch tries again.
