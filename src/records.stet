@@ -8,25 +8,29 @@ import file_changes
 import file_details
 import io
 import tasks
+import ./holds { Holds }
 import ./leftovers
 import ./report
 import ./trials { Trial }
 
-// One run's records. `location` is for the user to read.
-pub type Records { folder: Path, pub readonly location: Text }
+// One run's records. `location` is for the user to read. The run is held until this is dropped.
+pub type Records { folder: Path, pub readonly location: Text, holds: Holds }
 
 // `typed` is how the user wrote `top`, if they chose it.
 pub fn Records.create(top: Path, typed: Str? = none) -> Records {
   io.make_folders(top)
-  var number = Int(run_numbers(top).max() else 0)
+  var number = Int(run_numbers(top).max() else 0), holds = Holds.new()
   loop {
     number += 1
     folder: Path = "{top}/run-{number}"
 
     // Another launcher may have just taken this number.
     file_details.make_folder(folder, 0o700) catch io.Error { reason: :exists, .. } { continue }
+
+    // Until it's held, another launcher could take it for an old run.
+    if not holds.add(top, number) { continue }
     location = if typed is some(name) { "{name}/run-{number}" } else { io.real_path(folder) }
-    return Records { folder, location }
+    return Records { folder, location, holds }
   }
 }
 

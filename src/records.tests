@@ -53,3 +53,21 @@ test "launchers that run at once keep their own records and workspaces" {
 
   expect locations.sorted() == ["/here/top/run-1", "/here/top/run-2", "/here/top/run-3"]
 }
+
+fn is_held(run: Int) -> Bool {
+  _lock = io.lock("top/run-{run}/", 0s) catch io.Error { reason: :busy, .. } { return true }
+  false
+}
+
+test "a run is held for as long as it goes on" {
+  records = Records.create("top")
+  expect is_held(1)
+  _ = take records
+  expect not is_held(1)
+}
+
+test "a run takes the next number if its folder is being removed before it's held" {
+  FileControl.flock.answer_next(:failed(:busy))
+  records = Records.create("top")
+  expect records.location == "/here/top/run-2" and is_held(2)
+}

@@ -1,0 +1,23 @@
+// Marks the runs that a launcher is using, so that no other launcher removes them. A hold is a
+// shared lock on the run's folder, and so it ends with the launcher, even one that's killed.
+import io
+
+pub type Holds { locks: Map<Int, io.Lock> = Map() }
+
+pub fn Holds.new() -> Holds { Holds {} }
+
+// Returns false if the run has been removed, or is being removed.
+pub fn Holds.add(edit self, top: Path, run: Int) -> Bool {
+  if @locks.has(run) { return true }
+  lock = io.lock("{top}/run-{run}/", 0s, shared: true) catch io.Error {
+    reason: :busy | :missing,
+    ..,
+  } {
+    return false
+  }
+
+  // It may have gone between being opened and being locked.
+  if not io.exists("{top}/run-{run}") { return false }
+  @locks[run] = lock
+  true
+}
