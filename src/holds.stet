@@ -21,3 +21,6 @@ pub fn Holds.add(edit self, top: Path, run: Int) -> Bool {
   @locks[run] = lock
   true
 }
+
+// Releases all the others.
+pub fn Holds.keep_only(edit self, runs: [Int]) { @locks.retain((run, _) => runs.has(run)) }

@@ -9,6 +9,7 @@ import system
 import tasks
 import ./attempts { Job }
 import ./favorites
+import ./holds { Holds }
 import ./notes { Setup }
 import ./program { Invocation }
 import ./records { Records }
@@ -158,7 +159,7 @@ fn run(options: Options) -> session.Conclusion {
 
   // The versions are taken before anything is copied, and nothing is reused unless that's asked.
   claim before Stage.new(_, _, _, _) { Tracker.new returned _ }
-  claim before notes.recall(_, _, now, _) { last Tracker.versions returned now }
+  claim before notes.recall(_, _, now, _, _) { last Tracker.versions returned now }
   claim before session.run(_, _, _, _, _, given) {
     if options.reuse {
       last notes.recall returned found and given == found.earlier
@@ -207,15 +208,17 @@ fn run(options: Options) -> session.Conclusion {
     stage = Stage.new(installed, workspace, top, job.ranked)
     tracker.drop_swapped(program.file_of(job.invocation))
 
-    var earlier = Earlier {}
+    var earlier = Earlier {}, holds = Holds.new()
     if options.reuse {
       tracker.drop_changed()  // An update may have come during the copying.
-      recalled = notes.recall(top, setup, tracker.versions(), stage.candidates(job.ranked))
+      recalled =
+        notes.recall(top, setup, tracker.versions(), stage.candidates(job.ranked), edit holds)
       io.print_error(recalled.news)
       earlier = recalled.earlier
     }
 
-    session.run(job, stage, Records.create(top, options.records?.text()), setup, tracker, earlier)
+    own_records = Records.create(top, options.records?.text(), holds)
+    session.run(job, stage, own_records, setup, tracker, earlier)
   })
 }
 

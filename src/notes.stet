@@ -2,6 +2,7 @@
 import bytes { Bytes }
 import codec
 import sha256
+import ./holds { Holds }
 import ./records { Records }
 import ./reuse { Earlier }
 import ./startup { Criteria }
@@ -53,8 +54,15 @@ fn nothing(reason: Str) -> Recalled {
   Recalled { earlier: Earlier {}, news: "Nothing is reused, since {reason}." }
 }
 
-// Finds what a run can reuse from the records in `top`.
-pub fn recall(top: Path, setup: Setup, now: Versions, candidates: [Text]) -> Recalled {
+// Finds what a run can reuse from the records in `top`, and holds just the runs that have those
+// trials.
+pub fn recall(
+  top: Path,
+  setup: Setup,
+  now: Versions,
+  candidates: [Text],
+  edit holds: Holds,
+) -> Recalled {
   claim if succeeds {
     every trial in result.earlier.trials {
       last decode returned some(noted) and reuse.is_unchanged(trial.addons, noted.versions, now)
@@ -69,8 +77,9 @@ pub fn recall(top: Path, setup: Setup, now: Versions, candidates: [Text]) -> Rec
 
   recorded = notes.trials
     .map(trial => Trial { ..trial, run: trial.run else run })
-    .filter(trial => records.has_record(top, trial))
+    .filter(trial => records.hold_record(top, trial, edit holds))
   earlier = reuse.carry_over(recorded, notes.versions, now, candidates)
+  holds.keep_only(earlier.trials.filter_map(trial => trial.run))
   if earlier != Earlier {} {
     count = earlier.trials.size.with_noun("trial", "trials")
     Recalled { earlier, news: "Building on run-{run}, with {count} to reuse." }

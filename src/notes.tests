@@ -52,7 +52,8 @@ fn note_run(sets: [Text], setup: Setup) {
 }
 
 fn recalled(updated: [Text] = [], candidates: [Text] = abc) -> Earlier {
-  recall("top", usual(), after_updating(updated), candidates).earlier
+  var holds = Holds.new()
+  recall("top", usual(), after_updating(updated), candidates, edit holds).earlier
 }
 
 test "a trial is reused unless it had an add-on that has changed, gone or become unreadable" {
@@ -95,5 +96,28 @@ test "the run that's built on is the latest with notes and the same folders" {
 test "two working folders that have no path aren't taken for the same" {
   setup = Setup { ..usual(), working_folder: none }
   note_run(["a"], setup)
-  expect recall("top", setup, after_updating([]), abc).earlier == Earlier {}
+  var holds = Holds.new()
+  expect recall("top", setup, after_updating([]), abc, edit holds).earlier == Earlier {}
+}
+
+test "a run is held just if some of its trials are reused" {
+  note_run(["a"], usual())
+  var holds = Holds.new()
+  updated: List<Text> = [each("a", "b")]
+  _ = recall("top", usual(), after_updating(updated), abc, edit holds)
+  is_held = {
+    _ = io.lock("top/run-1/", 0s)
+    false
+  } catch io.Error { reason: :busy, .. } {
+    true
+  }
+
+  expect is_held == (updated == ["b"])
+  _ = take holds
+}
+
+test "nothing is reused from a run that's being removed" {
+  note_run(["a"], usual())
+  _removing = io.lock("top/run-1/")
+  expect recalled() == Earlier {}
 }

@@ -13,13 +13,14 @@ import ./leftovers
 import ./report
 import ./trials { Trial }
 
-// One run's records. `location` is for the user to read. The run is held until this is dropped.
+// One run's records. `location` is for the user to read. `holds` has this run, and the earlier ones
+// whose trials it relies on.
 pub type Records { folder: Path, pub readonly location: Text, holds: Holds }
 
 // `typed` is how the user wrote `top`, if they chose it.
-pub fn Records.create(top: Path, typed: Str? = none) -> Records {
+pub fn Records.create(top: Path, typed: Str? = none, take holds: Holds = Holds.new()) -> Records {
   io.make_folders(top)
-  var number = Int(run_numbers(top).max() else 0), holds = Holds.new()
+  var number = Int(run_numbers(top).max() else 0)
   loop {
     number += 1
     folder: Path = "{top}/run-{number}"
@@ -66,9 +67,15 @@ pub fn latest_notes(top: Path, name: Str) -> (Int, List<u8>?)? {
   none
 }
 
-// Whether a reused trial's record is still there, and is that trial's.
-pub fn has_record(top: Path, trial: Trial) -> Bool {
+// Whether a reused trial's record is still there, and is that trial's. Its run is held first, so
+// that the record stays.
+pub fn hold_record(top: Path, trial: Trial, edit holds: Holds) -> Bool {
   run = trial.run else panic("the trial is reused")
+
+  // Access is denied to a link that leads out of the records, and no launcher removes that.
+  is_safe = holds.add(top, run) catch e { e.reason is :denied }
+  if not is_safe { return false }
+
   heading = report.record_heading(trial)
   found = file_details.open_regular_file("{top}/run-{run}/{record_name(trial)}")
       .read_exact(0, heading.size) catch _ {
