@@ -90,16 +90,26 @@ fn label(trial: Trial) -> Text {
 }
 
 pub fn mention_reuse(plan: Plan, history: [Trial]) -> Text {
-  if not plan.omissions.any(omission => cites_reused(omission, history)) { return "" }
+  if cited_runs(plan, history).is_empty() { return "" }
   "\nEarlier trials were reused. Run without --reuse to try everything again.\n"
 }
 
-// A reused failure comes before any of this run, so it's enough to look at the earlier of each two.
-fn cites_reused(omission: Omission, history: [Trial]) -> Bool {
+// The earlier runs whose trials `explain_plan` names. A run may be listed more than once.
+pub fn cited_runs(plan: Plan, history: [Trial]) -> List<Int> {
+  plan.omissions.flat_map(omission => runs_behind(omission, history))
+}
+
+fn runs_behind(omission: Omission, history: [Trial]) -> List<Int> {
   control = omission.clash.control
-  (control.is_reused() and not control.addons.is_empty())
-    or earlier_failure(history, omission.clash.failure)?.is_reused() == true
-    or earlier_failure(history, omission.rejection)?.is_reused() == true
+  runs = [
+    omission.rejection.run,
+    earlier_failure(history, omission.rejection)?.run,
+    omission.clash.failure.run,
+    earlier_failure(history, omission.clash.failure)?.run,
+    if control.addons.is_empty() { none } else { control.run },
+  ]
+
+  runs.filter_map(run => run)
 }
 
 fn warn_if_erratic(history: [Trial]) -> Text {

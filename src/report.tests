@@ -119,6 +119,27 @@ test "reuse is mentioned just when the report cites a reused trial" {
   expect mention_reuse(plan, history).is_empty() != explain_plan(plan, 3, history).contains("run-1")
 }
 
+test "the runs that are cited are just those that the report names" {
+  partners: List<Text> = each([], ["clay"])
+  sets = [["wax"], partners + ["fur"], ["clay", "wax", "fur"], partners]
+  var history = List<Trial>()
+  for at, addons in sets + sets[1..3] {
+    outcome = if addons.has("fur") { crash } else { :started }
+    history.push(Trial { ..trial(1, addons, outcome), run: at + 1 })
+  }
+
+  clash = Clash { control: history[3], failure: history[4] }
+  plan = Plan {
+    launch: trial(1, ["clay", "wax"]),
+    omissions: [Omission { addon: "fur", rejection: history[5], clash }],
+  }
+
+  text = explain_plan(plan, 3, history)
+  for run in 1..=6 {
+    expect cited_runs(plan, history).has(run) == text.contains("of run-{run}")
+  }
+}
+
 test "links that were withheld are listed" {
   expect explain_withheld(Set()) == ""
   expect explain_withheld(Set.of(["wine/z:"]))
