@@ -1,5 +1,6 @@
 // Runs one trial, and keeps its record together with its process. No other module can put the two
 // together, and stopping the process uses the attempt up.
+import ./old_runs
 import ./program { Invocation, Running }
 import ./records { Records }
 import ./report
@@ -8,7 +9,12 @@ import ./startup { Criteria }
 import ./trials { Addons, Ending, Trial }
 
 // `ranked` has every installed add-on, with the user's favorite first.
-pub data Job { invocation: Invocation, criteria: Criteria, ranked: List<Text> }
+pub data Job {
+  invocation: Invocation,
+  criteria: Criteria,
+  ranked: List<Text>,
+  keep_runs: old_runs.Count?,
+}
 
 pub type Attempt { pub readonly trial: Trial, running: Running }
 

@@ -11,6 +11,7 @@ import ./attempts { Job }
 import ./favorites
 import ./holds { Holds }
 import ./notes { Setup }
+import ./old_runs
 import ./program { Invocation }
 import ./records { Records }
 import ./report
@@ -24,15 +25,16 @@ import ./versions { Sources, Tracker }
 // Starts PROGRAM with as many of its add-ons as work, and explains each one that's left out.
 // Write {addons} in an ARGUMENT where PROGRAM takes its add-on folder, or use --env.
 data Options {
-  addons: cli.File,       // the installed add-on folder, which is only read
-  ready: ReadyMessage,    // what the program prints once it has started
-  settle: Wait = 3s,      // how long the program then has to stay alive and silent
-  timeout: Wait = 60s,    // how long it may take to get ready and fall silent
-  env: cli.Setting?,      // a variable that tells the program where its add-ons are
-  favorites: cli.File?,   // a list of add-ons, one to a line, with the most wanted first
-  records: cli.File?,     // where to keep the records, in place of ~/.local/state/safe-mode
-  reuse: Bool,            // build on the trials of the latest run like this one
-  watch: List<cli.File>,  // a file or folder that counts as part of the program, for --reuse
+  addons: cli.File,            // the installed add-on folder, which is only read
+  ready: ReadyMessage,         // what the program prints once it has started
+  settle: Wait = 3s,           // how long the program then has to stay alive and silent
+  timeout: Wait = 60s,         // how long it may take to get ready and fall silent
+  env: cli.Setting?,           // a variable that tells the program where its add-ons are
+  favorites: cli.File?,        // a list of add-ons, one to a line, with the most wanted first
+  records: cli.File?,          // where to keep the records, in place of ~/.local/state/safe-mode
+  keep_runs: old_runs.Count?,  // once the program has started, remove all but the newest N runs
+  reuse: Bool,                 // build on the trials of the latest run like this one
+  watch: List<cli.File>,       // a file or folder that counts as part of the program, for --reuse
   program: cli.Setting,
   arguments: cli.Rest,
 }
@@ -43,6 +45,7 @@ Options is cli.Cli {
   env as "--env NAME"
   favorites as "--favorites FILE"
   records as "--records FOLDER"
+  keep_runs as "--keep-runs N"
   watch as "--watch PATH"
   program as "PROGRAM"
   arguments as "ARGUMENT"
@@ -173,6 +176,7 @@ fn run(options: Options) -> session.Conclusion {
     invocation: invocation(options),
     criteria: Criteria { ready: options.ready, settle: options.settle, timeout: options.timeout },
     ranked: ranked_addons(installed, options.favorites?.path()),
+    keep_runs: options.keep_runs,
   }
 
   // Copying the add-ons can take a while, so a mistyped program is reported first.

@@ -10,12 +10,13 @@ import io
 import tasks
 import ./holds { Holds }
 import ./leftovers
+import ./old_runs
 import ./report
 import ./trials { Trial }
 
 // One run's records. `location` is for the user to read. `holds` has this run, and the earlier ones
 // whose trials it relies on.
-pub type Records { folder: Path, pub readonly location: Text, holds: Holds }
+pub type Records { top: Path, number: Int, folder: Path, pub readonly location: Text, holds: Holds }
 
 // `typed` is how the user wrote `top`, if they chose it.
 pub fn Records.create(top: Path, typed: Str? = none, take holds: Holds = Holds.new()) -> Records {
@@ -31,7 +32,7 @@ pub fn Records.create(top: Path, typed: Str? = none, take holds: Holds = Holds.n
     // Until it's held, another launcher could take it for an old run.
     if not holds.add(top, number) { continue }
     location = if typed is some(name) { "{name}/run-{number}" } else { io.real_path(folder) }
-    return Records { folder, location, holds }
+    return Records { top, number, folder, location, holds }
   }
 }
 
@@ -52,6 +53,11 @@ pub fn Records.save_trial(self, trial: Trial, output: [u8]) {
 pub fn Records.save_report(self, text: Str) { io.save("{@folder}/report.txt", text) }
 
 pub fn Records.save_notes(self, name: Str, notes: [u8]) { io.save("{@folder}/{name}", notes) }
+
+// From now on, this run relies on no earlier runs but these.
+pub fn Records.rely_only_on(edit self, runs: [Int]) { @holds.keep_only(runs + [@number]) }
+
+pub fn Records.clear_old_runs(self, keep: old_runs.Count) { old_runs.clear(@top, keep) }
 
 // Returns the latest run that has notes of this name, and their bytes if they can be read.
 pub fn latest_notes(top: Path, name: Str) -> (Int, List<u8>?)? {

@@ -129,6 +129,10 @@ fn Session.search_and_follow(edit self) -> Conclusion {
           + report.mention_reuse(plan, known)
         @records.save_report(text)
         notes.save(@records, @setup, @tracker.versions(), known)
+
+        // An omission has to be on record, so the runs that the report cites stay, however old.
+        @records.rely_only_on(report.cited_runs(plan, known))
+        if @job.keep_runs is some(keep) { @records.clear_old_runs(keep) }
         @print(text)
 
         io.print_error("The program is running. What it saves in its add-on folder won't be kept.")
