@@ -100,7 +100,8 @@
   matter. A run whose working folder has no path, as when it was removed, reuses nothing.
 - If that run's notes are damaged or unreadable, no older run is used in its place. Damaged notes of
   a run with other options don't matter.
-- A record is gone if it can't be read, or no longer begins with its trial's outcome and add-ons.
+- A record is gone if it or its folder can't be read, if its run is being removed, or if it no longer
+  begins with its trial's outcome and add-ons.
 - A run finds the add-ons, the program and the watched paths as they are before its first trial.
   Whatever changes after that has changed for the next run, even if it's put back.
 - A new mode, owner or hard link is a change too. What can't be looked through always counts as

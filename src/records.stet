@@ -77,10 +77,8 @@ pub fn latest_notes(top: Path, name: Str) -> (Int, List<u8>?)? {
 // that the record stays.
 pub fn hold_record(top: Path, trial: Trial, edit holds: Holds) -> Bool {
   run = trial.run else panic("the trial is reused")
-
-  // Access is denied to a link that leads out of the records, and no launcher removes that.
-  is_safe = holds.add(top, run) catch e { e.reason is :denied }
-  if not is_safe { return false }
+  is_held = holds.add(top, run) catch _ { false }
+  if not is_held { return false }
 
   heading = report.record_heading(trial)
   found = file_details.open_regular_file("{top}/run-{run}/{record_name(trial)}")
