@@ -1,0 +1,137 @@
+#!/bin/sh
+# Clearing out old records with --keep-runs.
+set -eu
+. "$(dirname "$0")/helpers.sh"
+
+# expect_report EXIT-CODE OPTION... reads the report from its input.
+expect_report() {
+  expected=$1 code=0
+  shift
+  "$PROGRAM" --addons addons --records rec "$@" --ready 'Modeler is ready' \
+    --settle 200ms --timeout 10s sh modeler '{addons}' < /dev/null > out 2> err || code=$?
+  diff - out || fail "the report is wrong"
+  [ "$code" = "$expected" ] || fail "expected exit code $expected, but got $code"
+}
+
+# expect_healthy RUN OPTION...
+expect_healthy() {
+  run=$1
+  shift
+  echo : > machine
+  printf 'Started with 2 of 2 add-ons (trial 1).\n\nThe records are in rec/%s\n' "$run" \
+    | expect_report 0 "$@"
+}
+
+# expect_listing RUN LISTING OPTION... has the program list the records, and then fail.
+expect_listing() {
+  run=$1 listing=$2
+  shift 2
+  echo 'echo $(LC_ALL=C ls -d rec/run* rec/todo.txt); exit 1' > machine
+  expect_report 1 "$@" <<END
+The program fails with no add-ons, so none is blamed.
+  Trial 2, with no add-ons: the program exited with code 1 before it was ready.
+    It last printed: $listing rec/run-2-saved rec/todo.txt
+
+The records are in rec/$run
+END
+}
+
+cat > modeler <<'END'
+. ./machine
+addons=$1
+for addon in "$addons"/*; do
+  [ -e "$addon" ] || continue
+  . "$addon"
+done
+echo "Modeler is ready"
+sleep 1
+END
+
+echo "a week of launches, with and without the option"
+begin
+echo : > machine
+add clay :
+add fur 'echo "fur: undefined symbol"; exit 1'
+for name in run-8 run-9 run-10 run-2-saved; do
+  mkdir -p rec/$name
+  echo 'An old report.' > rec/$name/report.txt
+done
+echo 'Write to the maker of fur.' > rec/todo.txt
+expect_report 0 --keep-runs 2 <<'END'
+Started with 1 of 2 add-ons (trial 7).
+
+Left out fur, which fails on its own.
+  Trial 6, with only fur: the program exited with code 1 before it was ready.
+    It last printed: fur: undefined symbol
+    It also failed in trial 5.
+  Trial 3, with fur and all that were kept: the program exited with code 1 before it was ready.
+    It last printed: fur: undefined symbol
+    It also failed in trial 1.
+
+The records are in rec/run-11
+END
+expect_text err 'Removed the records of 2 old runs.'
+expect_listing run-12 'rec/run-10 rec/run-11 rec/run-12' --keep-runs 1
+add fur :
+expect_healthy run-13
+expect_healthy run-14 --keep-runs 4
+expect_text err 'Removed the records of 1 old run.'
+expect_report 2 --keep-runs 0 < /dev/null
+expect_text err keep-runs
+expect_listing run-15 'rec/run-11 rec/run-12 rec/run-13 rec/run-14 rec/run-15'
+expect_healthy run-16 --keep-runs 1
+expect_text err 'Removed the records of 5 old runs.'
+expect_listing run-17 'rec/run-16 rec/run-17'
+
+records=state/safe-mode
+export SESSION=1
+keep_one() { launch 0 --keep-runs 1 --settle 200ms "$@" "$modeler" '{addons}'; }
+expect_runs() {
+  found=$(cd $records; echo run-*)
+  [ "$found" = "$1" ] || fail "expected $1, but found $found"
+}
+
+echo "a launcher that's running keeps its run, and one that was killed doesn't"
+begin
+add clay
+start_session "$modeler"
+"$PROGRAM" --addons addons --ready 'is ready' --settle 200ms --keep-runs 1 "$modeler" '{addons}' \
+  > second 2>&1
+expect_runs 'run-1 run-2'
+kill -KILL $launcher
+wait $launcher || true
+keep_one
+expect_runs run-3
+
+echo "the run that a report cites stays, with all its records"
+begin
+add fur 'crash oops'
+keep_one
+cksum $records/run-1/* > whole
+keep_one --reuse
+keep_one --reuse
+expect_text out 'of run-1, with only fur'
+expect_runs 'run-1 run-3'
+cksum $records/run-1/* | cmp - whole
+
+echo "a run that was renamed and linked to is still reused, and is never removed"
+mv $records/run-1 $records/saved
+ln -s saved $records/run-1
+keep_one --reuse
+expect_text out 'of run-1, with only fur'
+keep_one
+expect_runs 'run-1 run-5'
+cksum $records/run-1/* | cmp - whole
+
+echo "ten years of daily runs, each with a link to the installed add-ons"
+begin
+add clay
+mkdir -p $records
+(cd $records; seq -f run-%g 3650 | xargs mkdir)
+for run in $records/run-*; do
+  echo report > $run/report.txt
+  ln -s "$PWD/addons" $run/addons
+done
+keep_one
+expect_text err 'Removed the records of 3,650 old runs.'
+expect_runs run-3651
