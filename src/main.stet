@@ -160,6 +160,10 @@ fn run(options: Options) -> session.Conclusion {
     last ranked_addons returned ranked and job.ranked == ranked
   }
 
+  // Old runs are only removed as the user asked.
+  claim before session.run(job, _, _, _, _, _) { job.keep_runs == options.keep_runs }
+  claim never uses old_runs.clear except [session.run]
+
   // The versions are taken before anything is copied, and nothing is reused unless that's asked.
   claim before Stage.new(_, _, _, _) { Tracker.new returned _ }
   claim before notes.recall(_, _, now, _, _) { last Tracker.versions returned now }

@@ -94,8 +94,17 @@ pub fn mention_reuse(plan: Plan, history: [Trial]) -> Text {
   "\nEarlier trials were reused. Run without --reuse to try everything again.\n"
 }
 
+// `failure` and an earlier one with the same add-ons, if there is one, are each in this run or in
+// one of `runs`.
+pub spec fn has_both_failures(runs: [Int], failure: Trial, history: [Trial]) -> Bool {
+  (if failure.run is some(run) { runs.has(run) })
+    and if earlier_failure(history, failure)?.run is some(first) { runs.has(first) }
+}
+
 // The earlier runs whose trials `explain_plan` names. A run may be listed more than once.
 pub fn cited_runs(plan: Plan, history: [Trial]) -> List<Int> {
+  claim every omission in plan.omissions { has_both_failures(result, omission.rejection, history) }
+
   plan.omissions.flat_map(omission => runs_behind(omission, history))
 }
 

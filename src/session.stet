@@ -2,7 +2,9 @@
 // left running, so the set that the user gets is the very one that was seen to start.
 import io
 import ./attempts { Attempt, Job }
+import ./holds { Holds }
 import ./notes { Setup }
+import ./old_runs
 import ./program
 import ./records { Records }
 import ./report
@@ -67,6 +69,22 @@ pub fn run(
   claim before Session.print(_, _) {
     notes.save returned _ or last search.next_step returned :blame_none(_)
   }
+
+  // It removes old runs only if that was asked for, between saving its notes and printing its
+  // report.
+  claim before old_runs.clear(_, keep) {
+    job.keep_runs == keep and notes.save returned _ and Session.print never called
+  }
+
+  // It never lets go of a run that has one of the two failures for which an add-on is left out.
+  claim before Records.rely_only_on(_, runs) {
+    last search.next_step(_, history, _) returned :finish(plan)
+      and every omission in plan.omissions {
+        report.has_both_failures(runs, omission.rejection, history)
+      }
+  }
+
+  claim never uses Holds.keep_only except [Records.rely_only_on]
 
   // Each trial has the add-ons that the search asked for, and a record of its own.
   claim before attempts.run(_, number, addons, _, _) {
