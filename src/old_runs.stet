@@ -80,14 +80,6 @@ fn all_but_newest(runs: [Int], keep: Count) -> List<Int> {
 proof fn count_above(ordered: [Int], at: Int, run: Int) {
   require ordered.is_sorted() and 0 <= at < ordered.size
   claim (ordered.count(other => other > run) >= ordered.size - at) == (run < ordered[at])
-
-  if run < ordered[at] {
-    prove every other in ordered[at..] { other > run }
-    count_join(ordered[..at], ordered[at..], other => other > run)
-  } else {
-    prove every other in ordered[..at + 1] { other <= run }
-    count_join(ordered[..at + 1], ordered[at + 1..], other => other > run)
-  }
 }
 
 // Returns false if a launcher holds the run, or if another is removing it or has done so.
