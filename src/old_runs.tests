@@ -81,3 +81,12 @@ test "launchers that start and clear at once never lose their own runs" {
 
   expect not io.exists("top/run-1")
 }
+
+test "whichever disk call fails, the newest runs stay whole, and the next launch finishes the job" {
+  add_folders(["run-1", "run-2", "run-3", "run-4", "mine"])
+  simulate(() => clear("top", 2))
+  expect ["run-3", "run-4", "mine"].all(name => is_whole(name))
+
+  clear("top", 2)
+  expect io.list_names("top") == ["mine", "run-3", "run-4"]
+}
