@@ -125,3 +125,4 @@
 - An old run goes with all that's in it, including its notes, so `--reuse` builds on the latest run
   that's left. No link in it is followed. Its permissions aren't changed, so a read-only run can't
   be removed. One that can't be removed may be left in part, and a later launch tries again.
+- The count of removed runs has commas, like the other counts, as in "1,200 old runs".

@@ -44,6 +44,7 @@ instead, name that with `--env`.
 | `--env NAME` | A variable to set to the temporary folder |
 | `--favorites FILE` | Add-on names, one to a line, most wanted first. The others follow by name |
 | `--records FOLDER` | Where the report and each trial's output go (~/.local/state/safe-mode) |
+| `--keep-runs N` | Once the program has started, remove the records of all but the newest N runs |
 | `--reuse` | Build on the trials of an earlier run |
 | `--watch PATH` | A file or folder that counts as part of the program, such as the real one behind a wrapper script. It may be repeated |
 
@@ -90,6 +91,23 @@ or what a link inside an add-on or a watched folder leads to. In `sh modeler`, t
 `sh`. An add-on that such a change has mended stays left out, so name those paths with `--watch`,
 or run without `--reuse`.
 
+## Clearing out old records
+
+Each launch leaves a run in the records folder, and none is removed without `--keep-runs N`. With it,
+a launch that has found a working set removes all but the newest N, counting its own, just before it
+prints the report. The newest have the highest numbers, whichever program they were for and however
+they ended. Standard error says how many were removed, and names any that couldn't be. The option
+doesn't change that launch's search, report or exit code.
+
+A run is a folder named run- and a number, such as run-12. Anything else stays and isn't counted, so
+rename a run to keep it, as in run-12-saved. These also stay, **so there can be more than N:**
+- A run whose launcher is still running.
+- A run whose trials a running launcher cites in its report, or may yet reuse. That includes the
+  launch that's clearing out, so `--reuse --keep-runs 1` keeps the evidence for what it leaves out.
+
+A later `--reuse` has to repeat any trial that it needs from a removed run, and so may take more
+starts than are given above.
+
 ## What's proved
 
 **The set that you're left with started.**
@@ -133,6 +151,15 @@ or run without `--reuse`.
   started in one of them holds all the add-ons of a trial that failed in the other.
 - Notes are only saved once a working set is found, and then before the report is printed.
 
+**Only old runs are removed.**
+- Old runs are only cleared out with `--keep-runs`, by the N that you gave, once a working set is
+  found and before the report is printed.
+- Clearing out removes nothing but folders named run- and a number, and each only if at least N of
+  the runs that it found have higher numbers. It locks each one first. That the old ones do go, and
+  that no link in them is followed, is only tested.
+- The runs that a launcher asks to keep for its report include those with the two failures of each
+  omission. That its locks keep those, its own run and the others that it cites, is only tested.
+
 **Trials take turns.**
 - Each trial's program is stopped and waited for before the next trial's folder is prepared. That
   this ends all that the program started is only tested.
@@ -152,10 +179,11 @@ or run without `--reuse`.
   installed, whatever the trials before did to their contents, modes, times or folders. That an
   add-on finds only the trial's add-ons beside it, and the neighbors above it. And that however
   links are laid, in the add-ons, among the neighbors or elsewhere, a trial can read the same files
-  but can't change the installed folder by following them.
+  but can't change the installed folder by following them. That `--keep-runs` removes just the old runs
+  among files, links and runs in use, and leaves the newest whole whichever disk call fails.
 - **Tested on real processes and files:** the main cases of these, and also crashes, hangs, helpers
-  that linger, signals, wrapper scripts, two launchers at once, the limit on neighbors, and updates
-  that come between runs or during one.
+  that linger, signals, wrapper scripts, two launchers at once, the limit on neighbors, updates that
+  come between runs or during one, and clearing out ten years of runs.
 - **Checked as it runs:** the launcher can write only in its records folder, and refuses one that
   overlaps the installed add-ons. It also refuses to run from inside the installed folder.
 
@@ -182,5 +210,6 @@ or run without `--reuse`.
   two such changes within one tick of that disk's clock.
 - `--reuse` doesn't see a link or a folder above the program being swapped for another and put back
   within a single trial.
+- `--keep-runs` can't tell that a launcher is running if it was built before that option was added.
 
 NOTES.md has the open questions and the finer rules.
