@@ -92,7 +92,8 @@
 - The report's last line gives `--records` exactly as it was typed, followed by /run-N. Without that
   option, it gives the folder's real path.
 - A trial's record keeps the last mebibyte of its output. Records go under $XDG_STATE_HOME if that's
-  set. The temporary copy is kept beside them, and if the launcher is killed, a later run removes it.
+  set. The temporary copy is kept beside them, and if the launcher is killed, a later run removes
+  it.
 - Every run that finds a working set saves its notes after report.txt, and before it prints the
   report. If either can't be saved, it stops with exit code 2. No other run notes anything.
 - The latest noted run is the one with the highest number. The program, its arguments and the
@@ -100,8 +101,8 @@
   matter. A run whose working folder has no path, as when it was removed, reuses nothing.
 - If that run's notes are damaged or unreadable, no older run is used in its place. Damaged notes of
   a run with other options don't matter.
-- A record is gone if it or its folder can't be read, if its run is being removed, or if it no longer
-  begins with its trial's outcome and add-ons.
+- A record is gone if it or its folder can't be read, if its run is being removed, or if it no
+  longer begins with its trial's outcome and add-ons.
 - A run finds the add-ons, the program and the watched paths as they are before its first trial.
   Whatever changes after that has changed for the next run, even if it's put back.
 - A new mode, owner or hard link is a change too. What can't be looked through always counts as

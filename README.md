@@ -93,11 +93,11 @@ or run without `--reuse`.
 
 ## Clearing out old records
 
-Each launch leaves a run in the records folder, and none is removed without `--keep-runs N`. With it,
-a launch that has found a working set removes all but the newest N, counting its own, just before it
-prints the report. The newest have the highest numbers, whichever program they were for and however
-they ended. Standard error says how many were removed, and names any that couldn't be. The option
-doesn't change that launch's search, report or exit code.
+Each launch leaves a run in the records folder, and none is removed without `--keep-runs N`. With
+it, a launch that has found a working set removes all but the newest N, counting its own, just
+before it prints the report. The newest have the highest numbers, whichever program they were for
+and however they ended. Standard error says how many were removed, and names any that couldn't be.
+The option doesn't change that launch's search, report or exit code.
 
 A run is a folder named run- and a number, such as run-12. Anything else stays and isn't counted, so
 rename a run to keep it, as in run-12-saved. These also stay, **so there can be more than N:**
@@ -179,8 +179,8 @@ starts than are given above.
   installed, whatever the trials before did to their contents, modes, times or folders. That an
   add-on finds only the trial's add-ons beside it, and the neighbors above it. And that however
   links are laid, in the add-ons, among the neighbors or elsewhere, a trial can read the same files
-  but can't change the installed folder by following them. That `--keep-runs` removes just the old runs
-  among files, links and runs in use, and leaves the newest whole whichever disk call fails.
+  but can't change the installed folder by following them. That `--keep-runs` removes just the old
+  runs among files, links and runs in use, and leaves the newest whole whichever disk call fails.
 - **Tested on real processes and files:** the main cases of these, and also crashes, hangs, helpers
   that linger, signals, wrapper scripts, two launchers at once, the limit on neighbors, updates that
   come between runs or during one, and clearing out ten years of runs.

@@ -9,15 +9,13 @@ pub fn Holds.new() -> Holds { Holds {} }
 // Returns false if the run has been removed, or is being removed.
 pub fn Holds.add(edit self, top: Path, run: Int) -> Bool {
   if @locks.has(run) { return true }
-  lock = io.lock("{top}/run-{run}/", 0s, shared: true) catch io.Error {
-    reason: :busy | :missing,
-    ..,
-  } {
+  folder: Path = "{top}/run-{run}/"
+  lock = io.lock(folder, 0s, shared: true) catch io.Error { reason: :busy | :missing, .. } {
     return false
   }
 
   // It may have gone between being opened and being locked.
-  if not io.exists("{top}/run-{run}") { return false }
+  if not io.exists(folder) { return false }
   @locks[run] = lock
   true
 }
