@@ -110,61 +110,65 @@ starts than are given above.
 
 ## What's proved
 
+The proofs cover what the launcher decides, and the order in which it acts. These parts are only
+tested, which goes for every rule below:
+- What it does to the disk and to processes, and what it reads from them. So **it isn't proved that
+  your installed add-ons, or the files beside them, are left unharmed.**
+- How its findings are written out in the report and the records.
+
 **The set that you're left with started.**
-- The search only ends with a set of add-ons whose trial was this run's latest, and was a success.
-  The program that's left running is the very process of that trial.
-- A trial is only judged a success if the ready message was in the output read from the program,
-  with or without its color and cursor codes, a whole settling period passed after each piece of
-  that output, and the program hadn't ended by then. The message and the times are the ones that you
-  gave.
-- A trial is only judged a failure if the program ended, or the timeout had passed. It never times
-  out waiting for a ready message that was read, however the output was colored or cut up.
-- Giving the program its add-on folder, reading the terminal, and asking the system whether the
-  program has ended, are only tested.
+- A search that finds a set ends on a trial in which that set started. The program that's left
+  running is the very process of that trial.
+- A trial only succeeds if the program printed your ready message, with or without color and cursor
+  codes, was then silent for your settling period, and was still running.
+- A trial only fails if the program ended or your timeout passed. The launcher never misses a ready
+  message that it has read, however that was colored or cut up.
 
 **Each omission has two recorded failures.**
-- Every add-on that can be tried and isn't in that set is listed as left out, with the second of two
-  failed trials of exactly that set and that add-on. Each clash has a pair of trials that differ
-  only by that add-on: a success, and a second failure. An add-on with nothing to load, such as a
-  broken link, isn't tried. Finding and reporting those is only tested.
-- The search knows of every trial that ran, and of no other but those that are reused. A trial only
-  counts once its record has been saved, with the add-ons that its folder was prepared with, and the
-  outcome and the output that were seen. The wording of the records and the report is only tested.
-- No add-on is blamed until the program has started with none, in this run or a reused trial. Once a
-  trial with none has failed, the search blames none, and cites that trial. It gives up for no other
-  reason.
+- An add-on is only left out if the program failed twice with that add-on added to exactly the set
+  that you keep. The exception is one with nothing to load, such as a broken link, which isn't
+  tried. Telling which those are is only tested.
+- Each clash rests on a set that started without the add-on, and failed twice with it.
+- The search goes by all of this run's trials and any that are reused, and by no others. A trial
+  only counts once its record is saved, with the add-ons that it had and the outcome that was seen.
+- No add-on is blamed until the program has started with none, in this run or a reused trial. If it
+  ever fails with none, the search gives up, blames none and cites that trial. The search gives up
+  for no other reason.
 
 **You keep the add-ons that you like better.**
-- Each add-on that's left out failed twice with nothing else but add-ons that you like better, and
-  keep. So no better set would have started, even if one trial failed by chance, provided that each
-  other set which has failed would also fail with more add-ons. That needn't be so if one add-on
-  needs another, or if the program fails by chance more than once.
-- The search gets the add-ons with the favorites first, in the order that they're listed, and
-  ranking neither loses an add-on nor makes one up. Splitting the favorites file into names is only
-  tested.
+- An add-on only gives way to ones that you like better, and keep. It failed twice either with just
+  some of those, or alone.
+- So no better set would have started, even if one trial failed by chance. This assumes that adding
+  add-ons never mends a set that fails. That may be false if one add-on needs another, or if the
+  program fails by chance more than once.
+- Your favorites are ranked first, in the order that you list them, and ranking neither loses an
+  add-on nor makes one up. Splitting the favorites file into names is only tested.
 
-**Reusing a search doesn't change its answer.**
-- Nothing is reused without `--reuse`. A trial is only reused if its notes give the same versions of
-  its add-ons, the program and the watched paths as this run has. Working those versions out,
-  so that any change alters them, and finding the right notes and records, are only tested.
-- A search that reuses trials keeps the same add-ons as a fresh one, provided that no set which
-  started in one of them holds all the add-ons of a trial that failed in the other.
+**`--reuse` gives a fresh search's answer, so long as the old trials still hold.**
+- It keeps the same add-ons as a fresh search would, unless their trials disagree: a set fails in
+  one, while that set or a larger one starts in the other. They can disagree after a chance failure
+  or a change that went unseen, or if one add-on needs another.
+- Nothing is reused without `--reuse`. A trial is only reused if its add-ons, the program's file and
+  the watched paths have the same versions as in the earlier run's notes. It's only tested that a
+  change alters a version, that the notes are true to that run, and that the right ones are found.
 - Notes are only saved once a working set is found, and then before the report is printed.
 
-**Only old runs are removed.**
-- Old runs are only cleared out with `--keep-runs`, by the N that you gave, once a working set is
-  found and before the report is printed.
-- Clearing out removes nothing but folders named run- and a number, and each only if at least N of
-  the runs that it found have higher numbers. It locks each one first. That the old ones do go, and
-  that no link in them is followed, is only tested.
-- The runs that a launcher asks to keep for its report include those with the two failures of each
-  omission. That its locks keep those, its own run and the others that it cites, is only tested.
+**`--keep-runs` removes only old runs.**
+- No runs are cleared out without it. With it, that comes after a working set is found, and before
+  the report is printed.
+- It only removes a folder named run- and a number, and only if it found at least N runs with higher
+  numbers. That the old ones do go, and that no link in them is followed, is only tested.
+- It locks each run before removing it, and a launcher asks to keep the runs with the two failures
+  of each omission. It's only tested that this does keep those, the others that the report cites,
+  and the launcher's own.
+- These proofs don't cover temporary-addons, in the records folder. That's where the launcher makes
+  its copies, and any launch may empty it, whoever put the files there.
 
 **Trials take turns.**
 - Each trial's program is stopped and waited for before the next trial's folder is prepared. That
   this ends all that the program started is only tested.
-- Preparing a folder links each of the trial's add-ons and no other, after clearing up from the
-  trial before. What the linking and the clearing up do to the disk is only tested.
+- To prepare that folder, the launcher first clears up after the trial before, and then links each
+  of this trial's add-ons and no other. That the program is pointed to that folder is only tested.
 
 ## What's tested, or checked as it runs
 
