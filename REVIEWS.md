@@ -76,3 +76,113 @@ README.md or NOTES.md names each of these. Each was tried, and could hurt a user
   seconds with `--settle 20ms`, and under one when reused.
 
 Files that the user may not read or remove weren't tried, since the review ran as root.
+
+## January 2027, second review, at ea5fee4
+
+The code is as it was for the first review, so bugs 1 and 2 are still open. Four more were found.
+As above, the commands start in an empty folder, and `L` stands for the same launcher and options.
+
+### Bug 3: behind a wrapper script with job control, the program gets no time to save or clean up
+
+    mkdir -p app/addons; touch app/addons/clay app/addons/fur
+    cat > modeler <<'END'
+    [ -e lock ] || [ -e $1/fur ] && exit 1
+    trap 'sleep 0.5; echo art > saved; rm lock; exit' TERM
+    touch lock; echo is ready; sleep 3 & wait; rm lock
+    END
+    L bash -c 'set -m; sh modeler $0; exit' '{addons}'
+
+The program crashes with fur. On SIGTERM, it takes half a second to save and to remove its lock.
+
+- **Right answer:** it starts with clay and leaves out fur, as it does without `set -m`. NOTES.md
+  says that what a wrapper script has started gets 5 seconds.
+- **What it did:** the first trial that started was cut off before it had removed its lock, so every
+  later one failed. The report said "The program fails with no add-ons", and the exit code was 1.
+  **The user's own session loses its work in the same way:** without fur and the lock, SIGTERM to
+  the launcher left no file named saved. Without `set -m`, it was there.
+
+### Bug 4: an add-on that's a link to another finds the left-out add-ons beside it
+
+    mkdir -p app/addons/.brush-2 app/addons/clay app/addons/fur; ln -s .brush-2 app/addons/brush
+    echo '[ ! -e $a/../fur ] || . $a/../fur/main' > app/addons/brush/main
+    echo '[ ! -e $0/brush ] || exit 5' > app/addons/clay/main
+    echo 'echo fur is broken; exit 4' > app/addons/fur/main
+    printf 'brush\nclay\n' > favorites
+    L --favorites favorites sh -c 'for a in $0/*; do [ -e $a ] && . $a/main; done
+      echo is ready; sleep 1' '{addons}'
+
+Brush, the top favorite, is a link to its current version. It loads fur if that's beside it. Fur is
+broken, and clay clashes with brush.
+
+- **Right answer:** brush is kept and clay is left out, as happens if brush is a plain folder.
+  NOTES.md says that an add-on that looks beside itself finds just the trial's add-ons, and rule 5
+  says that I keep the one that I like better.
+- **What it did:** it kept clay, and said that brush "fails on its own". Trial 6, "with only brush",
+  loaded fur and last printed "fur is broken".
+
+### Bug 5: `--reuse` misses an update to an add-on that's a link into the records folder
+
+    mkdir -p app/addons rec/dev; echo 'exit 4' > rec/dev/fur; ln -s ../../rec/dev/fur app/addons/fur
+    program='[ -e $0/fur ] && . $0/fur; echo is ready; sleep 1'
+    L sh -c "$program" '{addons}'
+    echo ': mended' > rec/dev/fur
+    L --reuse sh -c "$program" '{addons}'
+
+This takes a `--records` folder that also holds the user's own files.
+
+- **Right answer:** fur is kept, as it is in a fresh search. README.md says that if an add-on is a
+  link, what it leads to counts too, and rule 9 forbids leaving it out on the old trials. NOTES.md
+  makes an exception for watched paths in the records, but not for add-ons.
+- **What it did:** it reused all four trials, and left out fur, "which fails on its own".
+
+### Bug 6: a ready message that isn't UTF-8 is accepted, but never matches
+
+    mkdir -p app/addons; touch app/addons/fur; ready=$(printf 'pr\352t')
+    safe-mode --addons app/addons --records rec --ready "$ready" --settle 100ms --timeout 1s \
+      sh -c 'echo "$1"; sleep 2' '{addons}' "$ready"
+
+That's "prêt", as it's typed and printed in a Latin-1 locale. Few users have one.
+
+- **Right answer:** the program starts, since it printed those very bytes, or the option is refused.
+- **What it did:** it said that the program "didn't print its ready message in time" and fails with
+  no add-ons, while quoting that message as its last line. The exit code was 1.
+
+### More known gaps, for the owner to decide
+
+Each was tried, and could hurt a user. The first two are further ways to lose files as in bug 1.
+
+- **One link to / beside the add-on folder takes all the neighbors from the user's own session.**
+  The program found no `../projects`, made one and saved there, and that work was lost. A healthy
+  program that needs `../lib` was said to fail with no add-ons. Neither report said that the
+  neighbors were withheld, since only one that leaves out an add-on does.
+- **One link from a neighbor to an add-on makes that neighbor a stand-in.** With
+  `app/projects/brush -> ../addons/fur`, a new file saved in `../projects` was lost, with exit 0.
+- **Quitting the program kills what it left to finish,** even under `setsid nohup`. An export in the
+  background was cut off half way. The exit code was 0, and standard error had a line about
+  "group: :tree" from the runtime.
+- **A lock file left by the first crash ends the search,** with "fails with no add-ons".
+- **A neighbor that can be entered but not listed** let a trial change an installed add-on, through
+  a link in it.
+
+Two things that aren't documented, and weren't counted as bugs:
+
+- If the program leaves something in its add-on folder that the user can't remove, as a helper under
+  sudo might, later launches stop with exit code 2 until it's gone. The error does name the path.
+- A healthy start took 43 seconds when the add-ons had 1,000 links to outside folders that each led
+  on to the same 3,000 folders, as in a package store. And with 40,000 files, 12 trials took 35
+  seconds in place of 6 when each add-on wrote a cache file into itself.
+
+### What else was tried, with no bug found
+
+- 1,800 launches on 300 random installations, with add-ons that need others, chance failures,
+  updates, `--reuse` and `--keep-runs`. Every search ended on a set that works, each omission cited
+  two real failures, and no set that had failed twice was tried again. Where no add-on needed
+  another and at most one trial had failed by chance, the set was the best one.
+- Unreadable and read-only add-ons, neighbors, watched folders and old runs, and a trial that locks
+  its workspace. The review ran as root, without the capabilities that override file modes.
+- What the program inherits (variables, limits, signals and open files), arguments that look like
+  the launcher's options, `--env` with names such as LD_LIBRARY_PATH, and 30 MB of output.
+- An ignored SIGCHLD, children that the launcher inherits, and wrappers that use `flock`, `timeout`,
+  `setsid`, `script`, `strace`, `tee` or Python.
+- Odd names inside add-ons and neighbors, folders 600 deep, and `--records` paths that go through
+  the installed folder.
