@@ -1,12 +1,7 @@
 # Notes
 
 ## Open questions about the spec
-- **Does `--keep-runs` remove an old run whose trials the report cites?** Here it doesn't, since
-  rule 2 needs them on record. So with `--reuse`, more than N runs can stay. That covers every trial
-  that the report names, for as long as its launcher is running. The reports of finished runs keep
-  nothing, even if they're among the newest N, so one of those may cite a run that has gone.
-- **Is run-007 "run- and a number"?** Here it isn't, so it stays and isn't counted. The launcher
-  never writes a sign, a leading zero or a number beyond 64 bits, so such a folder is the user's.
+None.
 
 ## Rules that must always hold
 1. The set of add-ons that I'm left with really started: the program said that it was ready, and
@@ -122,7 +117,11 @@
 - `--keep-runs` removes old runs after the notes are saved. A run that stays because it's in use
   doesn't take the place of one of the newest N, and the launch's own run stays even if others have
   overtaken it.
+- `--keep-runs` spares every run that a running launcher's report cites, so more than N can stay.
+  The reports of finished runs keep nothing, so one of those may cite a run that has gone.
 - While a launcher searches, every run whose trials it may reuse stays too.
+- run-007 isn't a run, so it stays and isn't counted. Nor is a folder whose number has a sign or is
+  beyond 64 bits, since the launcher never writes those.
 - An old run goes with all that's in it, including its notes, so `--reuse` builds on the latest run
   that's left. No link in it is followed. Its permissions aren't changed, so a read-only run can't
   be removed. One that can't be removed may be left in part, and a later launch tries again.
