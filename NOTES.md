@@ -22,6 +22,7 @@ None.
     same set as a fresh search, whatever I've installed, updated, removed or reordered.
 11. Nothing of mine is removed but old runs, and none of those without `--keep-runs`.
 12. The newest N runs are left whole.
+13. Whenever the launcher stops my program, it gets its time to save, wrapper or not.
 
 ## Other rules
 - Hidden files in the add-on folder are add-ons too.
@@ -44,7 +45,9 @@ None.
   user types reaches it. Once it has started, its output goes on to the launcher's.
 - A trial is ended by SIGTERM, and by SIGKILL 5 seconds later. Ctrl-C, SIGTERM or SIGHUP to the
   launcher does the same, and an interrupted trial isn't recorded. If the program has started other
-  processes, as a wrapper script does, it's paused while they get 5 seconds, and then has its own 5.
+  processes, as a wrapper script does, they take turns of up to 5 seconds, and are paused until then.
+  First come those that handle SIGTERM, with all that they started, then the others, and last the
+  one that the launcher started. A second Ctrl-C kills the launcher and the program at once.
 - Whatever the program started is killed when it ends, and none of it writes a core dump. That goes
   for the final session too.
 - One favorite outweighs any number of less preferred add-ons. A favorite that isn't installed gets

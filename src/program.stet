@@ -4,7 +4,8 @@ import io
 import net
 import system
 import tasks
-import ./processes
+import unix
+import ./processes { Status }
 import ./startup { Criteria, Startup }
 import ./trials { Ending, Outcome }
 
@@ -14,8 +15,8 @@ pub const placeholder = "\{addons}"
 // How long the program has to clean up, between SIGTERM and SIGKILL.
 const grace = 5s
 
-// Stopping the program has three steps, and each may take that long.
-pub const longest_stop = grace * 3
+// Stopping the program has five waits, and each may take that long.
+pub const longest_stop = grace * 5
 
 // A failing add-on can print without end, and it's the last words that explain a crash.
 pub const kept_output_bytes = 1 << 20
@@ -198,28 +199,51 @@ pub fn Running.stop(self) {
   })
 }
 
-// When the child ends, the system sends SIGHUP to the rest of its group. A wrapper script ends at
-// once on SIGTERM, which would cut the real program's clean-up short. So the child is kept paused
-// until the others have had their time, and then has its own.
+// A wrapper script dies at once on SIGTERM, which would cut the real program's clean-up short, as
+// by the SIGHUP that follows. So the child and the supports are kept paused until the savers have
+// had their time, and then have their own.
 fn terminate(child: exec.Child) {
   if Exec.has_ended(child) { return }
 
   leader = Exec.pid(child)
-  others = processes.followers(leader).filter(process => not process.ignores_term)
-  if others.is_empty() {
+  others = processes.followers(leader)
+  if others == processes.Followers {} {
     _ = exec.stop(child, :term, grace)
     return
   }
 
   // SIGTERM would overtake a SIGSTOP that hadn't taken effect yet.
   _ = Exec.signal(child, :stop, false)
-  wait_until(() => not is_alive(leader) or processes.status(leader)?.is_paused() == true)
-  _ = Exec.signal(child, :term, true)
-  wait_until(() => not others.any(process => is_alive(process.pid)))
+  wait_until(() => not is_running(leader))
+
+  // A shell with job control mustn't see its job paused, so parents stop first and resume last.
+  paused = others.supports.filter(process => send(process, :stop))
+  wait_until(() => not paused.any(process => is_running(process.pid)))
+
+  _ = Exec.signal(child, :term, true)  // This reaches the whole tree.
+  wait_until_gone(others.savers)
+  for process in reverse paused { _ = send(process, :cont) }
+  wait_until_gone(others.supports)
   _ = exec.stop(child, :cont, grace)
 }
 
+// Returns false if the process has gone, or is another user's.
+fn send(process: Status, signal: unix.SignalKind) -> Bool {
+  ProcessControl.signal(process.pid, signal) is :done
+}
+
 fn is_alive(pid: Int) -> Bool { processes.status(pid)?.has_ended() == false }
+
+fn is_running(pid: Int) -> Bool {
+  is_alive(pid) and processes.status(pid)?.is_paused() == false
+}
+
+// It doesn't wait for those that ignore SIGTERM.
+fn wait_until_gone(signaled: [Status]) {
+  wait_until(
+    () => signaled.all(process => process.on_term is :ignores or not is_alive(process.pid))
+  )
+}
 
 // Gives up after `grace`.
 fn wait_until(is_done: fn() -> Bool) {

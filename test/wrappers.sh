@@ -29,7 +29,7 @@ expect_text out 'Started with 1 of 2 add-ons'
 
 echo "a wrapper with job control"
 launch 0 --settle 200ms bash -c 'set -m; sh locking "$0"; exit' '{addons}'
-expect_text out 'Started with 1 of 2 add-ons (trial 7)'
+expect_text out 'Started with 1 of 2 add-ons (trial 6)'
 
 # Any way of starting the program has to leave it time to clean up, and mustn't use up that time.
 script inner './locking "$@"; exit'
