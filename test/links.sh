@@ -33,6 +33,19 @@ launch 0 --settle 200ms "$modeler" '{addons}'
 expect_text out 'Started with 1 of 2 add-ons'
 expect_text out 'Left out fur, which fails on its own.'
 
+echo "the same, for a favorite that's a link to its current version"
+begin
+mkdir addons/.brush-2 addons/clay addons/fur
+ln -s .brush-2 addons/brush
+add brush/main.sh '[ ! -e "$addon/../fur" ] || . "$addon/../fur/main.sh"'
+add clay/main.sh 'if has brush; then crash "two add-ons own the B key"; fi'
+add fur/main.sh 'crash fur'
+printf 'brush\nclay\n' > favorites
+launch 0 --settle 200ms --favorites favorites "$modeler" '{addons}'
+expect_text out 'Started with 2 of 4 add-ons (trial 15)'
+expect_text out 'Left out clay, which clashes with brush.'
+expect_text out 'Left out fur, which fails on its own.'
+
 echo "a launcher that's run from the installed folder, for a program that keeps a log where it is"
 begin
 mkdir addons/clay
