@@ -62,8 +62,10 @@ None.
   again whenever a set fails that had started earlier.
 - The add-on folder is the only thing that's reset between trials. The program's own settings and
   caches aren't.
-- An add-on that looks beside itself finds just the trial's add-ons. But a link from one add-on into
-  another always works, even if that other is left out.
+- An add-on that looks beside itself finds just the trial's add-ons, even by way of a link to or into
+  another. Such a link works if that other is left out. The other then goes by the name of the link,
+  if that's an add-on and leads to all of it. Otherwise it has a hidden name, which is only listed by
+  going up from that link.
 - The links lead to a temporary copy, and the program isn't confined. An add-on that's a link to
   somewhere else isn't copied.
 - The copies have the installed modes and times, but belong to the user, and no file among them is
@@ -78,7 +80,7 @@ None.
   socket. The report lists them all.
 - Going up from the trial's add-on folder, or from an add-on in it, leads to a stand-in for the
   folder that really holds the installed one. It has the neighbors as they are when the trial
-  begins, and a hidden folder with the trial's copies. The trial's folder has the installed one's
+  begins, and hidden folders with the trial's copies. The trial's folder has the installed one's
   name there.
 - The neighbors follow the rules for links that lead out, but each way back shows just the trial's
   add-ons, so a neighbor's link into one that's left out is broken. A link among them that was

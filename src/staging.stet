@@ -3,12 +3,15 @@
 //
 //     trial/FOLDER/NAME      a link to the copy of each add-on that's in this trial
 //     trial/.copies-X/NAME   those copies and no others, since an add-on may look beside itself
+//     trial/.copies-X-N/     a view, which is described below
 //     trial/NEIGHBOR         what's beside the installed folder, whose name is FOLDER
-//     spare/.copies-X/NAME   the copies of the other add-ons
-//     spare/NEIGHBOR         a link to the same in trial/
+//     spare/.copies-X/NAME   the copies that this trial has no use for
 //     targets/NAME           a link to a copy, wherever it is, for the add-ons' own links to use
 //
 // Those are in the workspace. X is its name, which can't be guessed, so no neighbor is in the way.
+//
+// An add-on may link to or into one that's left out, and go up from there. So that one's copy is
+// put in a view: a folder that otherwise has just links to the trial's add-ons.
 //
 // An add-on's own link may lead to a folder outside, from which the originals can be reached. Its
 // copy is then a stand-in: a folder of links to what that one holds, with each way back redirected.
@@ -39,10 +42,14 @@ pub type Stage {
   folder_mode: Mode,
   // How each add-on's copy looked when it was fresh.
   fresh: Map<Text, Fingerprint> = Map(),
-  // The add-ons whose copies are among the spares.
-  spares: Addons = Set(),
-  // The add-ons that some link leads into.
-  targets: Addons = Set(),
+  // Where each add-on's copy is, in the workspace.
+  places: Map<Text, Text> = Map(),
+  // Where the latest trial's views are.
+  views: Set<Text> = Set(),
+  // For each add-on, those that its links lead to or into.
+  targets: Map<Text, Addons> = Map(),
+  // For each add-on that's just a link to another, that other.
+  aliases: Map<Text, Text> = Map(),
   // What the copies lack, such as an unreadable file or a broken link, and why.
   pub readonly uncopied: Map<Text, system.FsError> = Map(),
   // For each outside folder that a link leads to, the folders from there on that need stand-ins.
@@ -102,16 +109,17 @@ pub fn Stage.prepare(edit self, addons: Addons) -> Text {
   @reset_workspace()
   @undo_changes()
   for name in @fresh.keys() {
-    if @spares.has(name) == addons.has(name) { @move_over(name) }
+    @move_copy(name, "{if addons.has(name) { @copies_folder } else { @spares_folder }}/{name}")
   }
 
+  @make_views(addons)
   @link_targets()
   io.make_folders(@own(@links_folder), durable: false)
   @link_neighbors()
 
   // Some disks list a folder in the order that it was filled, and that may be the load order.
   for name in addons.keys().sorted() { @offer(name) }
-  for folder in [@links_folder, @copies_folder] {
+  for folder in @views.keys() + [@links_folder, @copies_folder] {
     file_details.chmod(@own(folder), @folder_mode | 0o700)
   }
 
@@ -124,16 +132,16 @@ pub fn Stage.candidates(self, names: [Text]) -> List<Text> {
   names.filter(name => not @absent.has(name))
 }
 
-// Where an add-on's copy is, in the workspace.
-fn Stage.place(self, name: Str) -> Text {
-  if @spares.has(name) { "{@spares_folder}/{name}" } else { "{@copies_folder}/{name}" }
-}
+fn Stage.place(self, name: Str) -> Text { @places.get(name) else panic("the add-on was copied") }
 
-// Moves a copy to the spares, or back.
-fn Stage.move_over(edit self, name: Str) {
+// The folders that may have copies in them.
+fn Stage.homes(self) -> List<Text> { @views.keys() + [@copies_folder, @spares_folder] }
+
+fn Stage.move_copy(edit self, name: Str, place: Str) {
+  if place == @place(name) { return }
   from = @own(@place(name))
-  if not @spares.swap_remove(name) { @spares.add(name) }
-  to = @own(@place(name))
+  to = @own(place)
+  @places[name] = place
   moved = file_details.metadata(from, follow: false) else return
 
   // A folder has to be writable to get a new parent.
@@ -143,9 +151,47 @@ fn Stage.move_over(edit self, name: Str) {
   @fresh[name] = @fingerprint(name)
 }
 
+// Replaces the views, which have to be empty.
+fn Stage.make_views(edit self, addons: Addons) {
+  for view in replace(edit @views, Set()) { leftovers.remove(@own(view)) }
+  names = addons.keys().sorted()
+  for at, target in @reached_from(addons).difference(addons).keys() {
+    // A copy that can take the name of a link to it is one of the trial's, so those share a view.
+    // Any other gets a hidden name, which keeps its ending for a loader that goes by that.
+    alias = names.first_where(name => @aliases.get(name) == target)
+    view = "{@copies_folder}-{if alias is none { at + 1 } else { 0 }}"
+    hidden = "{last_name(@copies_folder)}-{target.last_bytes(100)}"
+    @views.add(view)
+    io.make_folders(@own(view), durable: false)
+    @move_copy(target, "{view}/{alias else hidden}")
+  }
+
+  taken = Set.of(@places.values())
+  for view in @views {
+    for name in names {
+      if taken.has("{view}/{name}") { continue }
+      @link("{view}/{name}", "{@real_workspace}/{@copies_folder}/{name}")
+    }
+  }
+}
+
+// These add-ons, and all the copied ones that their links lead to or into, however indirectly.
+fn Stage.reached_from(self, addons: Addons) -> Addons {
+  var reached = Addons(), waiting = addons.keys()
+  while waiting.pop() is some(name) {
+    if reached.has(name) or not @places.has(name) { continue }
+    reached.add(name)
+    if @targets.get(name) is some(targets) { waiting += targets.keys() }
+  }
+
+  reached
+}
+
 fn Stage.link_targets(self) {
   io.make_folders(@own("targets"), durable: false)
-  for name in @targets { @link("targets/{name}", "{@real_workspace}/{@place(name)}") }
+  for name in Set.of(@targets.values().flat_map(targets => targets.keys())) {
+    if @places.get(name) is some(place) { @link("targets/{name}", "{@real_workspace}/{place}") }
+  }
 }
 
 // An add-on may have been uninstalled by the time that it has to be copied again. A trial without
@@ -159,34 +205,33 @@ fn Stage.has_copy(self, name: Str) -> Bool {
   io.stat(@own("{@copies_folder}/{name}").any_links()) is not none
 }
 
-// Leaves nothing in the workspace but the folders of copies. It goes from the top down, since a
-// trial may have put a link in place of any folder.
+// Leaves nothing in the workspace but the copies. It goes from the top down, since a trial
+// may have put a link in place of any folder.
 fn Stage.reset_workspace(self) {
-  clear_except(@workspace, ["trial", "spare"])
-  for folder in ["trial", "spare"] { clear_except(@own(folder), [last_name(@copies_folder)]) }
-  for folder in [@copies_folder, @spares_folder] { leftovers.reclaim_folder(@own(folder)) }
+  homes = @homes()
+  clear_except(@workspace, name => name is "trial" | "spare")
+  for folder in ["trial", "spare"] {
+    clear_except(@own(folder), name => homes.has("{folder}/{name}"))
+  }
+
+  places = Set.of(@places.values())
+  for home in homes {
+    clear_except(@own(home), name => places.has("{home}/{name}"))
+  }
 }
 
-fn clear_except(folder: Path, kept: [Str]) {
+fn clear_except(folder: Path, is_kept: fn(Str) -> Bool) {
   leftovers.reclaim_folder(folder)
   for name in io.list_names(folder) {
-    if not kept.has(name) { leftovers.remove(below(folder, name)) }
+    if not is_kept(name) { leftovers.remove(below(folder, name)) }
   }
 }
 
 // Keeps what one trial did to the copies from deciding the next.
 fn Stage.undo_changes(edit self) {
-  for folder in [@copies_folder, @spares_folder] {
-    for name in io.list_names(@own(folder)) {
-      path = "{folder}/{name}"
-      if not @fresh.has(name) or path != @place(name) { leftovers.remove(@own(path)) }
-    }
-  }
-
   for name in @fresh.keys() {
     if @is_fresh(name) { continue }
     leftovers.remove(@own(@place(name)))
-    _ = @spares.swap_remove(name)
     @copy_addon(name)
   }
 }
@@ -199,6 +244,8 @@ fn Stage.is_fresh(self, name: Str) -> Bool {
 fn Stage.fingerprint(self, name: Str) -> Fingerprint { fingerprints.of(@own(@place(name))) }
 
 fn Stage.copy_addon(edit self, name: Str) {
+  @places[name] = "{@copies_folder}/{name}"
+  _ = @aliases.swap_remove(name)
   var waiting: List<Text> = [name], folders = List<(Text, Metadata)>()
   while waiting.pop() is some(path) {
     original = @examine(path) catch e {
@@ -266,8 +313,8 @@ fn Stage.copy_link(edit self, link: Str, target: Str) {
     match part {
       :folder => io.make_folders(@own(path), durable: false)
       :way_out(real) => @link(path, real)
-      :way_back(place) => @link(path, @among_copies(place))
-      :same_as(other) => @link(path, @among_copies("/{link}{other}"))
+      :way_back(place) => @link(path, @among_copies("{link}{rest}", place))
+      :same_as(other) => @link(path, @among_copies("{link}{rest}", "/{link}{other}"))
       :dead_end(reason) => @uncopied["{link}{rest}"] = reason
     }
   }
@@ -302,12 +349,6 @@ fn Stage.link_neighbors(edit self) {
       :dead_end(_) => {}
     }
   }
-
-  // An add-on that's a link to another may be among the spares, and go up from there.
-  if not @targets.has_any(@spares) { return }
-  for name in io.list_names(@own("trial")) {
-    if "spare/{name}" != @spares_folder { @link("spare/{name}", "{@real_workspace}/trial/{name}") }
-  }
 }
 
 fn Stage.survey_neighbors(edit self) -> List<(Text, routes.Part)> {
@@ -326,10 +367,13 @@ fn Stage.bounds(self) -> routes.Bounds {
   }
 }
 
-// Returns where a link has to lead, for a place in the installed folder such as "" or "/a/b".
-fn Stage.among_copies(edit self, place: Str) -> Text {
-  (name, _) = (place.strip_prefix("/") else return "{@real_workspace}/{@copies_folder}").cut('/')
-  @targets.add(name)
+// Returns where `link` has to lead, for a place in the installed folder such as "" or "/a/b".
+fn Stage.among_copies(edit self, link: Str, place: Str) -> Text {
+  (name, inner) =
+    (place.strip_prefix("/") else return "{@real_workspace}/{@copies_folder}").cut('/')
+  (owner, _) = link.cut('/')
+  @targets.get_or_insert(owner, Set()).add(name)
+  if link == owner and inner is none { @aliases[owner] = name }
   "{@real_workspace}/targets{place}"
 }
 

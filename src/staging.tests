@@ -149,6 +149,20 @@ test "damage to an add-on that isn't in the trial is undone too" {
   expect io.list_names("work/spare/.copies-work") == []
 }
 
+test "damage by way of a link to an add-on that's left out is undone too" {
+  file_details.make_symlink(each("fur", "fur/data"), "installed/brush")
+  installed = seen_in("installed")
+  var stage = new_stage()
+  folder = stage.prepare(Set.of(["brush"]))
+  way = each(".", "..", "../..")
+  inflict(each(Damage.all), :all_links, "{folder}/brush/{way}") catch _ {}
+
+  expect seen_in(stage.prepare(Set.of(["brush"])))
+    == installed.filter(seen => seen.path.starts_with("brush"))
+  expect seen_in(stage.prepare(Set.of(["brush", "fur", "clay.so"]))) == installed
+  expect io.list_names("work/trial") == [".copies-work", "installed", "outside", "work"]
+}
+
 type Deeds = List<(Damage, Victim)> where it.size <= 4
 type Trials = List<Deeds> where it.size <= 3
 
@@ -424,9 +438,9 @@ test "no link leads back into the installed folder" {
   var stage = new_stage()
   _ = stage.prepare(Set.of(["fur", "elsewhere"]))
   expect io.real_path("work/trial/installed/fur/absolute")
-    == "/here/work/spare/.copies-work/clay.so"
+    == "/here/work/trial/.copies-work-1/.copies-work-clay.so"
   expect io.real_path("work/trial/installed/fur/roundabout")
-    == "/here/work/spare/.copies-work/clay.so"
+    == "/here/work/trial/.copies-work-1/.copies-work-clay.so"
 
   _ = stage.prepare(Set.of(["fur", "elsewhere", "clay.so"]))
   expect io.real_path("work/trial/installed/fur/absolute")
