@@ -419,3 +419,11 @@ test "a run stays while another launcher may cite it, or has done so" {
     expect read_file("records/run-2/report.txt")?.contains("Trial 6 of run-1") == true
   })
 }
+
+test "a folder of the user's in temporary-addons stays" {
+  with_tool([works()], () => {
+    write_file("records/temporary-addons/mine/dragon", "art")
+    expect run_command(launch).exit_code == 0
+    expect read_file("records/temporary-addons/mine/dragon") == "art"
+  })
+}
