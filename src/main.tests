@@ -202,12 +202,14 @@ test "no program is started in the installed folder, however that's named" {
   })
 }
 
-// The paths of all the notes in the records.
-fn noted() -> List<Text> {
+// The paths of all the files that have this in them.
+fn files_with(part: Str) -> List<Text> {
   var paths = List<Text>()
   scenarios.main_host().edit_disk(disk => { paths = disk.files.keys() })
-  paths.filter(path => path.contains("/notes-")).sorted()
+  paths.filter(path => path.contains(part)).sorted()
 }
+
+fn noted() -> List<Text> { files_with("/notes-") }
 
 test "only a run that finds a working set leaves notes" {
   with_tool([crashes(), crashes(), works(), works(), works(code: 7)], () => {
@@ -425,5 +427,48 @@ test "a folder of the user's in temporary-addons stays" {
     write_file("records/temporary-addons/mine/dragon", "art")
     expect run_command(launch).exit_code == 0
     expect read_file("records/temporary-addons/mine/dragon") == "art"
+  })
+}
+
+// Most of these look like something that a launcher would make.
+table Belonging    | path: Str {
+  file             | "dragon"
+  hidden           | ".dragon"
+  folder           | "mine/dragon"
+  like_a_name      | "tmp-1-2-3~/dragon"
+  like_a_trial     | "tmp-1-2-3~/trial/addons/fur"
+  like_copies      | "saved/trial/.copies-tmp-1-2-3~/fur"
+  like_a_workspace | "workspace-0123456789abcdef0123456789abcdef/spare/fur"
+  like_a_ledger    | "mine.ledger"
+}
+
+type Belongings = List<Belonging> where it.size <= 4
+
+test "a launch clears up a killed launcher's copies, and none of the user's files" (
+  belongings: Belongings,
+  is_linked: Bool,
+  is_killed: Bool,
+) {
+  with_tool([works(), works()], () => {
+    place = if is_linked { "records/shelf" } else { "records/temporary-addons" }
+    mine = Set.of(belongings.map(file => "{place}/{file.path}") + ["{place}/first"]).keys().sorted()
+    for path in mine { write_file(path, "art") }
+    if is_linked {
+      scenarios.main_host().edit_disk(disk => {
+        with Fs, Disk, FileInfo, FileControl = edit disk {
+          file_details.make_symlink("shelf", "records/temporary-addons")
+        }
+      })
+    }
+
+    if is_killed {
+      process = start_command(launch)
+      _ = tasks.sleep(10s)
+      process.signal(:kill)
+      _ = process.wait_for_exit(1m)
+    }
+
+    expect run_command("--keep-runs 1 {launch}").exit_code == 0
+    expect files_with("{place}/") == mine
   })
 }
