@@ -92,8 +92,10 @@ None.
 - The report's last line gives `--records` exactly as it was typed, followed by /run-N. Without that
   option, it gives the folder's real path.
 - A trial's record keeps the last mebibyte of its output. Records go under $XDG_STATE_HOME if that's
-  set. The temporary copy is kept beside them, and if the launcher is killed, a later run removes
-  it.
+  set.
+- The temporary copy is kept in temporary-addons, in the records. If the launcher is killed, it's
+  cleared up by the next launch that has no other running beside it. What no launcher made there
+  stays. What can't be cleared up is named, and the launch goes on.
 - Every run that finds a working set saves its notes after report.txt, and before it prints the
   report. If either can't be saved, it stops with exit code 2. No other run notes anything.
 - The latest noted run is the one with the highest number. The program, its arguments and the

@@ -21,6 +21,7 @@ import ./session
 import ./staging { Stage }
 import ./startup { Criteria }
 import ./versions { Sources, Tracker }
+import ./workspaces
 
 // Starts PROGRAM with as many of its add-ons as work, and explains each one that's left out.
 // Write {addons} in an ARGUMENT where PROGRAM takes its add-on folder, or use --env.
@@ -210,7 +211,7 @@ fn run(options: Options) -> session.Conclusion {
     records: top,
   }
 
-  records.with_workspace(top, workspace => {
+  workspaces.with_new(top, workspace => {
     io.print_error("Making a temporary copy of the add-ons.")
     var tracker = Tracker.new(sources, workspace)
     stage = Stage.new(installed, workspace, top, job.ranked)

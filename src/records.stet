@@ -4,12 +4,9 @@
 //     run-N/report.txt      what that run concluded
 //     run-N/notes-X         what a later run can reuse, if its options have the digest X
 //     temporary-addons/     a workspace for each run that's going on
-import file_changes
 import file_details
 import io
-import tasks
 import ./holds { Holds }
-import ./leftovers
 import ./old_runs
 import ./report
 import ./trials { Trial }
@@ -87,36 +84,4 @@ pub fn hold_record(top: Path, trial: Trial, edit holds: Holds) -> Bool {
   }
 
   found is some(start) and start == heading.bytes
-}
-
-// Calls `work` with an empty folder, and removes that afterward. It isn't in /tmp, which may be
-// too small for the add-ons, or mounted so that their libraries can't be loaded.
-pub fn with_workspace<T: Owned, E>(top: Path, work: fn(Path) -> T fails E | io.Error) -> T {
-  place: Path = "{top}/temporary-addons"
-  io.make_folders(place)
-  remove_abandoned_workspaces(place)
-
-  _in_use = io.lock("{place}/", shared: true)
-  file_changes.with_temp_folder_in(place, (name, _) => {
-    workspace: Path = "{place}/{name}"
-    answer = work(workspace) catch e {
-      discard(workspace)
-      fail e
-    }
-
-    discard(workspace)
-    answer
-  })
-}
-
-// `with_temp_folder_in` can't remove a folder that the program has locked. It does log what's left,
-// so a failure here needs no report.
-fn discard(workspace: Path) {
-  tasks.uncanceled(forever, () => leftovers.remove(workspace)) catch _ {}
-}
-
-// A launcher that was killed leaves its workspace behind. One that's running holds a shared lock.
-fn remove_abandoned_workspaces(place: Path) {
-  _alone = io.lock("{place}/", 0s) catch io.Error { reason: :busy, .. } { return }
-  for name in io.list_names(place) { leftovers.remove("{place}/{name}") }
 }

@@ -1,0 +1,55 @@
+import system { FakeDisk }
+import ./records { Records }
+
+with Fs, Disk, FileInfo, FileControl = FakeDisk.new()
+
+// Leaves what a killed launcher would, of this version or an older one.
+fn abandon_copies() -> Path {
+  has_ledger = each(false, true)
+  name = if has_ledger { "workspace-{"0f".repeat(16)}" } else { "tmp-83-39-11~" }
+  copies: Path = "top/temporary-addons/{name}/trial/.copies-{name}"
+  io.make_folders("{copies}/fur")
+  io.save("{copies}/fur/main", "")
+  if has_ledger { io.save("top/temporary-addons/{name}.ledger", "") }
+  copies
+}
+
+test "a workspace is removed afterward, and so is one that a killed launcher left" {
+  _ = abandon_copies()
+  with_new("top", workspace => {
+    io.save("{workspace}/file", "")
+    expect io.list_names("top/temporary-addons") is [own, ledger] and ledger == "{own}.ledger"
+  })
+
+  expect io.list_names("top/temporary-addons") == []
+}
+
+test "a workspace is removed even if the program has locked a folder in it" {
+  mode = each(0, 0o555)
+  does_work_fail = each(false, true)
+  file_details.chmod(abandon_copies(), mode)
+  with_new("top", workspace => {
+    io.make_folders("{workspace}/copies/fur")
+    file_details.chmod("{workspace}/copies", mode)
+    if does_work_fail { fail io.error(workspace, :full) }
+  }) catch io.Error { reason: :full, .. } {}
+
+  expect io.list_names("top/temporary-addons") == []
+}
+
+test "launchers that run at once keep their own records and workspaces" {
+  delay = each(0ms, 1ms, 500ms)
+  locations = tasks.map_index(3, at => {
+    _ = tasks.sleep(delay * at)
+    records = Records.create("top")
+    with_new("top", workspace => {
+      io.save("{workspace}/owner", "{at}")
+      _ = tasks.sleep(2s)
+      expect io.read_text("{workspace}/owner") == "{at}"
+    })
+
+    copy records.location
+  })
+
+  expect locations.sorted() == ["/here/top/run-1", "/here/top/run-2", "/here/top/run-3"]
+}
