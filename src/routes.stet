@@ -11,6 +11,11 @@ pub fn part_below(path: Str, folder: Str) -> Str? {
   if rest.starts_with("/") { rest } else { none }
 }
 
+pub fn parent_of(path: Str) -> Str {
+  (above, _) = path.cut_last('/')
+  if above.is_empty() { "/" } else { above }
+}
+
 fn join(folder: Str, name: Str) -> Text { "{folder.trim_suffix("/")}/{name}" }
 
 // Whether a program that goes to a path would be turned away for the same reason.
@@ -73,7 +78,7 @@ pub fn folders_leading_back(start: Str, bounds: Bounds) -> Set<Text>? {
 
 // What a stand-in has at one of its paths. Those are written like "" or "/a/b", and so are places.
 pub type Part =
-  | folder
+  | folder(real: Text)     // a folder of links, in place of this one
   | way_out(real: Text)    // a link to something from which there's no way back
   | way_back(place: Text)  // a link in place of one to the installed folder, or into it
   | same_as(path: Text)    // a link to another of the stand-in's folders
@@ -102,7 +107,7 @@ pub fn plan_stand_in(start: Str, leading_back: Set<Text>, installed: Str) -> Lis
       continue
     }
 
-    parts.push((path, :folder))
+    parts.push((path, :folder(real)))
     rebuilt[real] = path
     for name in names {
       inner = io.real_path(any_path(join(real, name))) catch e {
@@ -120,12 +125,11 @@ pub fn plan_stand_in(start: Str, leading_back: Set<Text>, installed: Str) -> Lis
 // Lays out a stand-in for the folder that holds the installed one. It returns none if that can't be
 // searched, or leads to more than `max_folders` other folders.
 pub fn plan_neighbors(bounds: Bounds) -> List<(Text, Part)>? {
-  (above, _) = bounds.installed.cut_last('/')
-  parent = if above.is_empty() { "/" } else { above }
+  parent = parent_of(bounds.installed)
   leading_back =
     try folders_leading_back(parent, Bounds { ..bounds, max_folders: bounds.max_folders + 1 })
   parts = plan_stand_in(parent, leading_back, bounds.installed) catch _ { return none }
-  if parts.first() is some((_, :folder)) { parts } else { none }
+  if parts.first() is some((_, :folder(_))) { parts } else { none }
 }
 
 data Place { path: Text, is_folder: Bool }

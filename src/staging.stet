@@ -22,6 +22,7 @@ import system
 import unix { Metadata }
 import ./fingerprints { Fingerprint }
 import ./leftovers
+import ./rescue { Layout }
 import ./routes
 import ./trials { Addons }
 
@@ -50,6 +51,10 @@ pub type Stage {
   targets: Map<Text, Addons> = Map(),
   // For each add-on that's just a link to another, that other.
   aliases: Map<Text, Text> = Map(),
+  // The links and stand-ins that the latest trial has outside the copies.
+  surroundings: Layout = Layout {},
+  // The stand-ins in each add-on's copy, by paths like "" or "/a/b" from there.
+  stand_ins: Map<Text, Layout> = Map(),
   // What the copies lack, such as an unreadable file or a broken link, and why.
   pub readonly uncopied: Map<Text, system.FsError> = Map(),
   // For each outside folder that a link leads to, the folders from there on that need stand-ins.
@@ -107,6 +112,7 @@ pub fn Stage.prepare(edit self, addons: Addons) -> Text {
   }
 
   @reset_workspace()
+  @surroundings = Layout {}
   @undo_changes()
   for name in @fresh.keys() {
     @move_copy(name, "{if addons.has(name) { @copies_folder } else { @spares_folder }}/{name}")
@@ -125,6 +131,25 @@ pub fn Stage.prepare(edit self, addons: Addons) -> Text {
 
   fingerprints.wait_for_tick(@own("clock"))
   "{@real_workspace}/{@links_folder}"
+}
+
+// What's in the workspace, as it was last prepared.
+pub fn Stage.layout(self) -> Layout {
+  var layout = Layout { ..@surroundings, addon_folders: Set.of(@homes() + [@links_folder]) }
+  layout.folders["trial"] = ""
+  for name, inside in @stand_ins {
+    for rest, destination in inside.folders { layout.folders[@place(name) + rest] = destination }
+    for rest, target in inside.links { layout.links[@place(name) + rest] = target }
+  }
+
+  layout.folders[""] = "/higher-up"
+  for folder in ["spare", "targets"] { layout.folders[folder] = "/higher-up/{folder}" }
+  layout
+}
+
+// A real folder's path from the one that holds the installed folder, or `way` if it's not in there.
+fn Stage.destination(self, real: Str, way: Str) -> Text {
+  routes.part_below(real, routes.parent_of(@real_installed)) else way
 }
 
 // Returns those of these add-ons that a trial can have.
@@ -187,10 +212,12 @@ fn Stage.reached_from(self, addons: Addons) -> Addons {
   reached
 }
 
-fn Stage.link_targets(self) {
+fn Stage.link_targets(edit self) {
   io.make_folders(@own("targets"), durable: false)
   for name in Set.of(@targets.values().flat_map(targets => targets.keys())) {
-    if @places.get(name) is some(place) { @link("targets/{name}", "{@real_workspace}/{place}") }
+    if @places.get(name) is some(place) {
+      @link_outside("targets/{name}", "{@real_workspace}/{place}")
+    }
   }
 }
 
@@ -308,15 +335,28 @@ fn Stage.copy_link(edit self, link: Str, target: Str) {
     return
   }
 
+  (owner, _) = link.cut('/')
   for (rest, part) in routes.plan_stand_in(target, leading_back, @real_installed) {
-    path = "{@copies_folder}/{link}{rest}"
-    match part {
-      :folder => io.make_folders(@own(path), durable: false)
-      :way_out(real) => @link(path, real)
-      :way_back(place) => @link(path, @among_copies("{link}{rest}", place))
-      :same_as(other) => @link(path, @among_copies("{link}{rest}", "/{link}{other}"))
-      :dead_end(reason) => @uncopied["{link}{rest}"] = reason
+    path = "{link}{rest}"
+    inner = path[owner.size..]
+    leads_to = match part {
+      :folder(real) => {
+        io.make_folders(@own("{@copies_folder}/{path}"), durable: false)
+        destination = @destination(real, "/{last_name(@real_installed)}/{path}")
+        @stand_ins.get_or_insert(owner, Layout {}).folders[inner] = destination
+        continue
+      }
+      :way_out(real) => copy real
+      :way_back(place) => @among_copies(path, place)
+      :same_as(other) => @among_copies(path, "/{link}{other}")
+      :dead_end(reason) => {
+        @uncopied[path] = reason
+        continue
+      }
     }
+
+    @link("{@copies_folder}/{path}", leads_to)
+    @stand_ins.get_or_insert(owner, Layout {}).links[inner] = leads_to
   }
 }
 
@@ -342,10 +382,13 @@ fn Stage.link_neighbors(edit self) {
     path = "trial{rest}"
     if path == @links_folder { continue }
     match part {
-      :folder => io.make_folders(@own(path), durable: false)
-      :way_out(real) => @link(path, real)
-      :way_back(place) => @link(path, "{@real_workspace}/{@links_folder}{place}")
-      :same_as(other) => @link(path, "{@real_workspace}/trial{other}")
+      :folder(real) => {
+        io.make_folders(@own(path), durable: false)
+        @surroundings.folders[path] = @destination(real, rest)
+      }
+      :way_out(real) => @link_outside(path, real)
+      :way_back(place) => @link_outside(path, "{@real_workspace}/{@links_folder}{place}")
+      :same_as(other) => @link_outside(path, "{@real_workspace}/trial{other}")
       :dead_end(_) => {}
     }
   }
@@ -375,6 +418,13 @@ fn Stage.among_copies(edit self, link: Str, place: Str) -> Text {
   @targets.get_or_insert(owner, Set()).add(name)
   if link == owner and inner is none { @aliases[owner] = name }
   "{@real_workspace}/targets{place}"
+}
+
+// Makes a link that isn't among the add-ons, and so has to be told from one that the program
+// leaves.
+fn Stage.link_outside(edit self, path: Str, target: Str) {
+  @link(path, target)
+  @surroundings.links[path] = target
 }
 
 fn Stage.link(self, path: Str, target: Str) {

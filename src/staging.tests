@@ -609,6 +609,19 @@ test "however links are laid, no neighbor leads to an add-on that isn't in the t
   }
 }
 
+test "however links are laid, nothing that the launcher made is taken for the program's" (
+  links: Links,
+) {
+  lay(links)
+  var stage = new_stage()
+  names = stage.candidates(io.list_names("installed"))
+  for addons in [names, names.filter(name => name != "fur"), []] {
+    _ = stage.prepare(Set.of(addons))
+    ledger = rescue.Ledger { run: 1, trial: 1, layout: stage.layout() }
+    expect rescue.move_strays("work", ledger, "shared") == rescue.Outcome {}
+  }
+}
+
 test "what can't be copied is listed, and the rest is still copied" {
   file_details.make_symlink("/here/installed/new", "installed/fur/broken")
   file_details.chmod("installed/fur/data", 0)
