@@ -4,9 +4,11 @@ import ./old_runs
 import ./program { Invocation, Running }
 import ./records { Records }
 import ./report
+import ./rescue { Ledger }
 import ./staging { Stage }
 import ./startup { Criteria }
 import ./trials { Addons, Ending, Trial }
+import ./workspaces { Workspace }
 
 // `ranked` has every installed add-on, with the user's favorite first.
 pub data Job {
@@ -19,7 +21,14 @@ pub data Job {
 pub type Attempt { pub readonly trial: Trial, running: Running }
 
 // The attempt before has to have been stopped.
-pub fn run(job: Job, number: Size, addons: Addons, edit stage: Stage, records: Records) -> Attempt {
+pub fn run(
+  job: Job,
+  number: Size,
+  addons: Addons,
+  edit workspace: Workspace,
+  edit stage: Stage,
+  records: Records,
+) -> Attempt {
   // The program is started just once, on a folder that has been prepared with these add-ons.
   claim program.start.calls.size <= 1
   claim before program.start(_, folder) {
@@ -49,7 +58,11 @@ pub fn run(job: Job, number: Size, addons: Addons, edit stage: Stage, records: R
       and output == seen.output
   }
 
-  var running = program.start(job.invocation, stage.prepare(addons))
+  workspace.vacate()
+  addon_folder = stage.prepare(addons)
+  workspace.begin_trial(Ledger { run: records.number, trial: number, layout: stage.layout() })
+
+  var running = program.start(job.invocation, addon_folder)
   trial = {
     seen = running.watch(job.criteria)
     observed = Trial {

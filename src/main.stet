@@ -151,24 +151,24 @@ fn setup_of(options: Options, job: Job, watched: [cli.File]) -> Setup {
 
 fn run(options: Options) -> session.Conclusion {
   // A start is judged by what the user asked for.
-  claim before session.run(job, _, _, _, _, _) {
+  claim before session.run(job, _, _, _, _, _, _) {
     job.criteria.ready == options.ready
       and job.criteria.settle == options.settle
       and job.criteria.timeout == options.timeout
   }
 
-  claim before session.run(job, _, _, _, _, _) {
+  claim before session.run(job, _, _, _, _, _, _) {
     last ranked_addons returned ranked and job.ranked == ranked
   }
 
   // Old runs are only removed as the user asked.
-  claim before session.run(job, _, _, _, _, _) { job.keep_runs == options.keep_runs }
+  claim before session.run(job, _, _, _, _, _, _) { job.keep_runs == options.keep_runs }
   claim never uses old_runs.clear except [session.run]
 
   // The versions are taken before anything is copied, and nothing is reused unless that's asked.
   claim before Stage.new(_, _, _, _) { Tracker.new returned _ }
   claim before notes.recall(_, _, now, _, _) { last Tracker.versions returned now }
-  claim before session.run(_, _, _, _, _, given) {
+  claim before session.run(_, _, _, _, _, _, given) {
     if options.reuse {
       last notes.recall returned found and given == found.earlier
     } else {
@@ -211,10 +211,10 @@ fn run(options: Options) -> session.Conclusion {
     records: top,
   }
 
-  workspaces.with_new(top, workspace => {
+  workspaces.with_new(top, options.records?.text(), (edit workspace) => {
     io.print_error("Making a temporary copy of the add-ons.")
-    var tracker = Tracker.new(sources, workspace)
-    stage = Stage.new(installed, workspace, top, job.ranked)
+    var tracker = Tracker.new(sources, workspace.path())
+    stage = Stage.new(installed, workspace.path(), top, job.ranked)
     tracker.drop_swapped(program.file_of(job.invocation))
 
     var earlier = Earlier {}, holds = Holds.new()
@@ -227,7 +227,7 @@ fn run(options: Options) -> session.Conclusion {
     }
 
     own_records = Records.create(top, options.records?.text(), holds)
-    session.run(job, stage, own_records, setup, tracker, earlier)
+    session.run(job, edit workspace, stage, own_records, setup, tracker, earlier)
   })
 }
 

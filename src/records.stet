@@ -3,6 +3,7 @@
 //     run-N/trial-M.txt     a trial's add-ons, outcome and output
 //     run-N/report.txt      what that run concluded
 //     run-N/notes-X         what a later run can reuse, if its options have the digest X
+//     rescued-N/trial-M/    the files that the program left in that trial's workspace
 //     temporary-addons/     a workspace for each run that's going on
 import file_details
 import io
@@ -13,7 +14,13 @@ import ./trials { Trial }
 
 // One run's records. `location` is for the user to read. `holds` has this run, and the earlier ones
 // whose trials it relies on.
-pub type Records { top: Path, number: Int, folder: Path, pub readonly location: Text, holds: Holds }
+pub type Records {
+  top: Path,
+  pub readonly number: Int,
+  folder: Path,
+  pub readonly location: Text,
+  holds: Holds,
+}
 
 // `typed` is how the user wrote `top`, if they chose it.
 pub fn Records.create(top: Path, typed: Str? = none, take holds: Holds = Holds.new()) -> Records {

@@ -1,5 +1,6 @@
 // Moves what the program left in a workspace to rescued-N/trial-M, in the records. It removes and
 // overwrites nothing, and follows no link.
+import bytes { Bytes }
 import file_details
 import io
 import system
@@ -16,6 +17,8 @@ pub data Layout {
 
 // All that it takes to rescue one trial's files.
 pub data Ledger { run: Int, trial: Size, layout: Layout }
+
+pub Ledger is Bytes { is_saved = true }
 
 // `shelter` is the folder in the records that got files, if any did. `stuck` has the paths in the
 // workspace that couldn't be moved or looked through, and why.

@@ -13,6 +13,7 @@ import ./search
 import ./staging { Stage }
 import ./trials { Addons, Ending, Trial }
 import ./versions { Tracker }
+import ./workspaces { Workspace }
 
 // `ran` says how the program ended, some time after it had started.
 pub type Conclusion = fails_without_addons | ran(Ending)
@@ -30,6 +31,7 @@ type Session {
 
 pub fn run(
   job: Job,
+  edit workspace: Workspace,
   take stage: Stage,
   take records: Records,
   setup: Setup,
@@ -87,22 +89,22 @@ pub fn run(
   claim never uses Holds.keep_only except [Records.rely_only_on]
 
   // Each trial has the add-ons that the search asked for, and a record of its own.
-  claim before attempts.run(_, number, addons, _, _) {
+  claim before attempts.run(_, number, addons, _, _, _) {
     last search.next_step returned :run_trial(asked)
       and addons == asked
       and number == attempts.run.calls.size + 1
   }
 
-  claim before attempts.run(given, _, _, _, _) { given.criteria == job.criteria }
+  claim before attempts.run(given, _, _, _, _, _) { given.criteria == job.criteria }
 
   // Each trial's program is stopped before the next trial's folder is prepared, and so is the last.
-  claim before attempts.run(_, _, _, _, _) { Attempt.stop.calls.size == attempts.run.calls.size }
+  claim before attempts.run(_, _, _, _, _, _) { Attempt.stop.calls.size == attempts.run.calls.size }
   claim if succeeds { Attempt.stop.calls.size == attempts.run.calls.size }
   claim never uses program.start except [attempts.run]
   claim never uses Stage.prepare except [attempts.run]
 
   var session = Session { job, stage, records, setup, tracker, earlier }
-  conclusion = session.search_and_follow() catch e {
+  conclusion = session.search_and_follow(edit workspace) catch e {
     session.stop_program()
     fail e
   }
@@ -117,7 +119,7 @@ spec fn is_what_ran(history: [Trial]) -> Bool {
   }
 }
 
-fn Session.search_and_follow(edit self) -> Conclusion {
+fn Session.search_and_follow(edit self, edit workspace: Workspace) -> Conclusion {
   proved require @history.is_empty() and @latest is none
 
   candidates = @stage.candidates(@job.ranked)
@@ -132,7 +134,7 @@ fn Session.search_and_follow(edit self) -> Conclusion {
 
     known = copy @earlier.trials + copy @history
     match search.next_step(candidates, known, @earlier.changed) {
-      :run_trial(addons) => @run_trial(addons)
+      :run_trial(addons) => @run_trial(addons, edit workspace)
       :blame_none(bare) => {
         text = report.explain_bare_failure(bare, @history)
         @records.save_report(text)
@@ -161,14 +163,14 @@ fn Session.search_and_follow(edit self) -> Conclusion {
   }
 }
 
-fn Session.run_trial(edit self, addons: Addons) {
+fn Session.run_trial(edit self, addons: Addons, edit workspace: Workspace) {
   // The history grows by this trial alone, and only once its record is saved.
   claim if succeeds {
     any Records.save_trial(_, trial, _) returned _ { @history == old @history + [trial] }
   }
 
   @stop_program()
-  attempt = attempts.run(@job, @history.size + 1, addons, edit @stage, @records)
+  attempt = attempts.run(@job, @history.size + 1, addons, edit workspace, edit @stage, @records)
   io.print_error(report.summary(attempt.trial))
   @history.push(attempt.trial)
   @latest = attempt

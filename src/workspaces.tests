@@ -16,8 +16,8 @@ fn abandon_copies() -> Path {
 
 test "a workspace is removed afterward, and so is one that a killed launcher left" {
   _ = abandon_copies()
-  with_new("top", workspace => {
-    io.save("{workspace}/file", "")
+  with_new("top", none, (edit workspace) => {
+    io.save("{workspace.path()}/file", "")
     expect io.list_names("top/temporary-addons") is [own, ledger] and ledger == "{own}.ledger"
   })
 
@@ -28,10 +28,10 @@ test "a workspace is removed even if the program has locked a folder in it" {
   mode = each(0, 0o555)
   does_work_fail = each(false, true)
   file_details.chmod(abandon_copies(), mode)
-  with_new("top", workspace => {
-    io.make_folders("{workspace}/copies/fur")
-    file_details.chmod("{workspace}/copies", mode)
-    if does_work_fail { fail io.error(workspace, :full) }
+  with_new("top", none, (edit workspace) => {
+    io.make_folders("{workspace.path()}/copies/fur")
+    file_details.chmod("{workspace.path()}/copies", mode)
+    if does_work_fail { fail io.error(workspace.path(), :full) }
   }) catch io.Error { reason: :full, .. } {}
 
   expect io.list_names("top/temporary-addons") == []
@@ -42,10 +42,10 @@ test "launchers that run at once keep their own records and workspaces" {
   locations = tasks.map_index(3, at => {
     _ = tasks.sleep(delay * at)
     records = Records.create("top")
-    with_new("top", workspace => {
-      io.save("{workspace}/owner", "{at}")
+    with_new("top", none, (edit workspace) => {
+      io.save("{workspace.path()}/owner", "{at}")
       _ = tasks.sleep(2s)
-      expect io.read_text("{workspace}/owner") == "{at}"
+      expect io.read_text("{workspace.path()}/owner") == "{at}"
     })
 
     copy records.location
