@@ -20,7 +20,8 @@ None.
    going on.
 10. Where nothing fails by chance, changes unseen or needs another add-on, `--reuse` leaves me the
     same set as a fresh search, whatever I've installed, updated, removed or reordered.
-11. Nothing of mine is removed but old runs, and none of those without `--keep-runs`.
+11. The launcher destroys no file that I or my program made, except in old runs and in the temporary
+    add-on folder and its add-ons. No run is removed without `--keep-runs`.
 12. The newest N runs are left whole.
 13. Whenever the launcher stops my program, it gets its time to save, wrapper or not.
 
@@ -74,7 +75,7 @@ None.
 - A link among the add-ons that leads out of the installed folder still leads there, and its target
   isn't copied or protected. But if the installed folder can be reached from that target, by names
   or links, the trials get a stand-in: a folder of links to the same things, in which each way back
-  leads to the copy. A file that's made in a stand-in is lost, like one in the add-on folder.
+  leads to the copy. A file that's left in a stand-in is rescued, even if that's in an add-on.
 - Such a link is missing from the trials if it leads to more than 10,000 folders, as one to / would,
   or if a disk error hides where it leads. So is an unreadable file, a broken link, a pipe or a
   socket. The report lists them all.
@@ -96,6 +97,17 @@ None.
 - The temporary copy is kept in temporary-addons, in the records. If the launcher is killed, it's
   cleared up by the next launch that has no other running beside it. What no launcher made there
   stays. What can't be cleared up is named, and the launch goes on.
+- A trial's files are rescued once its program has ended. That includes links, pipes and whole
+  folders, but not a folder with nothing below it but folders. The folder above an add-on is the
+  add-on folder, so nothing is rescued from there.
+- A rescued file keeps its real path from the folder that holds the installed one, or else its path
+  by way of a link. One from above that folder goes in higher-up. A name that's taken gets -2, -3 and
+  so on, and so does rescued-N if that's a file or a link.
+- Standard error names rescued-N when the first file goes there. A killed launcher's files go under
+  its own run and trial.
+- What can't be rescued stays in temporary-addons. The search goes on with new copies, and each launch
+  that clears up tries again. If a killed launcher left no note of its trial, as one from before
+  rescues didn't, only its copies, absolute links and empty folders are removed.
 - Every run that finds a working set saves its notes after report.txt, and before it prints the
   report. If either can't be saved, it stops with exit code 2. No other run notes anything.
 - The latest noted run is the one with the highest number. The program, its arguments and the

@@ -10,6 +10,19 @@ pub fn remove(path: Path) {
   }
 }
 
+// Removes each thing below `top` that's unwanted, and each folder that's then empty. Returns
+// whether that includes `top`.
+pub fn remove_where(top: Path, is_unwanted: fn(Path, io.Entry) -> Bool fails io.Error) -> Bool {
+  if (io.stat_no_follow(top) else return true).kind is not :folder { return false }
+  file_details.chmod(top, 0o700)
+  for entry in io.list(top) {
+    path: Path = "{top}/{entry.name}"
+    if is_unwanted(path, entry) { remove(path) } else { _ = remove_where(path, is_unwanted) }
+  }
+
+  io.remove_folder_if_empty(top, durable: false)
+}
+
 // Makes sure that there's a folder at `path`, and that this user may use it.
 pub fn reclaim_folder(path: Path) {
   if io.stat_no_follow(path)?.kind != :folder {

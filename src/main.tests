@@ -549,3 +549,29 @@ test "whatever the program leaves outside its add-on folder is kept, however its
     expect files_with("temporary-addons") == []
   })
 }
+
+test "what can't be rescued stays where the user is told, out of the next trial's sight" {
+  with_tool([Script { steps: [:sleep(10s)], code: 1 }, works(), works(), works()], () => {
+    // Nothing can be renamed out of another disk.
+    io.make_folders("records/temporary-addons")
+    scenarios.main_host().edit_disk(disk => disk.mount("records/temporary-addons"))
+    (first, _) = tasks.all(
+      () => run_command(launch),
+      () => {
+        for (wait, contents) in [(5s, "first"), (30s, "last")] {
+          _ = tasks.sleep(wait)
+          leave(Map.of_pairs([(:beside, :file)]), contents)
+        }
+      },
+    )
+
+    expect first.stdout.starts_with("Started with 2 of 2 add-ons (trial 3).")
+    for result in [first, run_command("--keep-runs 1 {launch}")] {
+      kept = files_with("/dragon")
+      expect result.exit_code == 0 and kept.all(path => result.stderr.contains(path))
+      expect kept.filter_map(path => read_file(path)).sorted() == ["first", "last"]
+    }
+
+    expect files_with(".copies-") == []
+  })
+}

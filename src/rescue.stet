@@ -20,39 +20,48 @@ pub data Ledger { run: Int, trial: Size, layout: Layout }
 
 pub Ledger is Bytes { is_saved = true }
 
-// `shelter` is the folder in the records that got files, if any did. `stuck` has the paths in the
-// workspace that couldn't be moved or looked through, and why.
-pub data Outcome { shelter: Text? = none, stuck: Map<Text, system.FsError> = Map() }
+// The paths in a workspace that couldn't be moved or looked through, and why.
+pub type Stuck = Map<Text, system.FsError>
+
+// `shelter` is the folder in the records that got files, if any did.
+pub data Outcome { shelter: Text? = none, stuck: Stuck = Map() }
 
 pub fn move_strays(workspace: Path, ledger: Ledger, top: Path) -> Outcome {
   var outcome = Outcome {}
   for folder, destination in ledger.layout.folders {
-    {
-      strays = find_strays(workspace, folder, ledger.layout)
-      if strays.is_empty() { continue }
-
-      shelter = make_way(top, "rescued-{ledger.run}", mode: 0o700)
-      var to: Path = "{top}/{shelter}"
-      for name in "trial-{ledger.trial}{destination}".split('/') {
-        to = "{to}/{make_way(to, name)}"
-      }
-
-      for name in strays {
-        move(at(workspace, join(folder, name)), to, name) catch e {
-          outcome.stuck[join(folder, name)] = e.reason
-          continue
-        }
-
-        outcome.shelter = shelter
-      }
-
-      io.sync(to)
-    } catch e {
+    strays = find_strays(workspace, folder, ledger.layout) catch e {
       outcome.stuck[folder] = e.reason
+      continue
     }
+
+    if strays.is_empty() { continue }
+    (shelter, to) = make_destination(top, ledger, destination) catch e {
+      for name in strays { outcome.stuck[join(folder, name)] = e.reason }
+      continue
+    }
+
+    for name in strays {
+      move(at(workspace, join(folder, name)), to, name) catch e {
+        outcome.stuck[join(folder, name)] = e.reason
+        continue
+      }
+
+      outcome.shelter = shelter
+    }
+
+    // Until the moves are on the disk, removing the old folder could lose them in a power cut.
+    io.sync(to) catch e { outcome.stuck[folder] = e.reason }
   }
 
   outcome
+}
+
+// Returns the name of the run's folder, and the path of `destination` in the trial's.
+fn make_destination(top: Path, ledger: Ledger, destination: Str) -> (Text, Path) {
+  shelter = make_way(top, "rescued-{ledger.run}", mode: 0o700)
+  var to: Path = "{top}/{shelter}"
+  for name in "trial-{ledger.trial}{destination}".split('/') { to = "{to}/{make_way(to, name)}" }
+  (shelter, to)
 }
 
 fn join(folder: Str, name: Str) -> Text {

@@ -15,7 +15,8 @@ import io
 import system
 import tasks
 import ./leftovers
-import ./rescue { Ledger }
+import ./rescue { Ledger, Stuck }
+import ./routes { part_below }
 
 // `shown` is how to write `top` for the user, and `named` has the folders of rescued files that
 // they've been told of.
@@ -33,6 +34,8 @@ fn Site.place(self) -> Path { "{@top}/temporary-addons" }
 fn Site.path_of(self, name: Str) -> Path { "{@place()}/{name}" }
 
 fn Site.ledger_of(self, name: Str) -> Path { "{@place()}/{name}.ledger" }
+
+fn Site.show(self, name: Str) -> Text { "{@shown}/temporary-addons/{name}" }
 
 pub fn Workspace.path(self) -> Path { @site.path_of(@name) }
 
@@ -64,7 +67,7 @@ pub fn with_new<T: Owned, E>(
 }
 
 fn Workspace.close(edit self) {
-  tasks.uncanceled(forever, () => @site.clear_up(@name, @ledger))
+  tasks.uncanceled(forever, () => @site.clear_up(@name, @ledger) catch e { complain_of(e) })
 }
 
 // This has to come before the trial's program is started.
@@ -73,12 +76,19 @@ pub fn Workspace.begin_trial(edit self, ledger: Ledger) {
   @ledger = ledger
 }
 
-// Leaves nothing of the latest trial's in the workspace that has to be kept. Its program has to
-// have ended.
+// Leaves nothing of the latest trial's in the workspace that has to be kept, and perhaps not even
+// the folder. Its program has to have ended.
 pub fn Workspace.vacate(edit self) {
   ledger = @ledger else return
   stuck = tasks.uncanceled(forever, () => @site.rescue_from(@name, ledger))
-  if stuck.values().first() is some(reason) { fail io.error(@path(), reason) }
+
+  // The next trial mustn't see what's stuck, so the whole workspace is set aside.
+  if not stuck.is_empty() {
+    aside = new_name()
+    @site.write_ledger(aside, bytes.encode(ledger))
+    io.rename_new(@path(), @site.path_of(aside))
+    @site.leave_behind(aside, ledger, stuck)
+  }
 
   @ledger = none
   @site.write_ledger(@name, [])
@@ -94,8 +104,7 @@ fn Site.write_ledger(self, name: Str, contents: [u8]) {
   file.sync()
 }
 
-// Returns what's stuck in the workspace, and why.
-fn Site.rescue_from(edit self, name: Str, ledger: Ledger) -> Map<Text, system.FsError> {
+fn Site.rescue_from(edit self, name: Str, ledger: Ledger) -> Stuck {
   outcome = rescue.move_strays(@path_of(name), ledger, @top)
   if outcome.shelter is some(shelter) and not @named.has(shelter) {
     @named.add(shelter)
@@ -107,14 +116,37 @@ fn Site.rescue_from(edit self, name: Str, ledger: Ledger) -> Map<Text, system.Fs
   outcome.stuck
 }
 
+// Says where the stuck files are. The copies are large, so they go unless they hold one of those.
+fn Site.leave_behind(self, name: Str, ledger: Ledger, stuck: Stuck) {
+  for path, reason in stuck {
+    complain("can't rescue {@show(name)}/{path} ({reason}), so it stays there")
+  }
+
+  for folder in ledger.layout.addon_folders {
+    if stuck.any((path, _) => path.is_empty() or overlaps(path, folder)) { continue }
+    leftovers.remove(@path_of(name).inside(folder) else continue) catch e { complain_of(e) }
+  }
+}
+
+fn overlaps(a: Str, b: Str) -> Bool { part_below(a, b) is not none or part_below(b, a) is not none }
+
 // A launcher that was killed leaves its workspace behind. One that's running holds a shared lock.
 fn Site.clear_up_abandoned(edit self) {
   _alone = io.lock("{@place()}/", 0s) catch io.Error { reason: :busy, .. } { return }
   for entry in io.list_names(@place()) {
-    if predates_ledgers(@place(), entry) { @clear_up(entry, none) }
-    name = owner_of_ledger(entry) else continue
-    @clear_up(name, bytes.try_decode<Ledger>(io.read(@ledger_of(name))))
+    @clear_up_entry(entry) catch e { complain_of(e) }
   }
+}
+
+fn Site.clear_up_entry(edit self, entry: Str) {
+  if predates_ledgers(@place(), entry) { return @strip(entry) }
+  name = owner_of_ledger(entry) else return
+  if bytes.try_decode<Ledger>(io.read(@ledger_of(name))) is some(ledger) {
+    return @clear_up(name, ledger)
+  }
+
+  @strip(name)
+  io.remove(@ledger_of(name), durable: false)
 }
 
 fn owner_of_ledger(file_name: Str) -> Str? {
@@ -134,15 +166,34 @@ fn is_folder(path: Path) -> Bool {
   (io.stat_no_follow(path) catch _ { none })?.kind == :folder
 }
 
-// A failure is only reported, and a later launch tries again.
+// If anything stays, so does the ledger, and a later launch tries again.
 fn Site.clear_up(edit self, name: Str, ledger: Ledger?) {
-  if ledger is some(latest) and not @rescue_from(name, latest).is_empty() { return }
-  {
-    leftovers.remove(@path_of(name))
-    io.remove(@ledger_of(name), durable: false)
-  } catch e {
-    // A signal makes file calls fail too, which isn't worth reporting.
-    if tasks.is_canceled() { return }
-    Log.line("safe-mode: can't clear up {system.unquoted_line(e.unquoted())}")
+  if ledger is some(latest) {
+    stuck = @rescue_from(name, latest)
+    if not stuck.is_empty() { return @leave_behind(name, latest, stuck) }
   }
+
+  leftovers.remove(@path_of(name))
+  io.remove(@ledger_of(name), durable: false)
+}
+
+// Clears up another launcher's workspace that has no layout on record. Outside the copies, a
+// launcher makes only folders, absolute links and an empty file named clock, so all else stays.
+fn Site.strip(self, name: Str) {
+  is_gone = leftovers.remove_where(@path_of(name), (path, entry) => match entry.stat.kind {
+    :folder => entry.name.starts_with(".copies-{name}")
+    :link => file_details.link_target(path).starts_with("/")
+    else => entry.name == "clock" and entry.stat.size == 0
+  })
+
+  if not is_gone {
+    complain("some files can't be traced to a trial, so they stay in {@show(name)}")
+  }
+}
+
+fn complain_of(failure: io.Error) { complain("can't clear up {failure.unquoted()}") }
+
+fn complain(problem: Str) {
+  // A signal makes file calls fail too, which isn't worth reporting.
+  if not tasks.is_canceled() { Log.line("safe-mode: {system.unquoted_line(problem)}") }
 }

@@ -53,3 +53,39 @@ test "launchers that run at once keep their own records and workspaces" {
 
   expect locations.sorted() == ["/here/top/run-1", "/here/top/run-2", "/here/top/run-3"]
 }
+
+test "with no layout on record, a file outside the copies stays where it is" {
+  copies = io.real_path(abandon_copies())
+  (trial, _) = copies.cut_last('/')
+  file_details.make_symlink("/here/prefs", system.any_path("{trial}/prefs"))
+  Fs.write_file("{trial}/dragon", "art")
+  for _ in 0..2 {
+    with_new("top", none, (edit _) => {})
+  }
+
+  expect io.list_names(system.any_path(trial)) == ["dragon"]
+}
+
+test "whichever disk call fails, no file is lost, and the next launch finishes the rescue" {
+  layout = rescue.Layout { folders: Map.of_pairs([("", "")]) }
+  var made = List<Int>()
+  simulate(() => {
+    with_new("top", none, (edit workspace) => {
+      for trial in 1..=2 {
+        workspace.vacate()
+        leftovers.remove(workspace.path())
+        io.make_folders(workspace.path())
+        workspace.begin_trial(Ledger { run: 1, trial, layout })
+        io.open_to_write("{workspace.path()}/dragon").add("art")
+        made.push(trial)
+      }
+    }) catch _ {}
+  })
+
+  with_new("top", none, (edit _) => {})
+  for trial in made {
+    expect io.read_text("top/rescued-1/trial-{trial}/dragon") == "art"
+  }
+
+  expect io.list_names("top/temporary-addons") == []
+}

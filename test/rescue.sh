@@ -29,3 +29,28 @@ expect_text err 'Removed the records of 1 old run.'
 if grep -q rescued err || [ -e rec/rescued-2 ]; then fail "there was nothing to rescue"; fi
 found=$(cat rec/rescued-1/trial-1/* app/prefs rec/temporary-addons/*/dragon | xargs)
 [ "$found" = 'art new old mine' ] || fail "found $found"
+
+echo "each trial of a search has a folder, and none sees the files of the one before"
+begin
+add fur 'crash fur'
+launch 0 --settle 200ms sh -c '[ ! -e "$1/../note" ] || exit 1; ls "$1" > "$1/../note"
+  mkfifo "$1/../pipe"; ln -s /dev/null "$1/../link"; : > "$1/../$(printf "odd-\377")"
+  SESSION=1 exec "$0" "$1"' "$modeler" '{addons}'
+expect_text out 'Started with 0 of 1 add-on (trial 4)'
+[ "$(grep -c rescued-1 err)" = 1 ] || fail "expected rescued-1 to be named once"
+expect_text state/safe-mode/rescued-1/trial-3/note fur
+[ "$(ls -d state/safe-mode/rescued-1/trial-*/* | wc -l)" = 16 ] || fail "some files are missing"
+
+echo "a launcher that's killed, with temporary-addons linked to a folder of the user's"
+begin
+mkdir -p state/safe-mode/shelf
+echo mine > state/safe-mode/shelf/dragon
+ln -s shelf state/safe-mode/temporary-addons
+add clay 'echo $$ >> pids; [ "$SESSION" != 60 ] || echo art > "$addons/../dragon"'
+start_session "$modeler"
+kill -KILL $launcher
+wait $launcher || true
+"$PROGRAM" --addons addons --ready 'is ready' --settle 200ms "$modeler" '{addons}' > out 2> err
+expect_text err rescued-1
+expect_text state/safe-mode/rescued-1/trial-1/dragon art
+[ "$(ls -A state/safe-mode/shelf)" = dragon ] || fail "the shelf isn't as it was"
