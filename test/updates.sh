@@ -87,3 +87,15 @@ expect_text err 'Building on run-1,'
 : > app/parts/new
 watch_app --watch app --watch old
 expect_text err "a watched path isn't what run-2 had"
+
+echo "an add-on that's a link to a file of the user's in the records"
+begin
+mkdir -p state/safe-mode/dev
+ln -s ../state/safe-mode/dev/fur addons/fur
+add fur 'crash oops'
+reuse "$modeler"
+reuse "$modeler"
+expect_text out 'Trial 3 of run-1, with only fur'
+add fur ': mended'
+reuse "$modeler"
+expect_text out 'Started with 1 of 1 add-on (trial 1).'
