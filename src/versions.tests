@@ -100,6 +100,40 @@ test "the add-ons and the records aren't part of a watched path" {
   expect changed_since(tracker, watched) == ["clay", "glaze"]
 }
 
+test "wherever an add-on links to, each file there counts but the launcher's own" {
+  workspace = "workspace-{"0f".repeat(16)}"
+  temporary = each("temporary-addons", "shelf")
+  mine = ["dev/fur", "run-007/fur", "run-9", "{temporary}/mine/fur"]
+  for path in mine { Fs.write_file("store/rec/{path}", "1.0") }
+  if temporary == "shelf" { relink("shelf", "store/rec/temporary-addons") }
+
+  target = "/here/store" + each("", "/rec", "/rec/dev", "/rec/dev/fur", "/rec/{temporary}")
+  relink(any_path(target), "app/addons/wax")
+  sources = Sources {
+    program: "bin/wrapper",
+    watched: [],
+    installed: "app/addons",
+    addons: ["wax"],
+    records: "store/rec",
+  }
+
+  var tracker = Tracker.new(sources, "app/records/work")
+  before = tracker.versions()
+  for path in ["run-1", "rescued-1", "{temporary}/{workspace}"] {
+    io.make_folders(any_path("store/rec/{path}"))
+    io.save(any_path("store/rec/{path}/file"), "")
+  }
+
+  io.save(any_path("store/rec/{temporary}/{workspace}.ledger"), "")
+  tracker.drop_changed()
+  expect before.has_same_addon(tracker.versions(), "wax")
+
+  edited = "/here/store/rec/{mine[each(0..4)]}"
+  tamper(any_path(edited), each(Edit.all))
+  now = Tracker.new(sources, "app/records/work").versions()
+  expect before.has_same_addon(now, "wax") == (routes.part_below(edited, target) is none)
+}
+
 test "a link that's made again, or leads elsewhere, has changed" {
   install_wax()
   tracker = new_tracker()
