@@ -123,6 +123,8 @@ None.
   changed, except for a folder that the program couldn't enter either.
 - A watched path that's in the add-on folder or the records adds nothing. But what an add-on links
   to is part of any watched folder that it's in. A watched link that's broken is missing.
+- For an add-on that's a link to the records or a folder above them, the runs, the rescued files and
+  the workspaces don't count. One that links straight to or into one of those has all of it counted.
 - One reused failure and one in this run make two. This run's first failure is always followed by a
   trial with no add-ons.
 - The failures of a set that started in the end aren't passed on, so chance failures on different

@@ -45,9 +45,9 @@ pub fn of(path: Path) -> Fingerprint {
   marks
 }
 
-// Like `of`, but leaves out the paths in `skipped`, which are written like a/b, and what's in a
-// folder that this user can't enter. It does fail for one that can be entered but not listed.
-pub fn of_reachable(path: Path, skipped: [Text]) -> Fingerprint {
+// Like `of`, but leaves out the paths that `skips` picks, which are written like a/b, and what's in
+// a folder that this user can't enter. It does fail for one that can be entered but not listed.
+pub fn of_reachable(path: Path, skips: fn(Str) -> Bool) -> Fingerprint {
   // The limits would count `walk_file_or_folder` as a write.
   top = file_details.metadata(path, follow: false) else fail io.error(path, :missing)
   if top.kind is not :folder { return [mark([], top)] }
@@ -55,7 +55,7 @@ pub fn of_reachable(path: Path, skipped: [Text]) -> Fingerprint {
   var marks = Fingerprint()
   file_trees.walk(path, entry => {
     below = system.decode_file_name(entry.relative_path)
-    if skipped.has(below) { return :skip }
+    if skips(below) { return :skip }
     if entry.event is :failed(reason)
         and not (reason is :denied and path.inside(below) is some(folder) and is_closed(folder)) {
       fail file_trees.error_at(entry, reason)

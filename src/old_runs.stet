@@ -36,7 +36,7 @@ pub fn clear(top: Path, keep: Count) {
 fn folder_of(top: Path, run: Int) -> Path { "{top}/run-{run}" }
 
 // Returns none unless the name is just as a launcher would write it.
-fn number_in(name: Str) -> Int? {
+pub fn number_in(name: Str) -> Int? {
   number = try (try name.strip_prefix("run-")).to_int()
   if number >= 0 and name == "run-{number}" { number } else { none }
 }

@@ -7,10 +7,14 @@
 //     temporary-addons/     a workspace for each run that's going on
 import file_details
 import io
+import system
 import ./holds { Holds }
 import ./old_runs
 import ./report
+import ./rescue
+import ./routes
 import ./trials { Trial }
+import ./workspaces
 
 // One run's records. `location` is for the user to read. `holds` has this run, and the earlier ones
 // whose trials it relies on.
@@ -91,4 +95,28 @@ pub fn hold_record(top: Path, trial: Trial, edit holds: Holds) -> Bool {
   }
 
   found is some(start) and start == heading.bytes
+}
+
+// The real paths of the two folders in which launchers make things. The user may keep files in
+// both.
+pub type Territory { top: Text, temporary: Text? }
+
+pub fn Territory.of(top: Path) -> Territory {
+  temporary = some(io.real_path(workspaces.place_in(top))) catch io.Error { reason: :missing, .. } {
+    none
+  }
+
+  Territory { top: io.real_path(top), temporary }
+}
+
+pub fn Territory.is_shared(self, real: Str) -> Bool { real == @top or @temporary == real }
+
+// Whether this is a run, a run's rescued files, a workspace or a ledger.
+pub fn Territory.is_launchers(self, real: Str) -> Bool {
+  (_, some(name)) = real.cut_last('/') else return false
+  parent = routes.parent_of(real)
+  if @temporary == parent and workspaces.is_own_name(name) { return true }
+  parent == @top
+    and (old_runs.number_in(name) is not none or rescue.is_shelter_name(name))
+    and (io.stat_no_follow(system.any_path(real)) catch _ { none })?.kind == :folder
 }

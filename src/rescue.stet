@@ -56,6 +56,12 @@ pub fn move_strays(workspace: Path, ledger: Ledger, top: Path) -> Outcome {
   outcome
 }
 
+// Whether a folder of rescued files could have this name.
+pub fn is_shelter_name(name: Str) -> Bool {
+  (name.strip_prefix("rescued-") else return false).split('-')
+    .all(part => part.to_u64() is not none)
+}
+
 // Returns the name of the run's folder, and the path of `destination` in the trial's.
 fn make_destination(top: Path, ledger: Ledger, destination: Str) -> (Text, Path) {
   shelter = make_way(top, "rescued-{ledger.run}", mode: 0o700)

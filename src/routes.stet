@@ -16,7 +16,7 @@ pub fn parent_of(path: Str) -> Str {
   if above.is_empty() { "/" } else { above }
 }
 
-fn join(folder: Str, name: Str) -> Text { "{folder.trim_suffix("/")}/{name}" }
+pub fn join(folder: Str, name: Str) -> Text { "{folder.trim_suffix("/")}/{name}" }
 
 // Whether a program that goes to a path would be turned away for the same reason.
 fn is_dead_end(reason: system.FsError) -> Bool {

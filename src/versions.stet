@@ -5,6 +5,7 @@ import io
 import sha256
 import system { Stat, any_path }
 import ./fingerprints { Fingerprint }
+import ./records { Territory }
 import ./routes
 import ./staging { max_surveyed_folders }
 
@@ -35,12 +36,15 @@ pub data Sources {
 // Holds the versions that a run began with, for as long as its trials can be said to have had them.
 pub type Tracker { program: List<Tracked>?, addons: Map<Text, Tracked> }
 
-// `skipped` has the real paths of folders that don't count as part of it.
-data Tracked { path: Path, skipped: List<Text>, target: Stat, version: Version }
+data Tracked { path: Path, skipped: Skipped, target: Stat, version: Version }
+
+// What doesn't count as part of something: the folders with these real paths, or what launchers
+// make.
+type Skipped = folders(List<Text>) | own_records(Territory)
 
 // This has to come before the add-ons are copied. Any later update then shows in the next run.
 pub fn Tracker.new(sources: Sources, workspace: Path) -> Tracker {
-  real_records = io.real_path(sources.records)
+  territory = Territory.of(sources.records)
   bounds = routes.Bounds {
     installed: io.real_path(sources.installed),
     workspace: io.real_path(workspace),
@@ -51,16 +55,16 @@ pub fn Tracker.new(sources: Sources, workspace: Path) -> Tracker {
   for name in sources.addons {
     path: Path = "{sources.installed}/{name}"
     if leads_too_far(path.any_links(), bounds) { continue }
-    addons[name] = track(path.any_links(), [real_records]) else continue
+    addons[name] = track(path.any_links(), :own_records(territory)) else continue
   }
 
-  program = track_program(sources, [bounds.installed, real_records])
+  program = track_program(sources, :folders([bounds.installed, io.real_path(sources.records)]))
   fingerprints.wait_for_tick("{workspace}/clock")
   Tracker { program, addons }
 }
 
-fn track_program(sources: Sources, skipped: [Text]) -> List<Tracked>? {
-  var parts: List<Tracked> = [try track(try sources.program, [])]
+fn track_program(sources: Sources, skipped: Skipped) -> List<Tracked>? {
+  var parts: List<Tracked> = [try track(try sources.program, :folders([]))]
   for path in sources.watched { parts.push(try track(path, skipped)) }
   parts
 }
@@ -105,7 +109,7 @@ fn Tracker.retain(edit self, is_same: fn(Tracked) -> Bool) {
 
 // Returns none if it can't be looked through, for whatever reason. That only costs a later run some
 // trials, so it mustn't stop this one.
-fn track(path: Path, skipped: [Text]) -> Tracked? {
+fn track(path: Path, skipped: Skipped) -> Tracked? {
   {
     target = try io.stat(path)
     own = try file_details.metadata(path, follow: false)
@@ -117,12 +121,25 @@ fn track(path: Path, skipped: [Text]) -> Tracked? {
   }
 }
 
-fn marks_below(real: Str, skipped: [Text]) -> Fingerprint {
-  if skipped.any(folder => routes.part_below(real, folder) is not none) { return [] }
-  fingerprints.of_reachable(
-    any_path(real),
-    skipped.filter_map(
-      folder => routes.part_below(folder, real).map(rest => copy rest.trim_prefix("/"))
-    ),
-  )
+fn marks_below(real: Str, skipped: Skipped) -> Fingerprint {
+  match skipped {
+    :folders(folders) => {
+      if folders.any(folder => routes.part_below(real, folder) is not none) { return [] }
+      fingerprints.of_reachable(any_path(real), below => folders.has(routes.join(real, below)))
+    }
+    :own_records(territory) => {
+      var marks = fingerprints.of_reachable(
+        any_path(real),
+        below => territory.is_launchers(routes.join(real, below)),
+      )
+
+      // Every launch changes the times of the folders that it makes things in.
+      marks.retain(mark => {
+        below = system.decode_file_name(mark.path)
+        not territory.is_shared(if below.is_empty() { copy real } else { routes.join(real, below) })
+      })
+
+      marks
+    }
+  }
 }

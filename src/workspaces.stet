@@ -29,7 +29,9 @@ const random_bytes = 16
 
 fn new_name() -> Text { prefix + codec.hex(Random.bytes(random_bytes)) }
 
-fn Site.place(self) -> Path { "{@top}/temporary-addons" }
+pub fn place_in(top: Path) -> Path { "{top}/temporary-addons" }
+
+fn Site.place(self) -> Path { place_in(@top) }
 
 fn Site.path_of(self, name: Str) -> Path { "{@place()}/{name}" }
 
@@ -140,7 +142,8 @@ fn Site.clear_up_abandoned(edit self) {
 
 fn Site.clear_up_entry(edit self, entry: Str) {
   if predates_ledgers(@place(), entry) { return @strip(entry) }
-  name = owner_of_ledger(entry) else return
+  if not is_own_name(entry) { return }
+  name = entry.strip_suffix(".ledger") else return
   if bytes.try_decode<Ledger>(io.read(@ledger_of(name))) is some(ledger) {
     return @clear_up(name, ledger)
   }
@@ -149,9 +152,10 @@ fn Site.clear_up_entry(edit self, entry: Str) {
   io.remove(@ledger_of(name), durable: false)
 }
 
-fn owner_of_ledger(file_name: Str) -> Str? {
-  name = try file_name.strip_suffix(".ledger")
-  if codec.from_hex(try name.strip_prefix(prefix))?.size == random_bytes { name } else { none }
+// Whether a workspace or a ledger could have this name.
+pub fn is_own_name(name: Str) -> Bool {
+  digits = name.trim_suffix(".ledger").strip_prefix(prefix) else return false
+  codec.from_hex(digits)?.size == random_bytes
 }
 
 // An older launcher's workspace is known by its folders of copies, which repeat its random name.
