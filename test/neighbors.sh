@@ -46,3 +46,16 @@ add wax '[ -e "$addons/../addons/wax" ] && [ ! -e "$addons/../lib" ] || crash wa
 launch 0 --settle 200ms "$modeler" '{addons}'
 expect_text out 'Started with 1 of 1 add-on'
 expect_no_warning
+
+echo "trials that went without the neighbors are reused only until those can be offered"
+begin
+add fur '[ -e "$addons/../lib/mesh" ] || crash "no mesh library"'
+export SESSION=1
+for run in 1 2; do
+  launch 0 --reuse --settle 200ms "$modeler" '{addons}'
+  expect_text out "$warning"
+done
+expect_text out 'Trial 3 of run-1, with only fur'
+rmdir lib/more
+launch 0 --reuse --settle 200ms "$modeler" '{addons}'
+expect_text out 'Started with 1 of 1 add-on (trial 1).'
