@@ -236,19 +236,20 @@ test "a watched path that's missing is named and refused" {
 }
 
 // Leaves fur out in run-1, and then has the program play these scripts.
-fn after_first_run(scripts: [Script], scene: fn()) {
+fn after_first_run(scripts: [Script], has_neighbors: Bool = true, scene: fn()) {
   first = [crashes(), works(), crashes(), works(), crashes(), crashes(), works()]
   with_tool(first + scripts, () => {
     write_file("/usr/bin/sculpt", "1.0")
-    scenarios.main_host().edit_disk(disk => {
-      with Fs, Disk, FileInfo, FileControl = edit disk {
-        file_details.chmod("/usr/bin/sculpt", 0o755)
-      }
-    })
-
+    file_details.chmod("/usr/bin/sculpt", 0o755)
+    allow_neighbors(has_neighbors)
     expect run_command(launch).stdout.starts_with("Started with 1 of 2 add-ons (trial 7).")
     scene()
   })
+}
+
+// They can't be offered if their folder can't be listed.
+fn allow_neighbors(are_allowed: Bool) {
+  file_details.chmod("/here", if are_allowed { 0o755 } else { 0o311 })
 }
 
 test "if nothing has changed, --reuse starts the program once, and without it nothing is reused" {
@@ -292,6 +293,26 @@ test "nothing is reused if the program has changed or the notes are damaged" {
     result = run_command("--reuse {launch}")
     expect result.stderr.contains("Nothing is reused, since {reason}.")
     expect result.stdout.starts_with("Started with 2 of 2 add-ons (trial 1).")
+  })
+}
+
+type Days = List<Bool> where it.size <= 4
+
+// Each Bool says whether the neighbors can be offered on that day.
+test "a report cites a trial that had no neighbors only while there are none, and says so" (
+  first: Bool,
+  days: Days,
+) {
+  after_first_run(List.filled(days.size, works()), has_neighbors: first, () => {
+    var is_cited = true
+    for has_neighbors in days {
+      allow_neighbors(has_neighbors)
+      if has_neighbors and not first { is_cited = false }
+      text = run_command("--reuse {launch}").stdout
+      expect text.starts_with(if is_cited { "Started with 1 of 2" } else { "Started with 2 of 2" })
+      expect text.contains("of run-1") == is_cited
+      expect text.contains("ran without what's beside") == (is_cited and not has_neighbors)
+    }
   })
 }
 
