@@ -125,6 +125,8 @@ None.
   to is part of any watched folder that it's in. A watched link that's broken is missing.
 - For an add-on that's a link to the records or a folder above them, the runs, the rescued files and
   the workspaces don't count. One that links straight to or into one of those has all of it counted.
+- A run that can't offer the neighbors reuses trials whether or not they had them. For notes from
+  before that was kept track of, a trial had them if its run's report is there and has no warning.
 - One reused failure and one in this run make two. This run's first failure is always followed by a
   trial with no add-ons.
 - The failures of a set that started in the end aren't passed on, so chance failures on different

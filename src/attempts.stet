@@ -70,6 +70,7 @@ pub fn run(
       addons,
       outcome: seen.outcome,
       last_line: report.last_line(seen.output),
+      had_neighbors: not stage.lacks_neighbors,
     }
 
     records.save_trial(observed, seen.output)

@@ -167,7 +167,7 @@ fn run(options: Options) -> session.Conclusion {
 
   // The versions are taken before anything is copied, and nothing is reused unless that's asked.
   claim before Stage.new(_, _, _, _) { Tracker.new returned _ }
-  claim before notes.recall(_, _, now, _, _) { last Tracker.versions returned now }
+  claim before notes.recall(_, _, now, _, _, _) { last Tracker.versions returned now }
   claim before session.run(_, _, _, _, _, _, given) {
     if options.reuse {
       last notes.recall returned found and given == found.earlier
@@ -214,14 +214,20 @@ fn run(options: Options) -> session.Conclusion {
   workspaces.with_new(top, options.records?.text(), (edit workspace) => {
     io.print_error("Making a temporary copy of the add-ons.")
     var tracker = Tracker.new(sources, workspace.path())
-    stage = Stage.new(installed, workspace.path(), top, job.ranked)
+    var stage = Stage.new(installed, workspace.path(), top, job.ranked)
     tracker.drop_swapped(program.file_of(job.invocation))
 
     var earlier = Earlier {}, holds = Holds.new()
     if options.reuse {
       tracker.drop_changed()  // An update may have come during the copying.
-      recalled =
-        notes.recall(top, setup, tracker.versions(), stage.candidates(job.ranked), edit holds)
+      recalled = notes.recall(
+        top,
+        setup,
+        tracker.versions(),
+        stage.candidates(job.ranked),
+        edit holds,
+        () => stage.can_offer_neighbors(),
+      )
       io.print_error(recalled.news)
       earlier = recalled.earlier
     }

@@ -55,13 +55,14 @@ fn nothing(reason: Str) -> Recalled {
 }
 
 // Finds what a run can reuse from the records in `top`, and holds just the runs that have those
-// trials.
+// trials. `can_offer_neighbors` may be slow, so it's only asked if that matters.
 pub fn recall(
   top: Path,
   setup: Setup,
   now: Versions,
   candidates: [Text],
   edit holds: Holds,
+  can_offer_neighbors: fn() -> Bool,
 ) -> Recalled {
   claim if succeeds {
     every trial in result.earlier.trials {
@@ -76,9 +77,23 @@ pub fn recall(
     else return nothing("the notes of run-{run} are damaged")
 
   recorded = notes.trials
-    .map(trial => Trial { ..trial, run: trial.run else run })
+    .map(trial => {
+      origin = trial.run else run
+      Trial {
+        ..trial,
+        run: origin,
+        had_neighbors: trial.had_neighbors else records.had_neighbors(top, origin),
+      }
+    })
     .filter(trial => records.hold_record(top, trial, edit holds))
-  earlier = reuse.carry_over(recorded, notes.versions, now, candidates)
+  with_neighbors = recorded.filter(trial => trial.had_neighbors == true)
+  must_drop = with_neighbors.size < recorded.size and can_offer_neighbors()
+  earlier = reuse.carry_over(
+    if must_drop { with_neighbors } else { recorded },
+    notes.versions,
+    now,
+    candidates,
+  )
   holds.keep_only(earlier.trials.filter_map(trial => trial.run))
   if earlier != Earlier {} {
     count = earlier.trials.size.with_noun("trial", "trials")
@@ -87,6 +102,8 @@ pub fn recall(
     nothing("the program or a watched path can't be checked for changes")
   } else if not notes.versions.has_same_program(now) {
     nothing("the program or a watched path isn't what run-{run} had")
+  } else if must_drop and with_neighbors.is_empty() {
+    nothing("run-{run} went without the add-on folder's neighbors, which this run has")
   } else {
     nothing(
       "each trial of run-{run} has lost its record, or had an add-on that has changed or gone"

@@ -39,12 +39,12 @@ fn version(is_updated: Bool) -> versions.Version {
 }
 
 // Records and notes a run with a trial for each of these sets, whose add-ons are letters.
-fn note_run(sets: [Text], setup: Setup) {
+fn note_run(sets: [Text], setup: Setup, had_neighbors: Bool? = true) {
   run = Records.create("top")
   var history = List<Trial>()
   for at, letters in sets {
     addons = Set.of(letters.char_list().map(letter => "{letter}"))
-    history.push(Trial { number: at + 1, addons, outcome: :started })
+    history.push(Trial { number: at + 1, addons, outcome: :started, had_neighbors })
     run.save_trial(history[at], "")
   }
 
@@ -53,7 +53,7 @@ fn note_run(sets: [Text], setup: Setup) {
 
 fn recalled(updated: [Text] = [], candidates: [Text] = abc) -> Earlier {
   var holds = Holds.new()
-  recall("top", usual(), after_updating(updated), candidates, edit holds).earlier
+  recall("top", usual(), after_updating(updated), candidates, edit holds, () => true).earlier
 }
 
 test "a trial is reused unless it had an add-on that has changed, gone or become unreadable" {
@@ -97,14 +97,14 @@ test "two working folders that have no path aren't taken for the same" {
   setup = Setup { ..usual(), working_folder: none }
   note_run(["a"], setup)
   var holds = Holds.new()
-  expect recall("top", setup, after_updating([]), abc, edit holds).earlier == Earlier {}
+  expect recall("top", setup, after_updating([]), abc, edit holds, () => true).earlier == Earlier {}
 }
 
 test "a run is held just if some of its trials are reused" {
   note_run(["a"], usual())
   var holds = Holds.new()
   updated: List<Text> = [each("a", "b")]
-  _ = recall("top", usual(), after_updating(updated), abc, edit holds)
+  _ = recall("top", usual(), after_updating(updated), abc, edit holds, () => true)
   is_held = {
     _ = io.lock("top/run-1/", 0s)
     false
@@ -119,5 +119,17 @@ test "a run is held just if some of its trials are reused" {
 test "nothing is reused from a run that's being removed" {
   note_run(["a"], usual())
   _removing = io.lock("top/run-1/")
+  expect recalled() == Earlier {}
+}
+
+test "if older notes don't say whether the trials had the neighbors, their report does" {
+  note_run(["a"], usual(), had_neighbors: none)
+  expect recalled() == Earlier {}
+  io.save("top/run-1/report.txt", "Started with 0 of 1 add-on (trial 4).\n")
+  expect recalled().trials.size == 1
+  io.append_lines(
+    "top/run-1/report.txt",
+    "The trials ran without what's beside the add-on folder, since\n",
+  )
   expect recalled() == Earlier {}
 }

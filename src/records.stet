@@ -81,6 +81,13 @@ pub fn latest_notes(top: Path, name: Str) -> (Int, List<u8>?)? {
   none
 }
 
+// Whether a run had the neighbors, as far as its report tells.
+pub fn had_neighbors(top: Path, run: Int) -> Bool {
+  not (io.read("{top}/run-{run}/report.txt") catch _ { return false }).contains(
+    report.isolation_warning
+  )
+}
+
 // Whether a reused trial's record is still there, and is that trial's. Its run is held first, so
 // that the record stays.
 pub fn hold_record(top: Path, trial: Trial, edit holds: Holds) -> Bool {

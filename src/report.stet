@@ -146,9 +146,11 @@ pub fn explain_withheld(links: Set<Text>) -> Text {
   "\nThese links could lead back to the installed add-ons, so the trials ran without them:\n{lines.join("")}"
 }
 
+pub const isolation_warning = "The trials ran without what's beside the add-on folder"
+
 pub fn warn_if_isolated(plan: Plan, lacks_neighbors: Bool) -> Text {
   if plan.omissions.is_empty() or not lacks_neighbors { return "" }
-  "\nThe trials ran without what's beside the add-on folder, since that leads to more than "
+  "\n{isolation_warning}, since that leads to more than "
     + "{max_surveyed_folders.with_commas()} folders or couldn't be searched. "
     + "An add-on that was left out may only need something there.\n"
 }

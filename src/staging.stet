@@ -394,6 +394,12 @@ fn Stage.link_neighbors(edit self) {
   }
 }
 
+// If it can't, no trial of this run gets them.
+pub fn Stage.can_offer_neighbors(edit self) -> Bool {
+  _ = @survey_neighbors()
+  not @lacks_neighbors
+}
+
 fn Stage.survey_neighbors(edit self) -> List<(Text, routes.Part)> {
   if @lacks_neighbors { return [] }
   routes.plan_neighbors(routes.Bounds { ..@bounds(), uncounted: @real_records }) else {

@@ -15,12 +15,14 @@ pub type Outcome =
 
 // Each run numbers its trials from 1, in the order that they ran. `last_line` ends what the program
 // printed. If the trial is reused, `run` is the number of the earlier run that has its record.
+// `had_neighbors` is none in the notes of a launcher that didn't keep track of that.
 pub data Trial {
   number: Size,
   addons: Addons,
   outcome: Outcome,
   last_line: Text = "",
   run: Int? = none,
+  had_neighbors: Bool? = none,
 }
 
 pub fn Trial.has_started(self) -> Bool { @outcome is :started }
