@@ -127,6 +127,7 @@ None.
   the workspaces don't count. One that links straight to or into one of those has all of it counted.
 - A run that can't offer the neighbors reuses trials whether or not they had them. For notes from
   before that was kept track of, a trial had them if its run's report is there and has no warning.
+- An add-on has changed if its trials now lack other links than they did, for leading too far.
 - One reused failure and one in this run make two. This run's first failure is always followed by a
   trial with no add-ons.
 - The failures of a set that started in the end aren't passed on, so chance failures on different

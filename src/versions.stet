@@ -34,7 +34,7 @@ pub data Sources {
 }
 
 // Holds the versions that a run began with, for as long as its trials can be said to have had them.
-pub type Tracker { program: List<Tracked>?, addons: Map<Text, Tracked> }
+pub type Tracker { program: List<Tracked>?, addons: Map<Text, Tracked>, withheld: List<Text> = [] }
 
 data Tracked { path: Path, skipped: Skipped, target: Stat, version: Version }
 
@@ -79,8 +79,20 @@ fn leads_too_far(addon: Path, bounds: routes.Bounds) -> Bool {
 pub fn Tracker.versions(self) -> Versions {
   Versions {
     program: @program.map(parts => parts.map(part => part.version)),
-    addons: Map.of_pairs(@addons.map((name, addon) => (copy name, addon.version))),
+    addons: Map.of_pairs(
+      @addons.map((name, addon) => (copy name, @version_as_staged(name, addon.version)))
+    ),
   }
+}
+
+// These are the links that the trials' copies lack, by their paths in the installed folder.
+pub fn Tracker.note_withheld(edit self, links: Set<Text>) { @withheld = links.keys().sorted() }
+
+// An add-on that's tried without some of its links isn't the same as one that has them.
+fn Tracker.version_as_staged(self, name: Str, installed: Version) -> Version {
+  lacking = @withheld.filter(link => routes.part_below(link, name) is not none)
+  if lacking.is_empty() { return installed }
+  sha256.sha256(concat([installed, lacking.join("\0")]))
 }
 
 // A change inside a file or a folder can't be undone unseen. But a path can be made to lead to

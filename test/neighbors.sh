@@ -59,3 +59,19 @@ expect_text out 'Trial 3 of run-1, with only fur'
 rmdir lib/more
 launch 0 --reuse --settle 200ms "$modeler" '{addons}'
 expect_text out 'Started with 1 of 1 add-on (trial 1).'
+
+echo "the same goes for trials in which an add-on went without one of its links"
+mkdir -p app/plugins/fur lib/more lib/most
+ln -s ../app/plugins lib/way-back
+ln -s ../../../lib app/plugins/fur/lib
+echo '[ -e "$addon/lib/mesh" ] || crash "no mesh library"' > app/plugins/fur/main.sh
+reuse_app() {
+  "$PROGRAM" --addons app/plugins --reuse --ready 'is ready' --settle 200ms "$modeler" '{addons}' \
+    > out 2> err
+}
+reuse_app
+reuse_app
+expect_text out 'Earlier trials were reused'
+rmdir lib/more lib/most
+reuse_app
+expect_text out 'Started with 1 of 1 add-on (trial 1).'
