@@ -37,6 +37,15 @@ pub fn run(
 
   claim before Stage.prepare(_, _) { program.start never called }
 
+  // The files of the trial before are dealt with before the workspace is reset, and a later launch
+  // could rescue this trial's from the moment that its program starts.
+  claim before Stage.prepare(_, _) { Workspace.vacate returned _ }
+  claim before program.start(_, _) {
+    last Workspace.begin_trial(_, ledger) returned _
+      and ledger.run == records.number
+      and ledger.trial == number
+  }
+
   // That's the process that's judged, by the user's criteria, and it's kept without being stopped.
   claim before Running.watch(watched, criteria) {
     criteria == job.criteria and is_the_one_started(watched)

@@ -27,6 +27,14 @@ pub type Stuck = Map<Text, system.FsError>
 pub data Outcome { shelter: Text? = none, stuck: Stuck = Map() }
 
 pub fn move_strays(workspace: Path, ledger: Ledger, top: Path) -> Outcome {
+  claim never uses files except [
+    files.read,
+    io.rename_new,
+    io.sync,
+    file_details.make_folder,
+    file_details.chmod,
+  ]
+
   var outcome = Outcome {}
   for folder, destination in ledger.layout.folders {
     strays = find_strays(workspace, folder, ledger.layout) catch e {

@@ -81,6 +81,10 @@ pub fn Workspace.begin_trial(edit self, ledger: Ledger) {
 // Leaves nothing of the latest trial's in the workspace that has to be kept, and perhaps not even
 // the folder. Its program has to have ended.
 pub fn Workspace.vacate(edit self) {
+  claim if succeeds and old @ledger is some(latest) {
+    is_all_rescued(latest) or io.rename_new(old @path(), _, _) returned _
+  }
+
   ledger = @ledger else return
   stuck = tasks.uncanceled(forever, () => @site.rescue_from(@name, ledger))
 
@@ -94,6 +98,12 @@ pub fn Workspace.vacate(edit self) {
 
   @ledger = none
   @site.write_ledger(@name, [])
+}
+
+spec fn is_all_rescued(ledger: Ledger) -> Bool {
+  last rescue.move_strays(_, given, _) returned outcome
+    and given == ledger
+    and outcome.stuck.is_empty()
 }
 
 // It's written in place, since a save that's killed would leave a file that nobody clears up. No
@@ -172,11 +182,19 @@ fn is_folder(path: Path) -> Bool {
 
 // If anything stays, so does the ledger, and a later launch tries again.
 fn Site.clear_up(edit self, name: Str, ledger: Ledger?) {
+  claim before Site.discard(_, _) {
+    if ledger is some(latest) { is_all_rescued(latest) }
+  }
+
   if ledger is some(latest) {
     stuck = @rescue_from(name, latest)
     if not stuck.is_empty() { return @leave_behind(name, latest, stuck) }
   }
 
+  @discard(name)
+}
+
+fn Site.discard(self, name: Str) {
   leftovers.remove(@path_of(name))
   io.remove(@ledger_of(name), durable: false)
 }
