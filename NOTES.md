@@ -66,7 +66,7 @@ None.
 - An add-on that looks beside itself finds just the trial's add-ons, even by way of a link to or into
   another. Such a link works if that other is left out. The other then goes by the name of the link,
   if that's an add-on and leads to all of it. Otherwise it has a hidden name, which is only listed by
-  going up from that link.
+  going up from that link. Among more than 60 add-ons, other such links may list it too.
 - The links lead to a temporary copy, and the program isn't confined. An add-on that's a link to
   somewhere else isn't copied.
 - The copies have the installed modes and times, but belong to the user, and no file among them is

@@ -96,13 +96,13 @@ fn find_strays(workspace: Path, folder: Str, layout: Layout) -> List<Text> {
 
 fn is_stray(workspace: Path, path: Str, layout: Layout) -> Bool {
   entry = at(workspace, path)
-  match io.stat_no_follow(entry)?.kind {
-    some(:folder) =>
-      not layout.folders.has(path) and not layout.addon_folders.has(path) and holds_files(entry)
-    some(:link) =>
-      layout.links.get(path) != system.decode_file_name(file_details.link_target(entry))
-    else => true
+  if layout.links.get(path) is some(made) {
+    target = file_details.link_target(entry) catch _ { [] }
+    if system.decode_file_name(target) == made { return false }
   }
+
+  if io.stat_no_follow(entry)?.kind != :folder { return true }
+  not layout.folders.has(path) and not layout.addon_folders.has(path) and holds_files(entry)
 }
 
 // Gives this user these rights to a folder, and the right to get there. Returns false if the

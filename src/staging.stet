@@ -176,16 +176,20 @@ fn Stage.move_copy(edit self, name: Str, place: Str) {
   @fresh[name] = @fingerprint(name)
 }
 
+// Each view has a link to every add-on, so with hundreds, a view for each copy would take seconds.
+const view_link_budget = 1000
+
 // Replaces the views, which have to be empty.
 fn Stage.make_views(edit self, addons: Addons) {
   for view in replace(edit @views, Set()) { leftovers.remove(@own(view)) }
   names = addons.keys().sorted()
+  view_count = view_link_budget.ceil_div(names.size + 1)
   for at, target in @reached_from(addons).difference(addons).keys() {
     // A copy that can take the name of a link to it is one of the trial's, so those share a view.
     // Any other gets a hidden name, which keeps its ending for a loader that goes by that.
     alias = names.first_where(name => @aliases.get(name) == target)
-    view = "{@copies_folder}-{if alias is none { at + 1 } else { 0 }}"
-    hidden = "{last_name(@copies_folder)}-{target.last_bytes(100)}"
+    view = "{@copies_folder}-{if alias is none { at % view_count + 1 } else { 0 }}"
+    hidden = "{last_name(@copies_folder)}-{at}-{target.last_bytes(100)}"
     @views.add(view)
     io.make_folders(@own(view), durable: false)
     @move_copy(target, "{view}/{alias else hidden}")

@@ -438,9 +438,9 @@ test "no link leads back into the installed folder" {
   var stage = new_stage()
   _ = stage.prepare(Set.of(["fur", "elsewhere"]))
   expect io.real_path("work/trial/installed/fur/absolute")
-    == "/here/work/trial/.copies-work-1/.copies-work-clay.so"
+    == "/here/work/trial/.copies-work-1/.copies-work-0-clay.so"
   expect io.real_path("work/trial/installed/fur/roundabout")
-    == "/here/work/trial/.copies-work-1/.copies-work-clay.so"
+    == "/here/work/trial/.copies-work-1/.copies-work-0-clay.so"
 
   _ = stage.prepare(Set.of(["fur", "elsewhere", "clay.so"]))
   expect io.real_path("work/trial/installed/fur/absolute")
