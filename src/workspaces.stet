@@ -86,7 +86,7 @@ pub fn Workspace.vacate(edit self) {
   }
 
   ledger = @ledger else return
-  stuck = tasks.uncanceled(forever, () => @site.rescue_from(@name, ledger))
+  stuck = @site.rescue_from(@name, ledger)
 
   // The next trial mustn't see what's stuck, so the whole workspace is set aside.
   if not stuck.is_empty() {
@@ -117,7 +117,7 @@ fn Site.write_ledger(self, name: Str, contents: [u8]) {
 }
 
 fn Site.rescue_from(edit self, name: Str, ledger: Ledger) -> Stuck {
-  outcome = rescue.move_strays(@path_of(name), ledger, @top)
+  outcome = tasks.uncanceled(forever, () => rescue.move_strays(@path_of(name), ledger, @top))
   if outcome.shelter is some(shelter) and not @named.has(shelter) {
     @named.add(shelter)
     io.print_error(
