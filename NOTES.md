@@ -46,9 +46,9 @@ None.
   user types reaches it. Once it has started, its output goes on to the launcher's.
 - A trial is ended by SIGTERM, and by SIGKILL 5 seconds later. Ctrl-C, SIGTERM or SIGHUP to the
   launcher does the same, and an interrupted trial isn't recorded. If the program has started other
-  processes, as a wrapper script does, they take turns of up to 5 seconds, and are paused until then.
-  First come those that handle SIGTERM, with all that they started, then the others, and last the
-  one that the launcher started. A second Ctrl-C kills the launcher and the program at once.
+  processes, as a wrapper script does, they take turns of up to 5 seconds, and are paused until
+  then. First come those that handle SIGTERM, with all that they started, then the others, and last
+  the one that the launcher started. A second Ctrl-C kills the launcher and the program at once.
 - Whatever the program started is killed when it ends, and none of it writes a core dump. That goes
   for the final session too.
 - One favorite outweighs any number of less preferred add-ons. A favorite that isn't installed gets
@@ -63,10 +63,10 @@ None.
   again whenever a set fails that had started earlier.
 - The add-on folder is the only thing that's reset between trials. The program's own settings and
   caches aren't.
-- An add-on that looks beside itself finds just the trial's add-ons, even by way of a link to or into
-  another. Such a link works if that other is left out. The other then goes by the name of the link,
-  if that's an add-on and leads to all of it. Otherwise it has a hidden name, which is only listed by
-  going up from that link. Among more than 60 add-ons, other such links may list it too.
+- An add-on that looks beside itself finds just the trial's add-ons, even by way of a link to or
+  into another. Such a link works if that other is left out. The other then goes by the name of the
+  link, if that's an add-on and leads to all of it. Otherwise it has a hidden name, which is only
+  listed by going up from that link. Among more than 60 add-ons, other such links may list it too.
 - The links lead to a temporary copy, and the program isn't confined. An add-on that's a link to
   somewhere else isn't copied.
 - The copies have the installed modes and times, but belong to the user, and no file among them is
@@ -101,13 +101,13 @@ None.
   folders, but not a folder with nothing below it but folders. The folder above an add-on is the
   add-on folder, so nothing is rescued from there.
 - A rescued file keeps its real path from the folder that holds the installed one, or else its path
-  by way of a link. One from above that folder goes in higher-up. A name that's taken gets -2, -3 and
-  so on, and so does rescued-N if that's a file or a link.
+  by way of a link. One from above that folder goes in higher-up. A name that's taken gets -2, -3
+  and so on, and so does rescued-N if that's a file or a link.
 - Standard error names rescued-N when the first file goes there. A killed launcher's files go under
   its own run and trial.
-- What can't be rescued stays in temporary-addons. The search goes on with new copies, and each launch
-  that clears up tries again. If a killed launcher left no note of its trial, as one from before
-  rescues didn't, only its copies, absolute links and empty folders are removed.
+- What can't be rescued stays in temporary-addons. The search goes on with new copies, and each
+  launch that clears up tries again. If a killed launcher left no note of its trial, as one from
+  before rescues didn't, only its copies, absolute links and empty folders are removed.
 - Every run that finds a working set saves its notes after report.txt, and before it prints the
   report. If either can't be saved, it stops with exit code 2. No other run notes anything.
 - The latest noted run is the one with the highest number. The program, its arguments and the

@@ -50,8 +50,9 @@ instead, name that with `--env`.
 
 One broken add-on among forty takes at most 18 trials, since the failures that matter are repeated,
 and a healthy program is started just once. The links lead to a temporary copy of the add-ons, so
-**whatever the program saves in its add-on folder is lost when it ends.** The launcher stays until
-you quit the program.
+**whatever the program saves in its add-on folder is lost when it ends,** and so is what it saves in
+an add-on. Files that it puts beside that folder are [rescued](#rescued-files). The launcher stays
+until you quit the program.
 
 An add-on that goes up, as to `../lib`, finds what's beside the installed folder. Those neighbors
 are the real ones, and aren't protected. There are two limits:
@@ -68,6 +69,22 @@ are the real ones, and aren't protected. There are two limits:
 | 2 | The launcher couldn't do its job, as with a wrong option or a full disk |
 | 3 | The program started, and later failed |
 
+## Rescued files
+
+The folder above the temporary add-on folder is temporary too, and so is any neighbor that has a
+link back to the add-ons. A file that the program saves or moves there doesn't reach the real
+folder. When its trial ends, it's moved to rescued-N/trial-M in the records, for run N and trial M,
+and standard error names rescued-N once. With the add-ons in app/addons, `{addons}/../dragon`
+becomes rescued-1/trial-1/dragon, and belongs at app/dragon.
+
+**You put rescued files back yourself.** Until you do, the program doesn't see them, so it finds its
+old settings if the new ones were rescued. No launch removes them, even with `--keep-runs`. A file
+from higher than app goes in a folder named higher-up, and one whose name is taken gets a number, as
+in dragon-2.
+
+If the launcher is killed, its files are rescued by the next launch that has no other running beside
+it. What can't be rescued stays in temporary-addons, in the records, and standard error says where.
+
 ## Reusing a search
 
 Every run that finds a working set leaves notes in its records. `--reuse` builds on the latest such
@@ -77,19 +94,21 @@ is, or why there's none, and the report cites its trials as in "Trial 6 of run-1
 
 A trial isn't reused if its record is gone, or if one of its add-ons has changed or gone. None is if
 the program's file or a watched path has changed. The add-ons and the records don't count as part of
-a watched folder. The set that you're left with always has to start again, and if a set that once
-started now fails twice, the search begins afresh.
+a watched folder. A trial that went without the neighbors isn't reused once they can be offered. The
+set that you're left with always has to start again, and if a set that once started now fails twice,
+the search begins afresh.
 
 If nothing has changed, or all the add-ons now work, the program is started once. After healthy
 updates, or a single one that's broken, it takes at most six starts plus two for each omission,
 unless one of those add-ons is or was in a clash.
 
 Something has changed if anything in it was added, removed, replaced or written, even with its size
-and modification time kept. If it's itself a link, what it leads to counts too. **Other changes go
-unseen,** such as those to libraries, drivers, settings, variables, the add-on folder's neighbors,
-or what a link inside an add-on or a watched folder leads to. In `sh modeler`, the program's file is
-`sh`. An add-on that such a change has mended stays left out, so name those paths with `--watch`,
-or run without `--reuse`.
+and modification time kept. If it's itself a link, what it leads to counts too. For an add-on,
+that includes your own files in the records folder. **Other changes go unseen,** such as those to
+libraries, drivers, settings, variables, the add-on folder's neighbors, or what a link inside an
+add-on or a watched folder leads to. In `sh modeler`, the program's file is `sh`. An add-on that
+such a change has mended stays left out, so name those paths with `--watch`, or run without
+`--reuse`.
 
 ## Clearing out old records
 
@@ -161,8 +180,14 @@ tested, which goes for every rule below:
 - It locks each run before removing it, and a launcher asks to keep the runs with the two failures
   of each omission. It's only tested that this does keep those, the others that the report cites,
   and the launcher's own.
-- These proofs don't cover temporary-addons, in the records folder. That's where the launcher makes
-  its copies, and any launch may empty it, whoever put the files there.
+
+**A rescue comes before a trial's folders are cleared.**
+- A program is only started once its run and trial are noted, for a rescue after a kill. The next
+  trial's folder is only prepared once a rescue has found nothing stuck, or the old folders have
+  been set aside. Likewise, a workspace with a noted trial is only removed whole after such a
+  rescue.
+- The rescue itself removes and overwrites nothing. That it finds all of the program's files, and
+  that clearing up takes nothing of yours in temporary-addons, is only tested.
 
 **Trials take turns.**
 - Each trial's program is stopped and waited for before the next trial's folder is prepared. That
@@ -185,9 +210,12 @@ tested, which goes for every rule below:
   links are laid, in the add-ons, among the neighbors or elsewhere, a trial can read the same files
   but can't change the installed folder by following them. That `--keep-runs` removes just the old
   runs among files, links and runs in use, and leaves the newest whole whichever disk call fails.
+  That what the program leaves is rescued whether it quits or the launcher is stopped or killed, and
+  isn't lost if a disk call fails. That `--reuse` drops the trials that had no neighbors.
 - **Tested on real processes and files:** the main cases of these, and also crashes, hangs, helpers
-  that linger, signals, wrapper scripts, two launchers at once, the limit on neighbors, updates that
-  come between runs or during one, and clearing out ten years of runs.
+  that linger, signals, two launchers at once, the limit on neighbors, updates that come between
+  runs or during one, and clearing out ten years of runs. That a program which is stopped has time
+  to save, behind any two of eight kinds of wrapper script.
 - **Checked as it runs:** the launcher can write only in its records folder, and refuses one that
   overlaps the installed add-ons. It also refuses to run from inside the installed folder.
 
@@ -206,6 +234,11 @@ tested, which goes for every rule below:
   out. One that needs a less preferred add-on may lose a clash, unless that one is listed before it.
   One that needs a second add-on and clashes with a third is only said to fail on its own. With
   `--reuse`, two that need each other can stay left out after the add-on at fault has been mended.
+- A program loses its time to save if the launcher is killed, as by SIGKILL or a second Ctrl-C. It
+  can also be cut short by an inner wrapper that handles SIGTERM by killing it, or by losing a
+  helper of its own, since those get SIGTERM too.
+- An add-on that links into a left-out one can find that one under a hidden name, if it goes up and
+  lists hidden files.
 - The ready message may match inside a word, and a crash after a quiet spell then goes unseen.
 - Damage to the copies is found by the change time that the system keeps for each file. On a disk
   without one, or after some writes through a memory map (as on a tmpfs), a change that
@@ -216,4 +249,4 @@ tested, which goes for every rule below:
   within a single trial.
 - `--keep-runs` can't tell that a launcher is running if it was built before that option was added.
 
-NOTES.md has the open questions and the finer rules.
+NOTES.md has the finer rules.

@@ -1,5 +1,8 @@
 # Reviews
 
+Bugs 1 to 5 have since been fixed, and files that are saved in a stand-in are now rescued. Bug 6 is
+still open.
+
 ## January 2027, at 9e7333d
 
 Two bugs were found, and both lose data. The commands below start in an empty folder, and `L` stands
