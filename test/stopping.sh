@@ -12,6 +12,23 @@ start_session "$modeler"
 stop_session
 [ -e saved ] || fail "the program had no chance to save"
 
+echo "a second Ctrl-C doesn't cut its saving short"
+begin
+rm saved
+add clay 'echo $$ >> pids; trap "sleep 1.5; touch saved; exit" TERM'
+SESSION=60 env --default-signal=INT "$PROGRAM" --addons addons --ready 'is ready' --settle 200ms \
+  "$modeler" '{addons}' > interrupted 2> err &
+launcher=$!
+eventually grep -qs 'Started with' interrupted
+kill -INT $launcher
+sleep 0.5
+kill -INT $launcher
+code=0
+wait $launcher || code=$?
+[ $code = 130 ] || fail "expected exit code 130, but got $code"
+[ -e saved ] || fail "the program had no chance to save"
+expect_nothing_left
+
 echo "SIGKILL takes the program along, and the next run removes the workspace"
 begin
 add clay 'setsid sleep 60 & echo $$ $! >> pids'
