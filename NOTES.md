@@ -1,7 +1,8 @@
 # Notes
 
 ## Open questions about the spec
-None.
+- **Should `--watch rec/dev/lib` count, now that an add-on's link to there does?** Here it doesn't,
+  since the ticket for `--watch` says that the records aren't part of a watched path.
 
 ## Rules that must always hold
 1. The set of add-ons that I'm left with really started: the program said that it was ready, and
@@ -48,7 +49,7 @@ None.
   launcher does the same, and an interrupted trial isn't recorded. If the program has started other
   processes, as a wrapper script does, they take turns of up to 5 seconds, and are paused until
   then. First come those that handle SIGTERM, with all that they started, then the others, and last
-  the one that the launcher started. A second Ctrl-C kills the launcher and the program at once.
+  the one that the launcher started. A further Ctrl-C is ignored while a signal stops the program.
 - Whatever the program started is killed when it ends, and none of it writes a core dump. That goes
   for the final session too.
 - One favorite outweighs any number of less preferred add-ons. A favorite that isn't installed gets

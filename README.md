@@ -234,9 +234,9 @@ tested, which goes for every rule below:
   out. One that needs a less preferred add-on may lose a clash, unless that one is listed before it.
   One that needs a second add-on and clashes with a third is only said to fail on its own. With
   `--reuse`, two that need each other can stay left out after the add-on at fault has been mended.
-- A program loses its time to save if the launcher is killed, as by SIGKILL or a second Ctrl-C. It
-  can also be cut short by an inner wrapper that handles SIGTERM by killing it, or by losing a
-  helper of its own, since those get SIGTERM too.
+- A program loses its time to save if the launcher is killed, as by SIGKILL, or by two Ctrl-Cs that
+  both come while a trial of the search is being ended. It can also be cut short by an inner wrapper
+  that handles SIGTERM by killing it, or by losing a helper of its own, since those get SIGTERM too.
 - An add-on that links into a left-out one can find that one under a hidden name, if it goes up and
   lists hidden files.
 - The ready message may match inside a word, and a crash after a quiet spell then goes unseen.

@@ -2,6 +2,7 @@
 import exec
 import io
 import net
+import sockets
 import system
 import tasks
 import unix
@@ -192,11 +193,14 @@ fn pass_on(output: [u8]) {
 pub fn Running.stop(self) {
   claim exec.wait_for_end(@child) returned _
 
-  // A program that prints as it shuts down would block if its terminal weren't read.
-  tasks.uncanceled(forever, () => {
+  // Once the launcher has been told to stop, a further Ctrl-C would kill it and the program at
+  // once.
+  repeats: List<unix.SignalKind> = if tasks.is_canceled() { [:int] } else { [] }
+  sockets.ignore_signals(repeats, () => tasks.uncanceled(forever, () => {
+    // A program that prints as it shuts down would block if its terminal weren't read.
     _ = tasks.all(() => terminate(@child), () => discard(@terminal))
     _ = exec.wait_for_end(@child)  // A large program can take a while to die, even by SIGKILL.
-  })
+  }))
 }
 
 // A wrapper script dies at once on SIGTERM, which would cut the real program's clean-up short, as

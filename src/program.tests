@@ -3,7 +3,7 @@ import sim
 import system { FakeDisk }
 
 with Exec, Scripts = FakeExec.new(), Net = FakeStreams.new()
-with Fs, Disk, FileInfo, FileControl = FakeDisk.new()
+with Fs, Disk, FileInfo, FileControl = FakeDisk.new(), Signals = sockets.FakeSignals.new()
 
 const criteria = Criteria { ready: "Ready", settle: 3s, timeout: 10s }
 
