@@ -1,9 +1,5 @@
 # Notes
 
-## Open questions about the spec
-- **Should `--watch rec/dev/lib` count, now that an add-on's link to there does?** Here it doesn't,
-  since the ticket for `--watch` says that the records aren't part of a watched path.
-
 ## Rules that must always hold
 1. The set of add-ons that I'm left with really started: the program said that it was ready, and
    then stayed alive and quiet.
@@ -122,8 +118,9 @@
   Whatever changes after that has changed for the next run, even if it's put back.
 - A new mode, owner or hard link is a change too. What can't be looked through always counts as
   changed, except for a folder that the program couldn't enter either.
-- A watched path that's in the add-on folder or the records adds nothing. But what an add-on links
-  to is part of any watched folder that it's in. A watched link that's broken is missing.
+- A watched path that's in the add-on folder or the records adds nothing, even if it's a file of the
+  user's, as in `--watch rec/dev/lib`. But what an add-on links to is part of any watched folder
+  that it's in. A watched link that's broken is missing.
 - For an add-on that's a link to the records or a folder above them, the runs, the rescued files and
   the workspaces don't count. One that links straight to or into one of those has all of it counted.
 - A run that can't offer the neighbors reuses trials whether or not they had them. For notes from
