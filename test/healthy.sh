@@ -7,7 +7,7 @@ set -eu
 top=$PWD
 new_case() {
   cd "$(mktemp -d "$top/case-XXXXXX")"
-  mkdir addons
+  begin
   cat > modeler <<END
 $1
 addons=\$1

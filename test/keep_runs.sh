@@ -85,7 +85,7 @@ expect_listing run-17 'rec/run-16 rec/run-17'
 
 records=state/safe-mode
 export SESSION=1
-keep_one() { launch 0 --keep-runs 1 --settle 200ms "$@" "$modeler" '{addons}'; }
+keep_one() { launch 0 --keep-runs 1 "$@" "$modeler" '{addons}'; }
 expect_runs() {
   found=$(cd $records; echo run-*)
   [ "$found" = "$1" ] || fail "expected $1, but found $found"
@@ -95,11 +95,9 @@ echo "a launcher that's running keeps its run, and one that was killed doesn't"
 begin
 add clay
 start_session "$modeler"
-"$PROGRAM" --addons addons --ready 'is ready' --settle 200ms --keep-runs 1 "$modeler" '{addons}' \
-  > second 2>&1
+(exec_launcher --keep-runs 1 "$modeler" '{addons}') > second 2>&1
 expect_runs 'run-1 run-2'
-kill -KILL $launcher
-wait $launcher || true
+kill_session
 keep_one
 expect_runs run-3
 

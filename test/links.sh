@@ -13,13 +13,13 @@ ln -s ../../addons shared/deep/back
 ln -s ../../addons/new shared/deep/broken
 add x/main.sh '. "$addon/up/shared/library"; . "$addon/out/library"
   touch "$addon/up/addons/made" "$addon/out/deep/back/made" "$addon/out/deep/broken" || crash touch'
-launch 0 --settle 200ms "$modeler" '{addons}'
+launch 0 "$modeler" '{addons}'
 expect_text out 'Started with 1 of 1 add-on'
 
 echo "a way back among too many folders to search"
 (cd shared; mkdir $(seq 10000))
 ln -s .. addons/everything
-launch 0 --settle 200ms sh -c 'echo is ready; touch "$0/everything/addons/made"; sleep 2' '{addons}'
+launch 0 sh -c 'echo is ready; touch "$0/everything/addons/made"; sleep 2' '{addons}'
 expect_text out 'Started with 1 of 2 add-ons'
 expect_text out 'These links could lead back to the installed add-ons'
 expect_text out '  everything'
@@ -29,7 +29,7 @@ begin
 mkdir addons/clay addons/fur
 add clay/main.sh 'if [ -e "$addon/../fur" ]; then . "$addon/../fur/main.sh"; fi'
 add fur/main.sh 'crash fur'
-launch 0 --settle 200ms "$modeler" '{addons}'
+launch 0 "$modeler" '{addons}'
 expect_text out 'Started with 1 of 2 add-ons'
 expect_text out 'Left out fur, which fails on its own.'
 
@@ -41,20 +41,19 @@ add brush/main.sh '[ ! -e "$addon/../fur" ] || . "$addon/../fur/main.sh"'
 add clay/main.sh 'if has brush; then crash "two add-ons own the B key"; fi'
 add fur/main.sh 'crash fur'
 printf 'brush\nclay\n' > favorites
-launch 0 --settle 200ms --favorites favorites "$modeler" '{addons}'
+launch 0 --favorites favorites "$modeler" '{addons}'
 expect_text out 'Started with 2 of 4 add-ons (trial 15)'
 expect_text out 'Left out clay, which clashes with brush.'
 expect_text out 'Left out fur, which fails on its own.'
 
 echo "a launcher that's run from the installed folder, for a program that keeps a log where it is"
-begin
+begin "$PWD/addons"
 mkdir addons/clay
 add clay/main.sh
-snapshot > before
-installed=$PWD/addons
+before=$(snapshot)
 for folder in addons addons/clay; do
-  (cd $folder; "$PROGRAM" --addons "$installed" --ready 'is ready' --settle 200ms \
-    sh -c 'touch log; exec "$0" "$1"' "$modeler" '{addons}') > out 2> err || true
-  snapshot | cmp -s - before || fail "the installed add-ons changed"
+  (cd $folder; exec_launcher sh -c 'touch log; exec "$0" "$1"' "$modeler" '{addons}') \
+    > out 2> err || true
+  [ "$(snapshot)" = "$before" ] || fail "the installed add-ons changed"
   expect_text err 'run this from another folder'
 done

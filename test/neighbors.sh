@@ -20,7 +20,7 @@ add clay 'for file in lib/mesh "$(printf "not-utf8-\377")" "-odd \ name"; do . "
     touch "$addons/../$way" || crash touch
   done
   [ ! -e "$addons/../current" ] || . "$addons/../current"'
-launch 0 --settle 200ms "$modeler" '{addons}'
+launch 0 "$modeler" '{addons}'
 expect_text out 'Started with 1 of 2 add-ons'
 expect_text out 'Left out fur, which fails on its own.'
 
@@ -30,20 +30,20 @@ mkdir -p addons/clay/data state/safe-mode/run-1
 add clay/main.sh '. "$addon/../../lib/mesh"'
 add fur 'crash fur'
 (cd lib; mkdir $(seq 9998))  # The other two are lib and state.
-launch 0 --settle 200ms "$modeler" '{addons}'
+launch 0 "$modeler" '{addons}'
 expect_text out 'Started with 1 of 2 add-ons'
 expect_no_warning
 
 echo "one more"
 mkdir lib/more
-launch 0 --settle 200ms "$modeler" '{addons}'
+launch 0 "$modeler" '{addons}'
 expect_text out 'Started with 0 of 2 add-ons'
 expect_text out "$warning"
 
 echo "the same, when no add-on is left out"
 begin
 add wax '[ -e "$addons/../addons/wax" ] && [ ! -e "$addons/../lib" ] || crash wax'
-launch 0 --settle 200ms "$modeler" '{addons}'
+launch 0 "$modeler" '{addons}'
 expect_text out 'Started with 1 of 1 add-on'
 expect_no_warning
 
@@ -52,26 +52,22 @@ begin
 add fur '[ -e "$addons/../lib/mesh" ] || crash "no mesh library"'
 export SESSION=1
 for run in 1 2; do
-  launch 0 --reuse --settle 200ms "$modeler" '{addons}'
+  launch 0 --reuse "$modeler" '{addons}'
   expect_text out "$warning"
 done
 expect_text out 'Trial 3 of run-1, with only fur'
 rmdir lib/more
-launch 0 --reuse --settle 200ms "$modeler" '{addons}'
+launch 0 --reuse "$modeler" '{addons}'
 expect_text out 'Started with 1 of 1 add-on (trial 1).'
 
 echo "the same goes for trials in which an add-on went without one of its links"
-mkdir -p app/plugins/fur lib/more lib/most
+begin app/plugins
+mkdir app/plugins/fur lib/more lib/most
 ln -s ../app/plugins lib/way-back
 ln -s ../../../lib app/plugins/fur/lib
-echo '[ -e "$addon/lib/mesh" ] || crash "no mesh library"' > app/plugins/fur/main.sh
-reuse_app() {
-  "$PROGRAM" --addons app/plugins --reuse --ready 'is ready' --settle 200ms "$modeler" '{addons}' \
-    > out 2> err
-}
-reuse_app
-reuse_app
+add fur/main.sh '[ -e "$addon/lib/mesh" ] || crash "no mesh library"'
+for run in 1 2; do launch 0 --reuse "$modeler" '{addons}'; done
 expect_text out 'Earlier trials were reused'
 rmdir lib/more lib/most
-reuse_app
+launch 0 --reuse "$modeler" '{addons}'
 expect_text out 'Started with 1 of 1 add-on (trial 1).'

@@ -31,7 +31,6 @@ top=$PWD
 expect_save() {
   mkdir "$1+$2"
   cd "$1+$2"
-  export XDG_STATE_HOME="$PWD/state"
   begin
   printf '#!/bin/sh\nexec "%s" "%s" "%s"\n' "$top/wrappers/$1" "$top/wrappers/$2" "$top/saving" > stack
   chmod +x stack

@@ -7,15 +7,15 @@ set -eu
 session() {
   run=$1 commands=$2
   shift 2
-  "$PROGRAM" --addons app/addons --records rec "$@" --ready 'is ready' --settle 200ms \
-    sh -ec "echo is ready; sleep 1; $commands" '{addons}' > out 2> err || fail "the launch failed"
+  run_launcher 0 "$@" sh -ec "echo is ready; sleep 1; $commands" '{addons}'
   printf 'Started with 1 of 1 add-on (trial 1).\n\nThe records are in rec/run-%s\n' "$run" \
     | diff - out || fail "the report is wrong"
 }
 
 echo "a sculpture that's moved, and settings that are renamed over the old ones"
-mkdir -p app/addons app/projects rec/temporary-addons/mine
-echo : > app/addons/fur
+begin app/addons rec
+mkdir -p app/projects rec/temporary-addons/mine
+add fur
 echo old > app/prefs
 echo art > app/projects/dragon
 echo mine > rec/temporary-addons/mine/dragon
@@ -33,7 +33,7 @@ found=$(cat rec/rescued-1/trial-1/* app/prefs rec/temporary-addons/*/dragon | xa
 echo "each trial of a search has a folder, and none sees the files of the one before"
 begin
 add fur 'crash fur'
-launch 0 --settle 200ms sh -c '[ ! -e "$1/../note" ] || exit 1; ls "$1" > "$1/../note"
+launch 0 sh -c '[ ! -e "$1/../note" ] || exit 1; ls "$1" > "$1/../note"
   mkfifo "$1/../pipe"; ln -s /dev/null "$1/../link"; : > "$1/../$(printf "odd-\377")"
   SESSION=1 exec "$0" "$1"' "$modeler" '{addons}'
 expect_text out 'Started with 0 of 1 add-on (trial 4)'
@@ -48,9 +48,8 @@ echo mine > state/safe-mode/shelf/dragon
 ln -s shelf state/safe-mode/temporary-addons
 add clay 'echo $$ >> pids; [ "$SESSION" != 60 ] || echo art > "$addons/../dragon"'
 start_session "$modeler"
-kill -KILL $launcher
-wait $launcher || true
-"$PROGRAM" --addons addons --ready 'is ready' --settle 200ms "$modeler" '{addons}' > out 2> err
+kill_session
+run_launcher 0 "$modeler" '{addons}'
 expect_text err rescued-1
 expect_text state/safe-mode/rescued-1/trial-1/dragon art
 [ "$(ls -A state/safe-mode/shelf)" = dragon ] || fail "the shelf isn't as it was"

@@ -9,7 +9,7 @@ for number in $(seq 10 46); do add "tool$number"; done
 add clay
 add fur 'crash "fur: no such symbol"'
 add glaze 'if has clay; then crash "two owners of the B key"; fi'
-launch 0 --settle 200ms "$modeler" '{addons}'
+launch 0 "$modeler" '{addons}'
 expect_text out 'Started with 38 of 40 add-ons'
 expect_text out 'Left out fur, which fails on its own.'
 expect_text out 'It last printed: fur: no such symbol'
@@ -20,7 +20,7 @@ expect_text "state/safe-mode/run-1/trial-$(printf %03d "$number").txt" 'killed b
 echo "the same clash, for a user who prefers the other add-on"
 rm addons/tool*
 echo glaze > favorites
-launch 0 --settle 200ms --favorites favorites "$modeler" '{addons}'
+launch 0 --favorites favorites "$modeler" '{addons}'
 expect_text out 'Left out clay, which clashes with glaze.'
 
 echo "a program that fails with no add-ons"
@@ -34,7 +34,7 @@ echo "a folder that's passed in a variable, and output that would be held back i
 begin
 add 'odd name {addons}'
 add "$(printf 'not-utf8-\377')" 'crash oops'
-launch 0 --settle 200ms --env ADDONS bash -o pipefail -c '"$0" "$ADDONS" | sed ""' "$modeler"
+launch 0 --env ADDONS bash -o pipefail -c '"$0" "$ADDONS" | sed ""' "$modeler"
 expect_text out 'Started with 1 of 2 add-ons'
 expect_text out 'Left out not-utf8-'
 
@@ -46,7 +46,7 @@ mkdir addons/wax
 add wax/main.sh
 mkfifo addons/wax/pipe
 ln -s wax/pipe addons/wire
-launch 0 --settle 200ms sh -c 'ls -A "$1" > loaded; exec "$0" "$1"' "$modeler" '{addons}'
+launch 0 sh -c 'ls -A "$1" > loaded; exec "$0" "$1"' "$modeler" '{addons}'
 expect_text out 'Started with 2 of 4 add-ons'
 expect_text out 'fur: no such file or folder'
 [ "$(paste -sd " " loaded)" = 'clay wax' ] || fail "the trial's folder had $(cat loaded)"
@@ -58,5 +58,5 @@ add keys/main.sh '[ "$(stat -Lc %a "$addon")" = 700 ] || crash "unsafe permissio
   [ "$(stat -Lc %Y "$addon")" = 1000000000 ] || crash "stale index"'
 touch -d @1000000000 addons/keys
 add fur 'crash fur'
-launch 0 --settle 200ms "$modeler" '{addons}'
+launch 0 "$modeler" '{addons}'
 expect_text out 'Started with 1 of 2 add-ons'

@@ -16,16 +16,10 @@ echo "a second Ctrl-C doesn't cut its saving short"
 begin
 rm saved
 add clay 'echo $$ >> pids; trap "sleep 1.5; touch saved; exit" TERM'
-SESSION=60 env --default-signal=INT "$PROGRAM" --addons addons --ready 'is ready' --settle 200ms \
-  "$modeler" '{addons}' > interrupted 2> err &
-launcher=$!
-eventually grep -qs 'Started with' interrupted
+start_session "$modeler"
 kill -INT $launcher
 sleep 0.5
-kill -INT $launcher
-code=0
-wait $launcher || code=$?
-[ $code = 130 ] || fail "expected exit code 130, but got $code"
+end_session INT 130
 [ -e saved ] || fail "the program had no chance to save"
 expect_nothing_left
 
@@ -33,16 +27,15 @@ echo "SIGKILL takes the program along, and the next run removes the workspace"
 begin
 add clay 'setsid sleep 60 & echo $$ $! >> pids'
 start_session "$modeler"
-kill -KILL $launcher
-wait $launcher || true
+kill_session
 eventually are_all_gone
-launch 0 --settle 200ms "$modeler" '{addons}'
+launch 0 "$modeler" '{addons}'
 
 echo "a second launcher leaves the first one's add-ons alone"
 begin
 add clay 'echo $$ >> pids'
 start_session "$modeler"
-"$PROGRAM" --addons addons --ready 'is ready' --settle 200ms "$modeler" '{addons}' > second 2>&1
+(exec_launcher "$modeler" '{addons}') > second 2>&1
 expect_text second run-2
 cmp addons/clay state/safe-mode/temporary-addons/*/trial/addons/clay
 stop_session
@@ -50,16 +43,14 @@ stop_session
 echo "the program runs on when nobody reads the launcher's output"
 begin
 add clay 'after_ready="sleep 2; seq 50000; touch finished"'
-SESSION=0 "$PROGRAM" --addons addons --ready 'is ready' --settle 200ms "$modeler" '{addons}' 2> err \
-  | head -n 1 > out
+(SESSION=0; exec_launcher "$modeler" '{addons}') 2> err | head -n 1 > out
 [ -e finished ] || fail "the program was cut short"
 expect_nothing_left
 
 echo "a launcher that's paused for longer than the timeout blames no add-on for it"
 begin
 add clay 'touch loading; sleep 0.5'
-SESSION=6 "$PROGRAM" --addons addons --ready 'is ready' --settle 200ms --timeout 3s \
-  "$modeler" '{addons}' > out 2> err &
+(SESSION=6; exec_launcher --timeout 3s "$modeler" '{addons}') > out 2> err &
 launcher=$!
 eventually test -e loading
 kill -STOP $launcher

@@ -6,20 +6,23 @@ set -eu
 echo "a crash after the ready message, while a helper still holds the terminal"
 begin
 add late 'setsid sleep 60 & echo $! >> pids; after_ready="sleep 0.2; crash late"'
-launch 0 --settle 1500ms "$modeler" '{addons}'
+settle=1500ms
+launch 0 "$modeler" '{addons}'
 expect_text out 'killed by SIGSEGV just after it was ready'
 
 echo "a crash after the program has closed its terminal"
 begin
 add mute 'after_ready="exec < /dev/null > /dev/null 2>&1; sleep 0.2; exit 4"'
-launch 0 --settle 1500ms "$modeler" '{addons}'
+settle=1500ms
+launch 0 "$modeler" '{addons}'
 expect_text out 'exited with code 4 just after it was ready'
 
 echo "a hang, and a flood of output"
 begin
 add hang 'echo $$ >> pids; printf "Enter your license key: "; read key'
 add noisy 'after_ready="yes error"'
-launch 0 --settle 1s --timeout 1500ms "$modeler" '{addons}'
+settle=1s
+launch 0 --timeout 1500ms "$modeler" '{addons}'
 expect_text out "with only hang: the program didn't print its ready message in time."
 expect_text out 'It last printed: Enter your license key:'
 expect_text out "with only noisy: the program was ready, but didn't go quiet in time."
@@ -30,7 +33,7 @@ begin
 add broken 'crash broken'
 add daemon 'for pid in $(cat pids); do [ ! -e /proc/$pid ] || echo $pid >> overlaps; done
   setsid sh -c "trap \"\" TERM HUP; exec sleep 60" & echo $! >> pids'
-launch 0 --settle 200ms "$modeler" '{addons}'
+launch 0 "$modeler" '{addons}'
 expect_text out 'Started with 1 of 2 add-ons'
 [ ! -e overlaps ] || fail "a helper outlived its trial"
 
@@ -42,7 +45,7 @@ add wax
 ln -s "$PWD/addons/wax" addons/clay/shortcut
 add vandal 'echo "crash damaged" | tee "$addons/wax" "$addons/clay/shortcut"
   rm -f "$addons/clay/main.sh"; touch "$addons/new"; crash vandal'
-launch 0 --settle 200ms "$modeler" '{addons}'
+launch 0 "$modeler" '{addons}'
 expect_text out 'Started with 2 of 3 add-ons'
 expect_text out 'Left out vandal, which fails on its own.'
 
@@ -53,7 +56,7 @@ add tool/main.sh '"$addon/helper" || crash "no helper"'
 add tool/helper '#!/bin/sh'
 chmod +x addons/tool/helper
 add vandal 'chmod -x "$addons/tool/helper"; crash vandal'
-launch 0 --settle 200ms "$modeler" '{addons}'
+launch 0 "$modeler" '{addons}'
 expect_text out 'Started with 1 of 2 add-ons'
 expect_text out 'Left out vandal, which fails on its own.'
 
@@ -63,6 +66,6 @@ add tool ': healthy'
 add vandal 'if has tool; then
     touch -r "$addons/tool" time; echo "crash bad" > "$addons/tool"; touch -r time "$addons/tool"
   fi; crash vandal'
-launch 0 --settle 200ms "$modeler" '{addons}'
+launch 0 "$modeler" '{addons}'
 expect_text out 'Started with 1 of 2 add-ons'
 expect_text out 'Left out vandal, which fails on its own.'

@@ -4,7 +4,7 @@ set -eu
 . "$(dirname "$0")/helpers.sh"
 export SESSION=1
 
-reuse() { launch 0 --reuse --settle 200ms "$@" '{addons}'; }
+reuse() { launch 0 --reuse "$@" '{addons}'; }
 expect_starts() { [ "$(grep -c '^Trial ' err)" = "$1" ] || fail "expected $1 starts"; }
 
 echo "one of forty healthy add-ons breaks, and then a healthy one is updated"
@@ -40,7 +40,7 @@ if grep -q 'of run-' out; then fail "a trial that was dropped is cited"; fi
 echo "an add-on that's mended while a run is still trying its copy"
 begin
 add fur '[ -e mended ] || { : > mended; echo : > addons/fur; }; crash oops'
-"$PROGRAM" --addons addons --ready 'is ready' --settle 200ms "$modeler" '{addons}' > out 2> err
+run_launcher 0 "$modeler" '{addons}'
 expect_text out 'Left out fur'
 reuse "$modeler"
 expect_text out 'Started with 1 of 1 add-on (trial 1).'
@@ -74,18 +74,15 @@ reuse sculpt
 expect_starts 4
 
 echo "a watched folder that holds the add-ons and the records"
-mkdir -p app/plugins app/parts
-echo 'crash oops' > app/plugins/fur
-watch_app() {
-  "$PROGRAM" --addons app/plugins --records app/records --reuse "$@" --ready 'is ready' \
-    --settle 200ms "$modeler" '{addons}' > out 2> err
-}
-watch_app --watch app --watch old
-echo : > app/plugins/clay
-watch_app --watch old --watch app
+begin app/plugins app/records
+mkdir app/parts
+add fur 'crash oops'
+reuse --watch app --watch old "$modeler"
+add clay
+reuse --watch old --watch app "$modeler"
 expect_text err 'Building on run-1,'
 : > app/parts/new
-watch_app --watch app --watch old
+reuse --watch app --watch old "$modeler"
 expect_text err "a watched path isn't what run-2 had"
 
 echo "an add-on that's a link to a file of the user's in the records"

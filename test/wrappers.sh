@@ -24,11 +24,11 @@ begin
 add clay
 add broken
 script wrapper './locking "$@"; exit'
-launch 0 --settle 200ms ./wrapper '{addons}'
+launch 0 ./wrapper '{addons}'
 expect_text out 'Started with 1 of 2 add-ons'
 
 echo "a wrapper with job control"
-launch 0 --settle 200ms bash -c 'set -m; sh locking "$0"; exit' '{addons}'
+launch 0 bash -c 'set -m; sh locking "$0"; exit' '{addons}'
 expect_text out 'Started with 1 of 2 add-ons (trial 6)'
 
 # Any way of starting the program has to leave it time to clean up, and mustn't use up that time.
