@@ -1,5 +1,6 @@
 # Shared by the scripts here. Each starts in an empty folder, with the built launcher in $PROGRAM.
-modeler=$(dirname "$0")/../demo/modeler
+here=$(dirname "$0")
+modeler=$here/../demo/modeler
 export SESSION=3
 
 fail() { echo "$1"; cat out err; exit 1; }
@@ -19,7 +20,7 @@ eventually() {
 # takes its options from the variables that are set here, which the case may then change.
 begin() {
   addons=${1:-addons} records=${2:-state/safe-mode} records_option=${2:+--records=$2}
-  ready='is ready' settle=200ms
+  ready='is ready' settle=200ms timeout=
   export XDG_STATE_HOME="$PWD/state"
   rm -rf "$addons" "$records" state pids
   mkdir -p "$addons"
@@ -33,7 +34,7 @@ add() { printf '%s\n' "${2:-}" > "$addons/$1"; }
 # launcher itself. It restores SIGINT, which a background job would ignore.
 exec_launcher() {
   exec env --default-signal=INT "$PROGRAM" --addons "$addons" $records_option --ready "$ready" \
-    --settle "$settle" "$@"
+    --settle "$settle" ${timeout:+--timeout=$timeout} "$@"
 }
 
 # run_launcher EXIT-CODE ARGUMENT... leaves the launcher's output in the files out and err.
@@ -88,4 +89,45 @@ is_any_alive() {
     if [ -e "/proc/$pid" ]; then return 0; fi
   done
   return 1
+}
+
+# Whole reports
+
+# expect_report EXIT-CODE OPTION... launches plain_modeler, and reads the report from its input.
+expect_report() {
+  ready='Modeler is ready' timeout=${timeout:-10s}
+  launch "$@" sh "$here/plain_modeler" '{addons}'
+  expect_output
+}
+
+expect_output() { diff - out || fail "the report is wrong"; }
+
+# healthy_report COUNT RUN is for a launch whose first trial started, as with '2 of 2 add-ons'.
+healthy_report() { printf 'Started with %s (trial 1).\n\nThe records are in rec/%s\n' "$1" "$2"; }
+
+# bare_failure_report LAST-LINE RUN is for a program that exits with 1, whatever add-ons it has.
+bare_failure_report() {
+  cat <<END
+The program fails with no add-ons, so none is blamed.
+  Trial 2, with no add-ons: the program exited with code 1 before it was ready.
+    It last printed: $1
+
+The records are in rec/$2
+END
+}
+
+add_broken_fur() { add fur 'echo "fur: undefined symbol"; exit 1'; }
+
+# fur_omission [RUN] explains that fur beside a healthy clay. RUN has the trials, if they're reused.
+fur_omission() {
+  of=${1:+ of $1}
+  cat <<END
+Left out fur, which fails on its own.
+  Trial 6$of, with only fur: the program exited with code 1 before it was ready.
+    It last printed: fur: undefined symbol
+    It also failed in trial 5$of.
+  Trial 3$of, with fur and all that were kept: the program exited with code 1 before it was ready.
+    It last printed: fur: undefined symbol
+    It also failed in trial 1$of.
+END
 }

@@ -3,23 +3,12 @@
 set -eu
 . "$(dirname "$0")/helpers.sh"
 
-# expect_report EXIT-CODE OPTION... reads the report from its input.
-expect_report() {
-  expected=$1 code=0
-  shift
-  "$PROGRAM" --addons addons --records rec "$@" --ready 'Modeler is ready' \
-    --settle 200ms --timeout 10s sh modeler '{addons}' < /dev/null > out 2> err || code=$?
-  diff - out || fail "the report is wrong"
-  [ "$code" = "$expected" ] || fail "expected exit code $expected, but got $code"
-}
-
 # expect_healthy RUN OPTION...
 expect_healthy() {
   run=$1
   shift
-  echo : > machine
-  printf 'Started with 2 of 2 add-ons (trial 1).\n\nThe records are in rec/%s\n' "$run" \
-    | expect_report 0 "$@"
+  rm -f machine
+  healthy_report '2 of 2 add-ons' "$run" | expect_report 0 "$@"
 }
 
 # expect_listing RUN LISTING OPTION... has the program list the records, and then fail.
@@ -27,46 +16,22 @@ expect_listing() {
   run=$1 listing=$2
   shift 2
   echo 'echo $(LC_ALL=C ls -d rec/run* rec/todo.txt); exit 1' > machine
-  expect_report 1 "$@" <<END
-The program fails with no add-ons, so none is blamed.
-  Trial 2, with no add-ons: the program exited with code 1 before it was ready.
-    It last printed: $listing rec/run-2-saved rec/todo.txt
-
-The records are in rec/$run
-END
+  bare_failure_report "$listing rec/run-2-saved rec/todo.txt" "$run" | expect_report 1 "$@"
 }
 
-cat > modeler <<'END'
-. ./machine
-addons=$1
-for addon in "$addons"/*; do
-  [ -e "$addon" ] || continue
-  . "$addon"
-done
-echo "Modeler is ready"
-sleep 1
-END
-
 echo "a week of launches, with and without the option"
-begin
-echo : > machine
+begin addons rec
 add clay :
-add fur 'echo "fur: undefined symbol"; exit 1'
+add_broken_fur
 for name in run-8 run-9 run-10 run-2-saved; do
   mkdir -p rec/$name
   echo 'An old report.' > rec/$name/report.txt
 done
 echo 'Write to the maker of fur.' > rec/todo.txt
-expect_report 0 --keep-runs 2 <<'END'
+expect_report 0 --keep-runs 2 <<END
 Started with 1 of 2 add-ons (trial 7).
 
-Left out fur, which fails on its own.
-  Trial 6, with only fur: the program exited with code 1 before it was ready.
-    It last printed: fur: undefined symbol
-    It also failed in trial 5.
-  Trial 3, with fur and all that were kept: the program exited with code 1 before it was ready.
-    It last printed: fur: undefined symbol
-    It also failed in trial 1.
+$(fur_omission)
 
 The records are in rec/run-11
 END
@@ -83,7 +48,6 @@ expect_healthy run-16 --keep-runs 1
 expect_text err 'Removed the records of 5 old runs.'
 expect_listing run-17 'rec/run-16 rec/run-17'
 
-records=state/safe-mode
 export SESSION=1
 keep_one() { launch 0 --keep-runs 1 "$@" "$modeler" '{addons}'; }
 expect_runs() {

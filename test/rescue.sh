@@ -8,8 +8,7 @@ session() {
   run=$1 commands=$2
   shift 2
   run_launcher 0 "$@" sh -ec "echo is ready; sleep 1; $commands" '{addons}'
-  printf 'Started with 1 of 1 add-on (trial 1).\n\nThe records are in rec/run-%s\n' "$run" \
-    | diff - out || fail "the report is wrong"
+  healthy_report '1 of 1 add-on' "run-$run" | expect_output
 }
 
 echo "a sculpture that's moved, and settings that are renamed over the old ones"

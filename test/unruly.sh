@@ -21,8 +21,8 @@ echo "a hang, and a flood of output"
 begin
 add hang 'echo $$ >> pids; printf "Enter your license key: "; read key'
 add noisy 'after_ready="yes error"'
-settle=1s
-launch 0 --timeout 1500ms "$modeler" '{addons}'
+settle=1s timeout=1500ms
+launch 0 "$modeler" '{addons}'
 expect_text out "with only hang: the program didn't print its ready message in time."
 expect_text out 'It last printed: Enter your license key:'
 expect_text out "with only noisy: the program was ready, but didn't go quiet in time."
