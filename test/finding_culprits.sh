@@ -60,3 +60,30 @@ touch -d @1000000000 addons/keys
 add fur 'crash fur'
 launch 0 "$modeler" '{addons}'
 expect_text out 'Started with 1 of 2 add-ons'
+
+echo "a clash of three, and a favorite that isn't installed"
+begin app/addons rec
+add wax
+add glaze
+add clay 'if [ -e "$addons/wax" ] && [ -e "$addons/glaze" ]; then echo "out of tool slots"; exit 4; fi'
+printf 'wax\ngone\nglaze\n' > favorites
+launch 0 --env ADDONS --favorites favorites sh "$here/plain_modeler"
+expect_text err "the favorite gone isn't installed"
+expect_output <<'END'
+Started with 2 of 3 add-ons (trial 9).
+
+Left out clay, which clashes with glaze and wax together.
+  Trial 3, with only these: the program exited with code 4 before it was ready.
+    It last printed: out of tool slots
+    It also failed in trial 1.
+  Trial 9, with only glaze and wax: the program started.
+
+The records are in rec/run-1
+END
+
+echo "no search is made if the program isn't told where its add-ons are"
+begin app/addons rec
+add clay
+run_launcher 2 sh "$here/plain_modeler"
+expect_output < /dev/null
+expect_text err 'has to be told'

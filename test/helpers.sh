@@ -116,6 +116,20 @@ The records are in rec/$2
 END
 }
 
+# lone_fur_report HOW-IT-FAILED LAST-LINE RUN is for a search in which fur is the only add-on.
+lone_fur_report() {
+  cat <<END
+Started with 0 of 1 add-on (trial 4).
+
+Left out fur, which fails on its own.
+  Trial 3, with only fur: the program $1.
+    It last printed: $2
+    It also failed in trial 1.
+
+The records are in rec/$3
+END
+}
+
 add_broken_fur() { add fur 'echo "fur: undefined symbol"; exit 1'; }
 
 # fur_omission [RUN] explains that fur beside a healthy clay. RUN has the trials, if they're reused.

@@ -57,3 +57,9 @@ for folder in addons addons/clay; do
   [ "$(snapshot)" = "$before" ] || fail "the installed add-ons changed"
   expect_text err 'run this from another folder'
 done
+
+echo "records that would be in the installed folder"
+begin app/addons app/addons/rec
+add clay
+expect_report 2 < /dev/null
+expect_text err 'separate folders'

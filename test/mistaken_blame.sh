@@ -25,16 +25,8 @@ END
 echo "an add-on that fails twice"
 new_case
 add_broken_fur
-expect_report 0 <<'END'
-Started with 0 of 1 add-on (trial 4).
-
-Left out fur, which fails on its own.
-  Trial 3, with only fur: the program exited with code 1 before it was ready.
-    It last printed: fur: undefined symbol
-    It also failed in trial 1.
-
-The records are in rec/run-1
-END
+lone_fur_report 'exited with code 1 before it was ready' 'fur: undefined symbol' run-1 \
+  | expect_report 0
 
 echo "a program that would start in a third trial, but has failed with no add-ons"
 new_case

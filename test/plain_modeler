@@ -1,6 +1,6 @@
 # The program that `expect_report` runs, which prints nothing as it loads its add-ons. A case can
-# give it commands to run first, in the file machine.
-addons=$1
+# give it commands to run first, in the file machine, and once it has started, in the file session.
+addons=${1:-$ADDONS}
 say_ready() { echo "Modeler is ready"; }
 [ ! -e machine ] || . ./machine
 
@@ -10,4 +10,6 @@ for addon in "$addons"/*; do
 done
 
 say_ready
+eval "${after_ready:-}"
 sleep 1
+[ ! -e session ] || . ./session

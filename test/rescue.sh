@@ -52,3 +52,23 @@ run_launcher 0 "$modeler" '{addons}'
 expect_text err rescued-1
 expect_text state/safe-mode/rescued-1/trial-1/dragon art
 [ "$(ls -A state/safe-mode/shelf)" = dragon ] || fail "the shelf isn't as it was"
+
+echo "a session that saves higher up, installs a broken link and then fails"
+begin app/addons rec
+add clay
+echo 'echo art > "$addons/../../dragon"; ln -s gone app/addons/wire; exit 7' > session
+run_launcher 3 sh "$here/plain_modeler" '{addons}'
+healthy_report '1 of 1 add-on' run-1 | expect_output
+expect_text err 'the program exited with code 7'
+
+echo "the next session reads what was rescued"
+echo 'cat rec/rescued-1/trial-1/higher-up/dragon' > session
+expect_report 0 <<'END'
+Started with 1 of 2 add-ons (trial 1).
+
+These couldn't be read, so the trials ran without them:
+  wire: no such file or folder
+
+The records are in rec/run-2
+art
+END

@@ -76,3 +76,28 @@ healthy_report '2 of 2 add-ons' run-7 | expect_report 0 --watch version --reuse
 echo "a watched path is missing"
 expect_report 2 --watch version --reuse --watch nowhere < /dev/null
 expect_text err nowhere
+
+echo "a run is numbered after run-007, but not after a very large number"
+begin app/addons rec
+add fur 'after_ready="echo fur: bad mesh; kill -SEGV $$"'
+mkdir -p rec/dev rec/run-007 rec/run-5000000000
+echo Mine. | tee rec/run-007/report.txt > rec/run-5000000000/report.txt
+echo 1.0 > rec/dev/lib
+lone_fur_report 'was killed by SIGSEGV just after it was ready' 'fur: bad mesh' run-8 \
+  | expect_report 0 --watch rec/dev/lib
+
+echo "a watched path in the records adds nothing"
+echo '2.0, which is longer' > rec/dev/lib
+expect_report 0 --watch rec/dev/lib --reuse <<'END'
+Started with 0 of 1 add-on (trial 1).
+
+Left out fur, which fails on its own.
+  Trial 3 of run-8, with only fur: the program was killed by SIGSEGV just after it was ready.
+    It last printed: fur: bad mesh
+    It also failed in trial 1 of run-8.
+
+Earlier trials were reused. Run without --reuse to try everything again.
+
+The records are in rec/run-9
+END
+expect_text err 'Building on run-8'

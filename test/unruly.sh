@@ -28,6 +28,12 @@ expect_text out 'It last printed: Enter your license key:'
 expect_text out "with only noisy: the program was ready, but didn't go quiet in time."
 [ -z "$(find state -type f -size +1100k)" ] || fail "a record has all of the flood"
 
+echo "an add-on that never stops logging"
+begin app/addons rec
+add fur 'after_ready="while :; do echo fur: retrying; sleep 0.05; done"'
+settle=600ms timeout=1s
+lone_fur_report "was ready, but didn't go quiet in time" 'fur: retrying' run-1 | expect_report 0
+
 echo "a helper from one trial never meets the next"
 begin
 add broken 'crash broken'
