@@ -1,5 +1,6 @@
 import io
 import system { FakeDisk }
+import ./holds { is_held }
 
 with Fs, Disk, FileInfo, FileControl = FakeDisk.new()
 
@@ -105,14 +106,7 @@ test "a run is held just if some of its trials are reused" {
   var holds = Holds.new()
   updated: List<Text> = [each("a", "b")]
   _ = recall("top", usual(), after_updating(updated), abc, edit holds, () => true)
-  is_held = {
-    _ = io.lock("top/run-1/", 0s)
-    false
-  } catch io.Error { reason: :busy, .. } {
-    true
-  }
-
-  expect is_held == (updated == ["b"])
+  expect is_held(1) == (updated == ["b"])
   _ = take holds
 }
 

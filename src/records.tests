@@ -1,5 +1,6 @@
 import system { FakeDisk }
 import unix { FakeProcess }
+import ./holds { is_held }
 
 with Fs, Disk, FileInfo, FileControl = FakeDisk.new(), Process = FakeProcess.new()
 
@@ -11,11 +12,6 @@ test "each run has its own folder, numbered after the latest" {
   expect records.location == "/here/top/run-8"
   expect io.read_text("top/run-8/trial-001.txt")
     == "Trial 1, with 1 add-on: the program started.\n\nAdd-ons:\n  fur\n\nOutput:\nReady\n"
-}
-
-fn is_held(run: Int) -> Bool {
-  _lock = io.lock("top/run-{run}/", 0s) catch io.Error { reason: :busy, .. } { return true }
-  false
 }
 
 test "a run is held for as long as it goes on" {
