@@ -1,6 +1,7 @@
 // Clears up after the program, whatever permissions it has put on what's in a workspace.
 import file_details
 import io
+import ./paths { is_folder }
 
 // Like `io.remove_tree`, this never follows a link.
 pub fn remove(path: Path) {
@@ -25,7 +26,7 @@ pub fn remove_where(top: Path, is_unwanted: fn(Path, io.Entry) -> Bool fails io.
 
 // Makes sure that there's a folder at `path`, and that this user may use it.
 pub fn reclaim_folder(path: Path) {
-  if io.stat_no_follow(path)?.kind != :folder {
+  if not is_folder(path) {
     remove(path)
     io.make_folders(path, durable: false)
   }
@@ -37,7 +38,7 @@ pub fn reclaim_folder(path: Path) {
 fn unlock(top: Path) {
   var waiting: List<Path> = [top]
   while waiting.pop() is some(path) {
-    if io.stat_no_follow(path)?.kind != :folder { continue }
+    if not is_folder(path) { continue }
     file_details.chmod(path, 0o700)
     for name in io.list_names(path) { waiting.push("{path}/{name}") }
   }

@@ -12,11 +12,11 @@ import ./favorites
 import ./holds { Holds }
 import ./notes { Setup }
 import ./old_runs
+import ./paths
 import ./program { Invocation }
 import ./records { Records }
 import ./report
 import ./reuse { Earlier }
-import ./routes
 import ./session
 import ./staging { Stage }
 import ./startup { Criteria }
@@ -123,7 +123,7 @@ fn working_folder() -> Text? {
 }
 
 fn is_working_in(installed: Path) -> Bool {
-  routes.part_below(working_folder() else return false, io.real_path(installed)) is not none
+  paths.part_below(working_folder() else return false, io.real_path(installed)) is not none
 }
 
 // Returns each watched path once, in an order that doesn't depend on the command line's.

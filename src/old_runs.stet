@@ -1,7 +1,7 @@
 // Removes old runs from the records folder, for --keep-runs.
 import io
-import system
-import tasks
+import ./complaints { complain }
+import ./paths { is_folder }
 
 pub type Count = Int where it >= 1, "has to be 1 or more"
 
@@ -17,11 +17,11 @@ pub fn clear(top: Path, keep: Count) {
 
   claim never uses files except [files.read, remove_unless_held]
 
-  runs = find_runs(top) catch e { return complain("can't look for old runs", e) }
+  runs = find_runs(top) catch e { return complain("can't look for old runs: {e.unquoted()}") }
   var removed = 0
   for run in all_but_newest(runs, keep) {
     was_removed = remove_unless_held(folder_of(top, run)) catch e {
-      complain("can't remove run-{run}", e)
+      complain("can't remove run-{run}: {e.unquoted()}")
       continue
     }
 
@@ -41,8 +41,6 @@ pub fn number_in(name: Str) -> Int? {
   if number >= 0 and name == "run-{number}" { number } else { none }
 }
 
-fn is_folder(path: Path) -> Bool { io.stat_no_follow(path)?.kind == :folder }
-
 fn find_runs(top: Path) -> List<Int> {
   claim if succeeds {
     every run in result {
@@ -54,7 +52,7 @@ fn find_runs(top: Path) -> List<Int> {
 
   io.list_names(top).filter_map(name => number_in(name)).filter(run => {
     is_folder(folder_of(top, run)) catch e {
-      complain("can't look at run-{run}", e)
+      complain("can't look at run-{run}: {e.unquoted()}")
       false
     }
   })
@@ -106,9 +104,3 @@ fn remove_unless_held(folder: Path) -> Bool {
 
 // Without the slash, locking a missing folder would leave a file in its place.
 fn with_slash(folder: Path) -> Path { "{folder}/" }
-
-fn complain(problem: Str, cause: io.Error) {
-  // A signal makes file calls fail too, which isn't worth reporting.
-  if tasks.is_canceled() { return }
-  Log.line("safe-mode: {system.unquoted_line("{problem}: {cause.unquoted()}")}")
-}

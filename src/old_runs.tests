@@ -1,5 +1,6 @@
 import file_details
 import system { FakeDisk }
+import tasks
 import ./records { Records }
 
 with Fs, Disk, FileInfo, FileControl = FakeDisk.new()

@@ -10,9 +10,9 @@ import io
 import system
 import ./holds { Holds }
 import ./old_runs
+import ./paths
 import ./report
 import ./rescue
-import ./routes
 import ./trials { Trial }
 import ./workspaces
 
@@ -121,9 +121,9 @@ pub fn Territory.is_shared(self, real: Str) -> Bool { real == @top or @temporary
 // Whether this is a run, a run's rescued files, a workspace or a ledger.
 pub fn Territory.is_launchers(self, real: Str) -> Bool {
   (_, some(name)) = real.cut_last('/') else return false
-  parent = routes.parent_of(real)
+  parent = paths.parent_of(real)
   if @temporary == parent and workspaces.is_own_name(name) { return true }
   parent == @top
     and (old_runs.number_in(name) is not none or rescue.is_shelter_name(name))
-    and (io.stat_no_follow(system.any_path(real)) catch _ { none })?.kind == :folder
+    and (paths.is_folder(system.any_path(real)) catch _ { false })
 }

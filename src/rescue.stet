@@ -4,6 +4,7 @@ import bytes { Bytes }
 import file_details
 import io
 import system
+import ./paths { is_folder, join }
 
 // What the launcher made in a workspace, by paths like "a/b". The rest is the program's.
 pub data Layout {
@@ -78,10 +79,6 @@ fn make_destination(top: Path, ledger: Ledger, destination: Str) -> (Text, Path)
   (shelter, to)
 }
 
-fn join(folder: Str, name: Str) -> Text {
-  if folder.is_empty() { name } else { "{folder}/{name}" }
-}
-
 fn at(workspace: Path, path: Str) -> Path {
   if path.is_empty() { return workspace }
   workspace.inside(path) else fail io.error(workspace, :invalid)
@@ -101,7 +98,7 @@ fn is_stray(workspace: Path, path: Str, layout: Layout) -> Bool {
     if system.decode_file_name(target) == made { return false }
   }
 
-  if io.stat_no_follow(entry)?.kind != :folder { return true }
+  if not is_folder(entry) { return true }
   not layout.folders.has(path) and not layout.addon_folders.has(path) and holds_files(entry)
 }
 
@@ -128,7 +125,7 @@ fn reach(workspace: Path, folder: Str, rights: Int) -> Bool {
 fn holds_files(folder: Path) -> Bool {
   var waiting: List<Path> = [folder]
   while waiting.pop() is some(path) {
-    if io.stat_no_follow(path)?.kind != :folder { return true }
+    if not is_folder(path) { return true }
     for name in io.list_names(path) { waiting.push("{path}/{name}") }
   }
 
@@ -139,7 +136,7 @@ fn holds_files(folder: Path) -> Bool {
 fn make_way(parent: Path, name: Str, mode: Int = 0o777) -> Text {
   with_free_name(name, choice => {
     file_details.make_folder("{parent}/{choice}", mode) catch e {
-      if io.stat_no_follow("{parent}/{choice}")?.kind != :folder { fail e }
+      if not is_folder("{parent}/{choice}") { fail e }
     }
   })
 }

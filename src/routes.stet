@@ -3,20 +3,7 @@
 import file_details
 import io
 import system { any_path }
-
-// Returns what `path` has after `folder`, as in "" or "/a/b", or none if it's somewhere else.
-pub fn part_below(path: Str, folder: Str) -> Str? {
-  if path == folder { return "" }
-  rest = try path.strip_prefix(folder.trim_suffix("/"))
-  if rest.starts_with("/") { rest } else { none }
-}
-
-pub fn parent_of(path: Str) -> Str {
-  (above, _) = path.cut_last('/')
-  if above.is_empty() { "/" } else { above }
-}
-
-pub fn join(folder: Str, name: Str) -> Text { "{folder.trim_suffix("/")}/{name}" }
+import ./paths { join, parent_of, part_below }
 
 // Whether a program that goes to a path would be turned away for the same reason.
 fn is_dead_end(reason: system.FsError) -> Bool {

@@ -2,14 +2,6 @@ import system { FakeDisk }
 
 with Fs, Disk, FileInfo, FileControl = FakeDisk.new()
 
-test part_below {
-  "/a/b", "/a" => "/b"
-  "/a", "/a"   => ""
-  "/a", "/"    => "/a"
-  "/ab", "/a"  => none
-  "/a", "/a/b" => none
-}
-
 fn survey(start: Str, max_folders: Size = 100) -> List<Text>? {
   for folder in ["installed", "shared/a/deep", "shared/b", "shared/c"] {
     io.make_folders(any_path(folder))

@@ -22,6 +22,7 @@ import system
 import unix { Metadata }
 import ./fingerprints { Fingerprint }
 import ./leftovers
+import ./paths
 import ./rescue { Layout }
 import ./routes
 import ./trials { Addons }
@@ -72,14 +73,14 @@ pub fn Stage.new(installed: Path, workspace: Path, records: Path, names: [Text])
   folder = file_details.metadata(installed, follow: true) else fail io.error(installed, :missing)
   real_installed = io.real_path(installed)
   real_workspace = io.real_path(workspace)
-  hidden = ".copies-{last_name(real_workspace)}"
+  hidden = ".copies-{paths.last_name(real_workspace)}"
   var stage = Stage {
     installed,
     workspace,
     real_installed,
     real_workspace,
     real_records: io.real_path(records),
-    links_folder: "trial/{last_name(real_installed)}",
+    links_folder: "trial/{paths.last_name(real_installed)}",
     copies_folder: "trial/{hidden}",
     spares_folder: "spare/{hidden}",
     folder_mode: mode_of_copy(folder),
@@ -149,7 +150,7 @@ pub fn Stage.layout(self) -> Layout {
 
 // A real folder's path from the one that holds the installed folder, or `way` if it's not in there.
 fn Stage.destination(self, real: Str, way: Str) -> Text {
-  routes.part_below(real, routes.parent_of(@real_installed)) else way
+  paths.part_below(real, paths.parent_of(@real_installed)) else way
 }
 
 // Returns those of these add-ons that a trial can have.
@@ -189,7 +190,7 @@ fn Stage.make_views(edit self, addons: Addons) {
     // Any other gets a hidden name, which keeps its ending for a loader that goes by that.
     alias = names.first_where(name => @aliases.get(name) == target)
     view = "{@copies_folder}-{if alias is none { at % view_count + 1 } else { 0 }}"
-    hidden = "{last_name(@copies_folder)}-{at}-{target.last_bytes(100)}"
+    hidden = "{paths.last_name(@copies_folder)}-{at}-{target.last_bytes(100)}"
     @views.add(view)
     io.make_folders(@own(view), durable: false)
     @move_copy(target, "{view}/{alias else hidden}")
@@ -228,7 +229,7 @@ fn Stage.link_targets(edit self) {
 // An add-on may have been uninstalled by the time that it has to be copied again. A trial without
 // it mustn't pass for one with it.
 fn Stage.offer(self, name: Str) {
-  if not @has_copy(name) { fail io.error(below(@installed, name), :missing) }
+  if not @has_copy(name) { fail io.error(paths.below(@installed, name), :missing) }
   @link("{@links_folder}/{name}", "{@real_workspace}/{@copies_folder}/{name}")
 }
 
@@ -254,7 +255,7 @@ fn Stage.reset_workspace(self) {
 fn clear_except(folder: Path, is_kept: fn(Str) -> Bool) {
   leftovers.reclaim_folder(folder)
   for name in io.list_names(folder) {
-    if not is_kept(name) { leftovers.remove(below(folder, name)) }
+    if not is_kept(name) { leftovers.remove(paths.below(folder, name)) }
   }
 }
 
@@ -286,7 +287,7 @@ fn Stage.copy_addon(edit self, name: Str) {
 
     match original {
       :file(details) => {
-        io.copy_file(below(@installed, path), @own("{@copies_folder}/{path}"), durable: false)
+        io.copy_file(paths.below(@installed, path), @own("{@copies_folder}/{path}"), durable: false)
         match_details(@own("{@copies_folder}/{path}"), details)
       }
       :folder(details, names) => {
@@ -321,7 +322,7 @@ type Original = file(Metadata) | folder(Metadata, names: List<Text>) | link(real
 
 // Fails unless this path in the installed folder can be read.
 fn Stage.examine(self, path: Str) -> Original {
-  original = below(@installed, path)
+  original = paths.below(@installed, path)
   details = file_details.metadata(original, follow: false) else fail io.error(original, :missing)
   match details.kind {
     :folder => :folder(details, io.list_names(original))
@@ -346,7 +347,7 @@ fn Stage.copy_link(edit self, link: Str, target: Str) {
     leads_to = match part {
       :folder(real) => {
         io.make_folders(@own("{@copies_folder}/{path}"), durable: false)
-        destination = @destination(real, "/{last_name(@real_installed)}/{path}")
+        destination = @destination(real, "/{paths.last_name(@real_installed)}/{path}")
         @stand_ins.get_or_insert(owner, Layout {}).folders[inner] = destination
         continue
       }
@@ -369,7 +370,7 @@ pub const max_surveyed_folders = 10_000
 
 fn Stage.survey(edit self, target: Str) -> Set<Text>? {
   if @surveys.get(target) is some(known) { return known }
-  if routes.part_below(target, @real_installed) is not none
+  if paths.part_below(target, @real_installed) is not none
       or io.stat(system.any_path(target))?.kind != :folder {
     return Set()
   }
@@ -450,10 +451,4 @@ fn Stage.link(self, path: Str, target: Str) {
   })
 }
 
-fn Stage.own(self, path: Str) -> Path { below(@workspace, path) }
-
-fn below(folder: Path, path: Str) -> Path {
-  folder.inside(path) else panic("the path is made of names from a listing")
-}
-
-fn last_name(path: Str) -> Str { path.cut_last('/').1 else panic("the path has a slash") }
+fn Stage.own(self, path: Str) -> Path { paths.below(@workspace, path) }

@@ -5,6 +5,7 @@ import io
 import sha256
 import system { Stat, any_path }
 import ./fingerprints { Fingerprint }
+import ./paths
 import ./records { Territory }
 import ./routes
 import ./staging { max_surveyed_folders }
@@ -72,7 +73,7 @@ fn track_program(sources: Sources, skipped: Skipped) -> List<Tracked>? {
 // No trial gets an add-on that's a link to a folder such as /, so that needn't be looked through.
 fn leads_too_far(addon: Path, bounds: routes.Bounds) -> Bool {
   real = io.real_path(addon) catch _ { return false }
-  routes.part_below(bounds.installed, real) is not none
+  paths.part_below(bounds.installed, real) is not none
     and routes.folders_leading_back(real, bounds) is none
 }
 
@@ -90,7 +91,7 @@ pub fn Tracker.note_withheld(edit self, links: Set<Text>) { @withheld = links.ke
 
 // An add-on that's tried without some of its links isn't the same as one that has them.
 fn Tracker.version_as_staged(self, name: Str, installed: Version) -> Version {
-  lacking = @withheld.filter(link => routes.part_below(link, name) is not none)
+  lacking = @withheld.filter(link => paths.part_below(link, name) is not none)
   if lacking.is_empty() { return installed }
   sha256.sha256(concat([installed, lacking.join("\0")]))
 }
@@ -136,19 +137,19 @@ fn track(path: Path, skipped: Skipped) -> Tracked? {
 fn marks_below(real: Str, skipped: Skipped) -> Fingerprint {
   match skipped {
     :folders(folders) => {
-      if folders.any(folder => routes.part_below(real, folder) is not none) { return [] }
-      fingerprints.of_reachable(any_path(real), below => folders.has(routes.join(real, below)))
+      if folders.any(folder => paths.part_below(real, folder) is not none) { return [] }
+      fingerprints.of_reachable(any_path(real), below => folders.has(paths.join(real, below)))
     }
     :own_records(territory) => {
       var marks = fingerprints.of_reachable(
         any_path(real),
-        below => territory.is_launchers(routes.join(real, below)),
+        below => territory.is_launchers(paths.join(real, below)),
       )
 
       // Every launch changes the times of the folders that it makes things in.
       marks.retain(mark => {
         below = system.decode_file_name(mark.path)
-        not territory.is_shared(if below.is_empty() { copy real } else { routes.join(real, below) })
+        not territory.is_shared(if below.is_empty() { copy real } else { paths.join(real, below) })
       })
 
       marks

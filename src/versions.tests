@@ -1,4 +1,5 @@
 import system { FakeDisk }
+import ./paths
 
 fn app_disk() -> FakeDisk {
   var disk = FakeDisk.new()
@@ -131,7 +132,7 @@ test "wherever an add-on links to, each file there counts but the launcher's own
   edited = "/here/store/rec/{mine[each(0..4)]}"
   tamper(any_path(edited), each(Edit.all))
   now = Tracker.new(sources, "app/records/work").versions()
-  expect before.has_same_addon(now, "wax") == (routes.part_below(edited, target) is none)
+  expect before.has_same_addon(now, "wax") == (paths.part_below(edited, target) is none)
 }
 
 test "a link that's made again, or leads elsewhere, has changed" {

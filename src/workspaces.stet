@@ -12,11 +12,11 @@ import bytes
 import codec
 import file_details
 import io
-import system
 import tasks
+import ./complaints { complain }
 import ./leftovers
+import ./paths { is_folder, part_below }
 import ./rescue { Ledger, Stuck }
-import ./routes { part_below }
 
 // `shown` is how to write `top` for the user, and `named` has the folders of rescued files that
 // they've been told of.
@@ -172,12 +172,10 @@ pub fn is_own_name(name: Str) -> Bool {
 fn predates_ledgers(place: Path, name: Str) -> Bool {
   name.starts_with("tmp-")
     and name.ends_with("~")
-    and is_folder("{place}/{name}")
-    and ["trial", "spare"].any(side => is_folder("{place}/{name}/{side}/.copies-{name}"))
-}
-
-fn is_folder(path: Path) -> Bool {
-  (io.stat_no_follow(path) catch _ { none })?.kind == :folder
+    and (is_folder("{place}/{name}") catch _ { false })
+    and ["trial", "spare"].any(side => is_folder("{place}/{name}/{side}/.copies-{name}") catch _ {
+      false
+    })
 }
 
 // If anything stays, so does the ledger, and a later launch tries again.
@@ -214,8 +212,3 @@ fn Site.strip(self, name: Str) {
 }
 
 fn complain_of(failure: io.Error) { complain("can't clear up {failure.unquoted()}") }
-
-fn complain(problem: Str) {
-  // A signal makes file calls fail too, which isn't worth reporting.
-  if not tasks.is_canceled() { Log.line("safe-mode: {system.unquoted_line(problem)}") }
-}
