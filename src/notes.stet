@@ -5,6 +5,7 @@ import sha256
 import ./holds { Holds }
 import ./records { Records }
 import ./reuse { Earlier }
+import ./runs
 import ./startup { Criteria }
 import ./trials { Trial }
 import ./versions { Versions }
@@ -73,8 +74,8 @@ pub fn recall(
   if setup.working_folder is none { return nothing("the working folder has no path") }
   (run, file) = records.latest_notes(top, setup.file_name())
     else return nothing("no run with this program, these options and these folders has left notes")
-  notes = decode(file else return nothing("the notes of run-{run} can't be read"))
-    else return nothing("the notes of run-{run} are damaged")
+  notes = decode(file else return nothing("the notes of {runs.name_of(run)} can't be read"))
+    else return nothing("the notes of {runs.name_of(run)} are damaged")
 
   recorded = notes.trials
     .map(trial => {
@@ -97,16 +98,16 @@ pub fn recall(
   holds.keep_only(earlier.trials.filter_map(trial => trial.run))
   if earlier != Earlier {} {
     count = earlier.trials.size.with_noun("trial", "trials")
-    Recalled { earlier, news: "Building on run-{run}, with {count} to reuse." }
+    Recalled { earlier, news: "Building on {runs.name_of(run)}, with {count} to reuse." }
   } else if now.program is none {
     nothing("the program or a watched path can't be checked for changes")
   } else if not notes.versions.has_same_program(now) {
-    nothing("the program or a watched path isn't what run-{run} had")
+    nothing("the program or a watched path isn't what {runs.name_of(run)} had")
   } else if must_drop and with_neighbors.is_empty() {
-    nothing("run-{run} went without the add-on folder's neighbors, which this run has")
+    nothing("{runs.name_of(run)} went without the add-on folder's neighbors, which this run has")
   } else {
     nothing(
-      "each trial of run-{run} has lost its record, or had an add-on that has changed or gone"
+      "each trial of {runs.name_of(run)} has lost its record, or had an add-on that has changed or gone"
     )
   }
 }

@@ -2,6 +2,7 @@
 import io
 import ./complaints { complain }
 import ./paths { is_folder }
+import ./runs
 
 pub type Count = Int where it >= 1, "has to be 1 or more"
 
@@ -11,17 +12,17 @@ pub fn clear(top: Path, keep: Count) {
   // Each run that's removed was found here, and so were `keep` others with higher numbers.
   claim before remove_unless_held(folder) {
     last find_runs(searched) returned found and searched == top and any run in found {
-      folder == folder_of(top, run) and found.count(other => other > run) >= keep
+      folder == runs.folder_of(top, run) and found.count(other => other > run) >= keep
     }
   }
 
   claim never uses files except [files.read, remove_unless_held]
 
-  runs = find_runs(top) catch e { return complain("can't look for old runs: {e.unquoted()}") }
+  numbers = find_runs(top) catch e { return complain("can't look for old runs: {e.unquoted()}") }
   var removed = 0
-  for run in all_but_newest(runs, keep) {
-    was_removed = remove_unless_held(folder_of(top, run)) catch e {
-      complain("can't remove run-{run}: {e.unquoted()}")
+  for run in all_but_newest(numbers, keep) {
+    was_removed = remove_unless_held(runs.folder_of(top, run)) catch e {
+      complain("can't remove {runs.name_of(run)}: {e.unquoted()}")
       continue
     }
 
@@ -33,43 +34,35 @@ pub fn clear(top: Path, keep: Count) {
   }
 }
 
-fn folder_of(top: Path, run: Int) -> Path { "{top}/run-{run}" }
-
-// Returns none unless the name is just as a launcher would write it.
-pub fn number_in(name: Str) -> Int? {
-  number = try (try name.strip_prefix("run-")).to_int()
-  if number >= 0 and name == "run-{number}" { number } else { none }
-}
-
 fn find_runs(top: Path) -> List<Int> {
   claim if succeeds {
     every run in result {
       (any io.list_names returned names { names.has("run-{run}") })
         and run >= 0
-        and is_folder(folder_of(top, run)) returned true
+        and is_folder(runs.folder_of(top, run)) returned true
     }
   }
 
-  io.list_names(top).filter_map(name => number_in(name)).filter(run => {
-    is_folder(folder_of(top, run)) catch e {
-      complain("can't look at run-{run}: {e.unquoted()}")
+  io.list_names(top).filter_map(name => runs.number_in(name)).filter(run => {
+    is_folder(runs.folder_of(top, run)) catch e {
+      complain("can't look at {runs.name_of(run)}: {e.unquoted()}")
       false
     }
   })
 }
 
-fn all_but_newest(runs: [Int], keep: Count) -> List<Int> {
+fn all_but_newest(numbers: [Int], keep: Count) -> List<Int> {
   claim every run: Int {
-    result.has(run) == (runs.has(run) and runs.count(other => other > run) >= keep)
+    result.has(run) == (numbers.has(run) and numbers.count(other => other > run) >= keep)
   }
 
-  if runs.size <= keep { return [] }
-  ordered = runs.sorted()
-  oldest_kept = ordered[runs.size - keep]
+  if numbers.size <= keep { return [] }
+  ordered = numbers.sorted()
+  oldest_kept = ordered[numbers.size - keep]
   prove every run: Int {
-    (runs.count(other => other > run) >= keep) == (run < oldest_kept)
+    (numbers.count(other => other > run) >= keep) == (run < oldest_kept)
   } by {
-    count_above(ordered, runs.size - keep, run)
+    count_above(ordered, numbers.size - keep, run)
   }
 
   ordered.filter(run => run < oldest_kept)
@@ -86,14 +79,14 @@ fn remove_unless_held(folder: Path) -> Bool {
   claim before io.remove_tree(path, _) {
     path == folder
       and last io.lock(locked, _, is_shared) returned _
-      and locked == with_slash(folder)
+      and locked == runs.lock_path(folder)
       and not is_shared
       and last is_folder(folder) returned true
   }
 
   claim never uses files except [files.read, io.lock, io.remove_tree]
 
-  _alone = io.lock(with_slash(folder), 0s) catch io.Error { reason: :busy | :missing, .. } {
+  _alone = io.lock(runs.lock_path(folder), 0s) catch io.Error { reason: :busy | :missing, .. } {
     return false
   }
 
@@ -101,6 +94,3 @@ fn remove_unless_held(folder: Path) -> Bool {
   io.remove_tree(folder, durable: false)
   true
 }
-
-// Without the slash, locking a missing folder would leave a file in its place.
-fn with_slash(folder: Path) -> Path { "{folder}/" }

@@ -13,6 +13,7 @@ import ./old_runs
 import ./paths
 import ./report
 import ./rescue
+import ./runs
 import ./trials { Trial }
 import ./workspaces
 
@@ -32,20 +33,25 @@ pub fn Records.create(top: Path, typed: Str? = none, take holds: Holds = Holds.n
   var number = Int(run_numbers(top).max() else 0)
   loop {
     number += 1
-    folder: Path = "{top}/run-{number}"
+    folder = runs.folder_of(top, number)
 
     // Another launcher may have just taken this number.
     file_details.make_folder(folder, 0o700) catch io.Error { reason: :exists, .. } { continue }
 
     // Until it's held, another launcher could take it for an old run.
     if not holds.add(top, number) { continue }
-    location = if typed is some(name) { "{name}/run-{number}" } else { io.real_path(folder) }
+    location = if typed is some(name) {
+      "{name}/{runs.name_of(number)}"
+    } else {
+      io.real_path(folder)
+    }
+
     return Records { top, number, folder, location, holds }
   }
 }
 
 fn run_numbers(top: Path) -> List<u32> {
-  io.list_names(top).filter_map(name => u32.of(try (try name.strip_prefix("run-")).to_int()))
+  io.list_names(top).filter_map(name => runs.number_to_follow(name))
 }
 
 fn record_name(trial: Trial) -> Text { "trial-{trial.number.zero_pad(3)}.txt" }
@@ -63,14 +69,14 @@ pub fn Records.save_report(self, text: Str) { io.save("{@folder}/report.txt", te
 pub fn Records.save_notes(self, name: Str, notes: [u8]) { io.save("{@folder}/{name}", notes) }
 
 // From now on, this run relies on no earlier runs but these.
-pub fn Records.rely_only_on(edit self, runs: [Int]) { @holds.keep_only(runs + [@number]) }
+pub fn Records.rely_only_on(edit self, earlier: [Int]) { @holds.keep_only(earlier + [@number]) }
 
 pub fn Records.clear_old_runs(self, keep: old_runs.Count) { old_runs.clear(@top, keep) }
 
 // Returns the latest run that has notes of this name, and their bytes if they can be read.
 pub fn latest_notes(top: Path, name: Str) -> (Int, List<u8>?)? {
   for run in reverse run_numbers(top).sorted() {
-    file = some(io.read("{top}/run-{run}/{name}")) catch e {
+    file = some(io.read("{runs.folder_of(top, run)}/{name}")) catch e {
       if e.reason is :missing | :not_folder { continue }
       none
     }
@@ -83,7 +89,7 @@ pub fn latest_notes(top: Path, name: Str) -> (Int, List<u8>?)? {
 
 // Whether a run had the neighbors, as far as its report tells.
 pub fn had_neighbors(top: Path, run: Int) -> Bool {
-  not (io.read("{top}/run-{run}/report.txt") catch _ { return false }).contains(
+  not (io.read("{runs.folder_of(top, run)}/report.txt") catch _ { return false }).contains(
     report.isolation_warning
   )
 }
@@ -96,7 +102,7 @@ pub fn hold_record(top: Path, trial: Trial, edit holds: Holds) -> Bool {
   if not is_held { return false }
 
   heading = report.record_heading(trial)
-  found = file_details.open_regular_file("{top}/run-{run}/{record_name(trial)}")
+  found = file_details.open_regular_file("{runs.folder_of(top, run)}/{record_name(trial)}")
       .read_exact(0, heading.size) catch _ {
     none
   }
@@ -124,6 +130,6 @@ pub fn Territory.is_launchers(self, real: Str) -> Bool {
   parent = paths.parent_of(real)
   if @temporary == parent and workspaces.is_own_name(name) { return true }
   parent == @top
-    and (old_runs.number_in(name) is not none or rescue.is_shelter_name(name))
+    and (runs.number_in(name) is not none or rescue.is_shelter_name(name))
     and (paths.is_folder(system.any_path(real)) catch _ { false })
 }

@@ -4,6 +4,7 @@ import printf { replace_control_chars }
 import system
 import unix
 import ./colors
+import ./runs { name_of }
 import ./search { Omission, Plan }
 import ./staging { max_surveyed_folders }
 import ./trials { Addons, Ending, Outcome, Trial, earlier_failure }
@@ -86,7 +87,7 @@ fn cite(trial: Trial, contents: Str, history: [Trial]) -> Text {
 }
 
 fn label(trial: Trial) -> Text {
-  if trial.run is some(run) { "{trial.number} of run-{run}" } else { "{trial.number}" }
+  if trial.run is some(run) { "{trial.number} of {name_of(run)}" } else { "{trial.number}" }
 }
 
 pub fn mention_reuse(plan: Plan, history: [Trial]) -> Text {
