@@ -4,9 +4,9 @@ import printf { replace_control_chars }
 import system
 import unix
 import ./colors
+import ./routes { max_surveyed_folders }
 import ./runs { name_of }
 import ./search { Omission, Plan }
-import ./staging { max_surveyed_folders }
 import ./trials { Addons, Ending, Outcome, Trial, earlier_failure }
 
 pub fn describe_ending(ending: Ending) -> Text {

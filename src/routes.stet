@@ -16,9 +16,17 @@ pub fn dead_end_reason(failure: io.Error) -> system.FsError {
   failure.reason
 }
 
+// Enough for the folder of a program's settings, and few enough to search in about a second.
+pub const max_surveyed_folders = 10_000
+
 // The search never enters `installed`, or `workspace`, whose links are known to be safe. It does
 // enter `uncounted`, but that and the folders in it don't count toward `max_folders`.
-pub data Bounds { installed: Text, workspace: Text, max_folders: Size, uncounted: Text? = none }
+pub data Bounds {
+  installed: Text,
+  workspace: Text,
+  max_folders: Size = max_surveyed_folders,
+  uncounted: Text? = none,
+}
 
 fn Bounds.counts(self, folder: Str) -> Bool {
   part_below(folder, @uncounted else return true) is none

@@ -8,7 +8,7 @@ import ./fingerprints { Fingerprint }
 import ./paths
 import ./records { Territory }
 import ./routes
-import ./staging { max_surveyed_folders }
+import ./workspace_names { clock_file }
 
 // The digest of a fingerprint.
 pub type Version = [u8; 32]
@@ -49,7 +49,6 @@ pub fn Tracker.new(sources: Sources, workspace: Path) -> Tracker {
   bounds = routes.Bounds {
     installed: io.real_path(sources.installed),
     workspace: io.real_path(workspace),
-    max_folders: max_surveyed_folders,
   }
 
   var addons = Map<Text, Tracked>()
@@ -60,7 +59,7 @@ pub fn Tracker.new(sources: Sources, workspace: Path) -> Tracker {
   }
 
   program = track_program(sources, :folders([bounds.installed, io.real_path(sources.records)]))
-  fingerprints.wait_for_tick("{workspace}/clock")
+  fingerprints.wait_for_tick("{workspace}/{clock_file}")
   Tracker { program, addons }
 }
 

@@ -17,6 +17,7 @@ import ./complaints { complain }
 import ./leftovers
 import ./paths { is_folder, part_below }
 import ./rescue { Ledger, Stuck }
+import ./workspace_names { clock_file, copies_name, spare_folder, trial_folder }
 
 // `shown` is how to write `top` for the user, and `named` has the folders of rescued files that
 // they've been told of.
@@ -173,9 +174,9 @@ fn predates_ledgers(place: Path, name: Str) -> Bool {
   name.starts_with("tmp-")
     and name.ends_with("~")
     and (is_folder("{place}/{name}") catch _ { false })
-    and ["trial", "spare"].any(side => is_folder("{place}/{name}/{side}/.copies-{name}") catch _ {
-      false
-    })
+    and [trial_folder, spare_folder].any(
+      side => is_folder("{place}/{name}/{side}/{copies_name(name)}") catch _ { false }
+    )
 }
 
 // If anything stays, so does the ledger, and a later launch tries again.
@@ -201,9 +202,9 @@ fn Site.discard(self, name: Str) {
 // launcher makes only folders, absolute links and an empty file named clock, so all else stays.
 fn Site.strip(self, name: Str) {
   is_gone = leftovers.remove_where(@path_of(name), (path, entry) => match entry.stat.kind {
-    :folder => entry.name.starts_with(".copies-{name}")
+    :folder => entry.name.starts_with(copies_name(name))
     :link => file_details.link_target(path).starts_with("/")
-    else => entry.name == "clock" and entry.stat.size == 0
+    else => entry.name == clock_file and entry.stat.size == 0
   })
 
   if not is_gone {
