@@ -79,7 +79,7 @@ pub fn run(
       addons,
       outcome: seen.outcome,
       last_line: report.last_line(seen.output),
-      had_neighbors: not stage.lacks_neighbors,
+      had_neighbors: not stage.lacks_neighbors(),
     }
 
     records.save_trial(observed, seen.output)

@@ -227,7 +227,10 @@ fn run(options: Options) -> session.Conclusion {
         tracker.versions(),
         stage.candidates(job.ranked),
         edit holds,
-        () => stage.can_offer_neighbors(),
+        () => {
+          stage.survey_neighbors()
+          not stage.lacks_neighbors()
+        },
       )
       io.print_error(recalled.news)
       earlier = recalled.earlier

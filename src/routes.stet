@@ -80,11 +80,17 @@ pub type Part =
   | dead_end(system.FsError)
 
 // Lays out what stands in for `start`, with each folder before what it holds. Only the folders in
-// `leading_back` are rebuilt, so if `start` isn't one of them, that's just a link.
-pub fn plan_stand_in(start: Str, leading_back: Set<Text>, installed: Str) -> List<(Text, Part)> {
+// `leading_back` are rebuilt, so if `start` isn't one of them, that's just a link. `at` is the
+// path of the first part.
+pub fn plan_stand_in(
+  start: Str,
+  leading_back: Set<Text>,
+  installed: Str,
+  at: Str = "",
+) -> List<(Text, Part)> {
   // Links can go in circles, so each folder is rebuilt just once.
   var rebuilt = Map<Text, Text>(), waiting = Deque<(Text, Text)>(), parts = List<(Text, Part)>()
-  waiting.push_back(("", start))
+  waiting.push_back((at, start))
   while waiting.pop_front() is some((path, real)) {
     if rebuilt.get(real) is some(other) {
       parts.push((path, :same_as(other)))

@@ -3,10 +3,6 @@
 //
 // An add-on may link to or into one that's left out, and go up from there. So that one's copy is
 // put in a view: a folder that otherwise has just links to the trial's add-ons.
-//
-// An add-on's own link may lead to a folder outside, from which the originals can be reached. Its
-// copy is then a stand-in: a folder of links to what that one holds, with each way back redirected.
-// In the same way, trial/ stands in for the folder that holds the installed one.
 import file_details
 import io
 import system
@@ -17,6 +13,8 @@ import ./paths
 import ./rescue { Layout }
 import ./routes
 import ./staging/area { Area }
+import ./staging/neighbors { Neighbors }
+import ./staging/stand_ins { Root, StandIns }
 import ./trials { Addons }
 import ./workspace_names { clock_file, spare_folder, targets_folder, trial_folder }
 
@@ -24,7 +22,7 @@ type Mode = Int where 0 <= it <= 0o7777
 
 pub type Stage {
   area: Area,
-  real_records: Text,
+  neighbors: Neighbors,
   // The installed folder's mode, which a program may check before it loads anything from there.
   folder_mode: Mode,
   // How each add-on's copy looked when it was fresh.
@@ -37,10 +35,8 @@ pub type Stage {
   targets: Map<Text, Addons> = Map(),
   // For each add-on that's just a link to another, that other.
   aliases: Map<Text, Text> = Map(),
-  // The links and stand-ins that the latest trial has outside the copies.
-  surroundings: Layout = Layout {},
-  // The stand-ins in each add-on's copy, by paths like "" or "/a/b" from there.
-  stand_ins: Map<Text, Layout> = Map(),
+  // The links and stand-ins in each add-on's copy.
+  stand_ins: Map<Text, StandIns> = Map(),
   // What the copies lack, such as an unreadable file or a broken link, and why.
   pub readonly uncopied: Map<Text, system.FsError> = Map(),
   // For each outside folder that a link leads to, the folders from there on that need stand-ins.
@@ -49,16 +45,15 @@ pub type Stage {
   pub readonly withheld: Set<Text> = Set(),
   // The add-ons of which there's nothing to load, so that no trial can have them.
   pub readonly absent: Addons = Set(),
-  // Whether the trials go without what's beside the installed folder.
-  pub readonly lacks_neighbors: Bool = false,
 }
 
 // `workspace` is an empty folder, and `names` are the installed add-ons.
 pub fn Stage.new(installed: Path, workspace: Path, records: Path, names: [Text]) -> Stage {
   folder = file_details.metadata(installed, follow: true) else fail io.error(installed, :missing)
+  area = Area.new(installed, workspace)
   var stage = Stage {
-    area: Area.new(installed, workspace),
-    real_records: io.real_path(records),
+    area,
+    neighbors: Neighbors.new(area, records),
     folder_mode: mode_of_copy(folder),
   }
 
@@ -89,7 +84,6 @@ pub fn Stage.prepare(edit self, addons: Addons) -> Text {
   }
 
   @reset_workspace()
-  @surroundings = Layout {}
   @undo_changes()
   for name in @fresh.keys() {
     @move_copy(
@@ -101,7 +95,7 @@ pub fn Stage.prepare(edit self, addons: Addons) -> Text {
   @make_views(addons)
   @link_targets()
   io.make_folders(@area.own(@area.links_folder), durable: false)
-  @link_neighbors()
+  @neighbors.offer(@area)
 
   // Some disks list a folder in the order that it was filled, and that may be the load order.
   for name in addons.keys().sorted() { @offer(name) }
@@ -115,22 +109,25 @@ pub fn Stage.prepare(edit self, addons: Addons) -> Text {
 
 // What's in the workspace, as it was last prepared.
 pub fn Stage.layout(self) -> Layout {
-  var layout = Layout { ..@surroundings, addon_folders: Set.of(@homes() + [@area.links_folder]) }
-  layout.folders[trial_folder] = ""
-  for name, inside in @stand_ins {
-    for rest, destination in inside.folders { layout.folders[@place(name) + rest] = destination }
-    for rest, target in inside.links { layout.links[@place(name) + rest] = target }
+  var layout = Layout {
+    addon_folders: Set.of(@homes() + [@area.links_folder]),
+    links: @target_links(),
   }
+
+  layout.folders[trial_folder] = ""
+  @neighbors.add_to(edit layout)
+  for name, inside in @stand_ins { inside.add_to(edit layout, @place(name)) }
 
   layout.folders[""] = "/higher-up"
   for folder in [spare_folder, targets_folder] { layout.folders[folder] = "/higher-up/{folder}" }
   layout
 }
 
-// A real folder's path from the one that holds the installed folder, or `way` if it's not in there.
-fn Stage.destination(self, real: Str, way: Str) -> Text {
-  paths.part_below(real, paths.parent_of(@area.real_installed)) else way
-}
+// Whether the trials go without what's beside the installed folder, as far as is known yet.
+pub fn Stage.lacks_neighbors(self) -> Bool { @neighbors.are_withheld }
+
+// Brings `lacks_neighbors` up to date, without waiting for a trial to do so. This may be slow.
+pub fn Stage.survey_neighbors(edit self) { _ = @neighbors.survey() }
 
 // Returns those of these add-ons that a trial can have.
 pub fn Stage.candidates(self, names: [Text]) -> List<Text> {
@@ -196,13 +193,20 @@ fn Stage.reached_from(self, addons: Addons) -> Addons {
   reached
 }
 
-fn Stage.link_targets(edit self) {
+fn Stage.link_targets(self) {
   io.make_folders(@area.own(targets_folder), durable: false)
-  for name in Set.of(@targets.values().flat_map(targets => targets.keys())) {
-    if @places.get(name) is some(place) {
-      @link_outside("{targets_folder}/{name}", @area.absolute(place))
+  for path, target in @target_links() { @area.link(path, target) }
+}
+
+fn Stage.target_links(self) -> Map<Text, Text> {
+  var links = Map<Text, Text>()
+  for _, targets in @targets {
+    for name in targets {
+      links["{targets_folder}/{name}"] = @area.absolute(@places.get(name) else continue)
     }
   }
+
+  links
 }
 
 // An add-on may have been uninstalled by the time that it has to be copied again. A trial without
@@ -327,28 +331,33 @@ fn Stage.copy_link(edit self, link: Str, target: Str) {
   }
 
   (owner, _) = link.cut('/')
-  for (rest, part) in routes.plan_stand_in(target, leading_back, @area.real_installed) {
-    path = "{link}{rest}"
-    inner = path[owner.size..]
-    leads_to = match part {
-      :folder(real) => {
-        io.make_folders(@area.own("{@area.copies_folder}/{path}"), durable: false)
-        destination = @destination(real, "/{paths.last_name(@area.real_installed)}/{path}")
-        @stand_ins.get_or_insert(owner, Layout {}).folders[inner] = destination
-        continue
-      }
-      :way_out(real) => copy real
-      :way_back(place) => @among_copies(path, place)
-      :same_as(other) => @among_copies(path, "/{link}{other}")
-      :dead_end(reason) => {
-        @uncopied[path] = reason
-        continue
-      }
+  plan = routes.plan_stand_in(target, leading_back, @area.real_installed, at: link[owner.size..])
+  for (path, part) in plan {
+    match part {
+      :way_back(place) => @note_target(owner, path, place)
+      :same_as(other) => @note_target(owner, path, "/{owner}{other}")
+      :dead_end(reason) => @uncopied["{owner}{path}"] = reason
+      :folder(_) | :way_out(_) => {}
     }
-
-    @area.link("{@area.copies_folder}/{path}", leads_to)
-    @stand_ins.get_or_insert(owner, Layout {}).links[inner] = leads_to
   }
+
+  root = Root {
+    place: @place(owner),
+    address: "{targets_folder}/{owner}",
+    way: "/{paths.last_name(@area.real_installed)}/{owner}",
+  }
+
+  @stand_ins.get_or_insert(owner, StandIns.new()).build(@area, root, plan, place => {
+    if place.is_empty() { copy @area.copies_folder } else { "{targets_folder}{place}" }
+  })
+}
+
+// Notes that an add-on has a link at `path`, to `place` in the installed folder. Both are written
+// like "" or "/a/b".
+fn Stage.note_target(edit self, owner: Str, path: Str, place: Str) {
+  (name, inner) = (place.strip_prefix("/") else return).cut('/')
+  @targets.get_or_insert(owner, Set()).add(name)
+  if path.is_empty() and inner is none { @aliases[owner] = name }
 }
 
 fn Stage.survey(edit self, target: Str) -> Set<Text>? {
@@ -361,53 +370,4 @@ fn Stage.survey(edit self, target: Str) -> Set<Text>? {
   found = routes.folders_leading_back(target, @area.bounds())
   @surveys[target] = found
   found
-}
-
-// The neighbors are surveyed for every trial, since the one before may have added a file that an
-// add-on needs, or a way back. Once that has been given up on, it isn't tried again.
-fn Stage.link_neighbors(edit self) {
-  for (rest, part) in @survey_neighbors() {
-    path = "{trial_folder}{rest}"
-    if path == @area.links_folder { continue }
-    match part {
-      :folder(real) => {
-        io.make_folders(@area.own(path), durable: false)
-        @surroundings.folders[path] = @destination(real, rest)
-      }
-      :way_out(real) => @link_outside(path, real)
-      :way_back(place) => @link_outside(path, @area.absolute("{@area.links_folder}{place}"))
-      :same_as(other) => @link_outside(path, @area.absolute("{trial_folder}{other}"))
-      :dead_end(_) => {}
-    }
-  }
-}
-
-// If it can't, no trial of this run gets them.
-pub fn Stage.can_offer_neighbors(edit self) -> Bool {
-  _ = @survey_neighbors()
-  not @lacks_neighbors
-}
-
-fn Stage.survey_neighbors(edit self) -> List<(Text, routes.Part)> {
-  if @lacks_neighbors { return [] }
-  routes.plan_neighbors(routes.Bounds { ..@area.bounds(), uncounted: @real_records }) else {
-    @lacks_neighbors = true
-    return []
-  }
-}
-
-// Returns where `link` has to lead, for a place in the installed folder such as "" or "/a/b".
-fn Stage.among_copies(edit self, link: Str, place: Str) -> Text {
-  (name, inner) = (place.strip_prefix("/") else return @area.absolute(@area.copies_folder)).cut('/')
-  (owner, _) = link.cut('/')
-  @targets.get_or_insert(owner, Set()).add(name)
-  if link == owner and inner is none { @aliases[owner] = name }
-  @area.absolute("{targets_folder}{place}")
-}
-
-// Makes a link that isn't among the add-ons, and so has to be told from one that the program
-// leaves.
-fn Stage.link_outside(edit self, path: Str, target: Str) {
-  @area.link(path, target)
-  @surroundings.links[path] = target
 }

@@ -106,5 +106,5 @@ test "no neighbors are offered if there's no telling where they lead" {
   }
 
   _ = stage.prepare(Set.of(["fur"]))
-  expect stage.lacks_neighbors and io.list_names("work/trial") == [".copies-work", "installed"]
+  expect stage.lacks_neighbors() and io.list_names("work/trial") == [".copies-work", "installed"]
 }
