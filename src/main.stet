@@ -215,7 +215,7 @@ fn run(options: Options) -> session.Conclusion {
     io.print_error("Making a temporary copy of the add-ons.")
     var tracker = Tracker.new(sources, workspace.path())
     var stage = Stage.new(installed, workspace.path(), top, job.ranked)
-    tracker.note_withheld(stage.withheld)
+    tracker.note_withheld(stage.withheld())
     tracker.drop_swapped(program.file_of(job.invocation))
 
     var earlier = Earlier {}, holds = Holds.new()

@@ -143,8 +143,8 @@ fn Session.search_and_follow(edit self, edit workspace: Workspace) -> Conclusion
       }
       :finish(plan) => {
         text = report.explain_plan(plan, @job.ranked.size, known)
-          + report.explain_uncopied(@stage.uncopied)
-          + report.explain_withheld(@stage.withheld)
+          + report.explain_uncopied(@stage.uncopied())
+          + report.explain_withheld(@stage.withheld())
           + report.warn_if_isolated(plan, @stage.lacks_neighbors())
           + report.mention_reuse(plan, known)
         @records.save_report(text)

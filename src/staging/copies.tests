@@ -33,7 +33,7 @@ test "what can't be copied is listed, and the rest is still copied" {
   _ = stage.prepare(Set.of(["fur"]))
 
   expect io.list_names("work/trial/installed/fur") == ["main.py"]
-  expect stage.uncopied
+  expect stage.uncopied()
     == Map.of_pairs([("clay.so", :denied), ("fur/data", :denied), ("fur/broken", :missing)])
   expect stage.absent == Set.of(["clay.so"])
 }
@@ -48,7 +48,7 @@ test "an add-on that leads to nothing among the copies is absent" {
   stage = new_stage()
 
   expect stage.absent == Set.of(["broken", "loop", "pipe", "clay.so", "alias-of-clay"])
-  expect Set.of(stage.uncopied.keys()) == stage.absent
+  expect Set.of(stage.uncopied().keys()) == stage.absent
 }
 
 test "a full disk is an error, and not a smaller add-on" {

@@ -165,7 +165,7 @@ test "an add-on that a trial left alone isn't copied again" {
   Fs.denied = ["installed/fur/main.py"]
 
   _ = stage.prepare(Set.of(["fur", "clay.so"]))
-  expect io.stat("work/trial/.copies-work/fur/main.py") == before and stage.uncopied.is_empty()
+  expect io.stat("work/trial/.copies-work/fur/main.py") == before and stage.uncopied().is_empty()
 }
 
 test "a trial can't have an add-on that was damaged and then uninstalled" {

@@ -57,7 +57,7 @@ test "a link is left out if it leads above the installed folder, to one that can
   stage = new_stage()
 
   expect io.list_names("work/trial/.copies-work/fur") == ["data", "main.py"]
-  expect stage.uncopied == Map.of_pairs([("fur/up", :denied)])
+  expect stage.uncopied() == Map.of_pairs([("fur/up", :denied)])
 }
 
 test "a link is withheld if there's no telling where it leads" {
@@ -67,8 +67,8 @@ test "a link is withheld if there's no telling where it leads" {
   Fs.list_with_stat.answer_next(:failed(:other))
   stage = Stage.new("installed", "work", "work", ["wax"])
 
-  expect stage.withheld == Set.of(["wax"]) and stage.absent == Set.of(["wax"])
-  expect io.list_names("work/trial/.copies-work") == [] and stage.uncopied.is_empty()
+  expect stage.withheld() == Set.of(["wax"]) and stage.absent == Set.of(["wax"])
+  expect io.list_names("work/trial/.copies-work") == [] and stage.uncopied().is_empty()
 }
 
 // Where a generated link is, and where it leads. Nothing is named "new".
