@@ -15,6 +15,7 @@ import ./old_runs
 import ./paths
 import ./program { Invocation }
 import ./records { Records }
+import ./records_folder { RecordsFolder }
 import ./report
 import ./reuse { Earlier }
 import ./session
@@ -64,7 +65,7 @@ table Exit              | code: u8 {
 
 data Refusal { message: Text }
 
-fn records_folder(options: Options) -> Path {
+fn records_path(options: Options) -> Path {
   options.records?.path()
     else settings.path("XDG_STATE_HOME/safe-mode")
     else settings.path("HOME/.local/state/safe-mode")
@@ -189,7 +190,7 @@ fn run(options: Options) -> session.Conclusion {
   watched = watched_paths(options)
 
   // Everything that the launcher writes is in this folder.
-  top = records_folder(options)
+  top = records_path(options)
   if overlaps(top, installed) {
     fail Refusal {
       message: "the add-ons and the records need separate folders, so choose another --records",
@@ -211,7 +212,8 @@ fn run(options: Options) -> session.Conclusion {
     records: top,
   }
 
-  workspaces.with_new(top, options.records?.text(), (edit workspace) => {
+  folder = RecordsFolder.open(top, options.records?.text())
+  workspaces.with_new(folder, (edit workspace) => {
     io.print_error("Making a temporary copy of the add-ons.")
     var tracker = Tracker.new(sources, workspace.path())
     var stage = Stage.new(installed, workspace.path(), top, job.ranked)
@@ -236,7 +238,7 @@ fn run(options: Options) -> session.Conclusion {
       earlier = recalled.earlier
     }
 
-    own_records = Records.create(top, options.records?.text(), holds)
+    own_records = Records.create(folder, holds)
     session.run(job, edit workspace, stage, own_records, setup, tracker, earlier)
   })
 }

@@ -1,6 +1,7 @@
 import io
 import system { FakeDisk }
 import ./holds { is_held }
+import ./records_folder { RecordsFolder }
 
 with Fs, Disk, FileInfo, FileControl = FakeDisk.new()
 
@@ -41,7 +42,7 @@ fn version(is_updated: Bool) -> versions.Version {
 
 // Records and notes a run with a trial for each of these sets, whose add-ons are letters.
 fn note_run(sets: [Text], setup: Setup, had_neighbors: Bool? = true) {
-  run = Records.create("top")
+  run = Records.create(RecordsFolder.open("top"))
   var history = List<Trial>()
   for at, letters in sets {
     addons = Set.of(letters.char_list().map(letter => "{letter}"))
@@ -84,7 +85,7 @@ test "with no trial left, a run is only built on to know the one add-on that has
 
 test "the run that's built on is the latest with notes and the same folders" {
   for _ in 0..10 { note_run(["a"], usual()) }
-  _ = Records.create("top")
+  _ = Records.create(RecordsFolder.open("top"))
   note_run(["a"], Setup { ..usual(), installed: "/others" })
   note_run(["a"], Setup { ..usual(), working_folder: "/there" })
   io.save("top/run-14", "")

@@ -2,6 +2,7 @@ import file_details
 import system { FakeDisk }
 import tasks
 import ./records { Records }
+import ./records_folder { RecordsFolder }
 
 with Fs, Disk, FileInfo, FileControl = FakeDisk.new()
 
@@ -72,7 +73,7 @@ test "launchers that start and clear at once never lose their own runs" {
   add_folders(["run-1"])
   simulate(only: [], () => {
     _ = tasks.map_index(3, at => {
-      own = Records.create("top")
+      own = Records.create(RecordsFolder.open("top"))
       own.save_report("{at}")
       clear("top", 1)
       expect io.read_text(system.any_path("{own.location}/report.txt")) == "{at}"

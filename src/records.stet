@@ -11,6 +11,7 @@ import system
 import ./holds { Holds }
 import ./old_runs
 import ./paths
+import ./records_folder { RecordsFolder }
 import ./report
 import ./rescue
 import ./runs
@@ -27,26 +28,24 @@ pub type Records {
   holds: Holds,
 }
 
-// `typed` is how the user wrote `top`, if they chose it.
-pub fn Records.create(top: Path, typed: Str? = none, take holds: Holds = Holds.new()) -> Records {
-  io.make_folders(top)
-  var number = Int(run_numbers(top).max() else 0)
+pub fn Records.create(top: RecordsFolder, take holds: Holds = Holds.new()) -> Records {
+  var number = Int(run_numbers(top.path).max() else 0)
   loop {
     number += 1
-    folder = runs.folder_of(top, number)
+    folder = runs.folder_of(top.path, number)
 
     // Another launcher may have just taken this number.
     file_details.make_folder(folder, 0o700) catch io.Error { reason: :exists, .. } { continue }
 
     // Until it's held, another launcher could take it for an old run.
-    if not holds.add(top, number) { continue }
-    location = if typed is some(name) {
-      "{name}/{runs.name_of(number)}"
-    } else {
-      io.real_path(folder)
+    if not holds.add(top.path, number) { continue }
+    return Records {
+      top: top.path,
+      number,
+      folder,
+      location: top.show(runs.name_of(number)),
+      holds,
     }
-
-    return Records { top, number, folder, location, holds }
   }
 }
 

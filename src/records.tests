@@ -7,7 +7,7 @@ with Fs, Disk, FileInfo, FileControl = FakeDisk.new(), Process = FakeProcess.new
 test "each run has its own folder, numbered after the latest" {
   io.make_folders("top/run-7")
   io.make_folders("top/run-notes")
-  records = Records.create("top")
+  records = Records.create(RecordsFolder.open("top"))
   records.save_trial(Trial { number: 1, addons: Set.of(["fur"]), outcome: :started }, "Ready\n")
   expect records.location == "/here/top/run-8"
   expect io.read_text("top/run-8/trial-001.txt")
@@ -15,7 +15,7 @@ test "each run has its own folder, numbered after the latest" {
 }
 
 test "a run is held for as long as it goes on" {
-  records = Records.create("top")
+  records = Records.create(RecordsFolder.open("top"))
   expect is_held(1)
   _ = take records
   expect not is_held(1)
@@ -23,6 +23,6 @@ test "a run is held for as long as it goes on" {
 
 test "a run takes the next number if its folder is being removed before it's held" {
   FileControl.flock.answer_next(:failed(:busy))
-  records = Records.create("top")
+  records = Records.create(RecordsFolder.open("top"))
   expect records.location == "/here/top/run-2" and is_held(2)
 }

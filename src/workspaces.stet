@@ -16,41 +16,39 @@ import tasks
 import ./complaints { complain }
 import ./leftovers
 import ./paths { is_folder, part_below }
+import ./records_folder { RecordsFolder }
 import ./rescue { Ledger, Stuck }
 import ./workspace_names { clock_file, copies_name, spare_folder, trial_folder }
 
-// `shown` is how to write `top` for the user, and `named` has the folders of rescued files that
-// they've been told of.
-type Site { top: Path, shown: Text, named: Set<Text> = Set() }
+// `named` has the folders of rescued files that the user has been told of.
+type Site { top: RecordsFolder, named: Set<Text> = Set() }
 
 pub type Workspace { site: Site, name: Text, ledger: Ledger? = none }
 
+const place_name = "temporary-addons"
 const prefix = "workspace-"
 const random_bytes = 16
 
 fn new_name() -> Text { prefix + codec.hex(Random.bytes(random_bytes)) }
 
-pub fn place_in(top: Path) -> Path { "{top}/temporary-addons" }
+pub fn place_in(top: Path) -> Path { "{top}/{place_name}" }
 
-fn Site.place(self) -> Path { place_in(@top) }
+fn Site.place(self) -> Path { place_in(@top.path) }
 
 fn Site.path_of(self, name: Str) -> Path { "{@place()}/{name}" }
 
 fn Site.ledger_of(self, name: Str) -> Path { "{@place()}/{name}.ledger" }
 
-fn Site.show(self, name: Str) -> Text { "{@shown}/temporary-addons/{name}" }
+fn Site.show(self, name: Str) -> Text { @top.show("{place_name}/{name}") }
 
 pub fn Workspace.path(self) -> Path { @site.path_of(@name) }
 
-// Calls `work` with an empty workspace, and clears that up afterward. `typed` is how the user wrote
-// `top`, if they chose it.
+// Calls `work` with an empty workspace, and clears that up afterward.
 pub fn with_new<T: Owned, E>(
-  top: Path,
-  typed: Str?,
+  top: RecordsFolder,
   work: fn(edit Workspace) -> T fails E | io.Error,
 ) -> T {
-  io.make_folders(top)
-  var site = Site { top, shown: typed else io.real_path(top) }
+  var site = Site { top }
   io.make_folders(site.place())
   site.clear_up_abandoned()
 
@@ -118,11 +116,11 @@ fn Site.write_ledger(self, name: Str, contents: [u8]) {
 }
 
 fn Site.rescue_from(edit self, name: Str, ledger: Ledger) -> Stuck {
-  outcome = tasks.uncanceled(forever, () => rescue.move_strays(@path_of(name), ledger, @top))
+  outcome = tasks.uncanceled(forever, () => rescue.move_strays(@path_of(name), ledger, @top.path))
   if outcome.shelter is some(shelter) and not @named.has(shelter) {
     @named.add(shelter)
     io.print_error(
-      "What the program leaves outside its add-on folder is kept in {@shown}/{shelter} for you to put back."
+      "What the program leaves outside its add-on folder is kept in {@top.show(shelter)} for you to put back."
     )
   }
 

@@ -16,7 +16,7 @@ fn abandon_copies() -> Path {
 
 test "a workspace is removed afterward, and so is one that a killed launcher left" {
   _ = abandon_copies()
-  with_new("top", none, (edit workspace) => {
+  with_new(RecordsFolder.open("top"), (edit workspace) => {
     io.save("{workspace.path()}/file", "")
     expect io.list_names("top/temporary-addons") is [own, ledger] and ledger == "{own}.ledger"
   })
@@ -28,7 +28,7 @@ test "a workspace is removed even if the program has locked a folder in it" {
   mode = each(0, 0o555)
   does_work_fail = each(false, true)
   file_details.chmod(abandon_copies(), mode)
-  with_new("top", none, (edit workspace) => {
+  with_new(RecordsFolder.open("top"), (edit workspace) => {
     io.make_folders("{workspace.path()}/copies/fur")
     file_details.chmod("{workspace.path()}/copies", mode)
     if does_work_fail { fail io.error(workspace.path(), :full) }
@@ -41,8 +41,8 @@ test "launchers that run at once keep their own records and workspaces" {
   delay = each(0ms, 1ms, 500ms)
   locations = tasks.map_index(3, at => {
     _ = tasks.sleep(delay * at)
-    records = Records.create("top")
-    with_new("top", none, (edit workspace) => {
+    records = Records.create(RecordsFolder.open("top"))
+    with_new(RecordsFolder.open("top"), (edit workspace) => {
       io.save("{workspace.path()}/owner", "{at}")
       _ = tasks.sleep(2s)
       expect io.read_text("{workspace.path()}/owner") == "{at}"
@@ -60,7 +60,7 @@ test "with no layout on record, a file outside the copies stays where it is" {
   file_details.make_symlink("/here/prefs", system.any_path("{trial}/prefs"))
   Fs.write_file("{trial}/dragon", "art")
   for _ in 0..2 {
-    with_new("top", none, (edit _) => {})
+    with_new(RecordsFolder.open("top"), (edit _) => {})
   }
 
   expect io.list_names(system.any_path(trial)) == ["dragon"]
@@ -70,7 +70,7 @@ test "whichever disk call fails, no file is lost, and the next launch finishes t
   layout = rescue.Layout { folders: Map.of_pairs([("", "")]) }
   var made = List<Int>()
   simulate(() => {
-    with_new("top", none, (edit workspace) => {
+    with_new(RecordsFolder.open("top"), (edit workspace) => {
       for trial in 1..=2 {
         workspace.vacate()
         leftovers.remove(workspace.path())
@@ -82,7 +82,7 @@ test "whichever disk call fails, no file is lost, and the next launch finishes t
     }) catch _ {}
   })
 
-  with_new("top", none, (edit _) => {})
+  with_new(RecordsFolder.open("top"), (edit _) => {})
   for trial in made {
     expect io.read_text("top/rescued-1/trial-{trial}/dragon") == "art"
   }
