@@ -3,6 +3,7 @@ import bytes { Bytes }
 import codec
 import sha256
 import ./holds { Holds }
+import ./older_launchers
 import ./records { Records }
 import ./reuse { Earlier }
 import ./runs
@@ -83,7 +84,8 @@ pub fn recall(
       Trial {
         ..trial,
         run: origin,
-        had_neighbors: trial.had_neighbors else records.had_neighbors(top, origin),
+        had_neighbors: trial.had_neighbors
+          else older_launchers.had_neighbors(records.report_of(top, origin)),
       }
     })
     .filter(trial => records.hold_record(top, trial, edit holds))

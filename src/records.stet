@@ -86,11 +86,9 @@ pub fn latest_notes(top: Path, name: Str) -> (Int, List<u8>?)? {
   none
 }
 
-// Whether a run had the neighbors, as far as its report tells.
-pub fn had_neighbors(top: Path, run: Int) -> Bool {
-  not (io.read("{runs.folder_of(top, run)}/report.txt") catch _ { return false }).contains(
-    report.isolation_warning
-  )
+// Returns none if it can't be read.
+pub fn report_of(top: Path, run: Int) -> List<u8>? {
+  some(io.read("{runs.folder_of(top, run)}/report.txt")) catch _ { none }
 }
 
 // Whether a reused trial's record is still there, and is that trial's. Its run is held first, so

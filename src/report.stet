@@ -147,6 +147,7 @@ pub fn explain_withheld(links: Set<Text>) -> Text {
   "\nThese links could lead back to the installed add-ons, so the trials ran without them:\n{lines.join("")}"
 }
 
+// older_launchers.stet looks for these very words in old reports.
 pub const isolation_warning = "The trials ran without what's beside the add-on folder"
 
 pub fn warn_if_isolated(plan: Plan, lacks_neighbors: Bool) -> Text {

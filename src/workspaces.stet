@@ -15,10 +15,11 @@ import io
 import tasks
 import ./complaints { complain }
 import ./leftovers
-import ./paths { is_folder, part_below }
+import ./older_launchers
+import ./paths { part_below }
 import ./records_folder { RecordsFolder }
 import ./rescue { Ledger, Stuck }
-import ./workspace_names { clock_file, copies_name, spare_folder, trial_folder }
+import ./workspace_names { clock_file, copies_name }
 
 // `named` has the folders of rescued files that the user has been told of.
 type Site { top: RecordsFolder, named: Set<Text> = Set() }
@@ -27,6 +28,7 @@ pub type Workspace { site: Site, name: Text, ledger: Ledger? = none }
 
 const place_name = "temporary-addons"
 const prefix = "workspace-"
+const ledger_suffix = ".ledger"
 const random_bytes = 16
 
 fn new_name() -> Text { prefix + codec.hex(Random.bytes(random_bytes)) }
@@ -37,7 +39,7 @@ fn Site.place(self) -> Path { place_in(@top.path) }
 
 fn Site.path_of(self, name: Str) -> Path { "{@place()}/{name}" }
 
-fn Site.ledger_of(self, name: Str) -> Path { "{@place()}/{name}.ledger" }
+fn Site.ledger_of(self, name: Str) -> Path { "{@place()}/{name}{ledger_suffix}" }
 
 fn Site.show(self, name: Str) -> Text { @top.show("{place_name}/{name}") }
 
@@ -144,15 +146,18 @@ fn overlaps(a: Str, b: Str) -> Bool { part_below(a, b) is not none or part_below
 // A launcher that was killed leaves its workspace behind. One that's running holds a shared lock.
 fn Site.clear_up_abandoned(edit self) {
   _alone = io.lock("{@place()}/", 0s) catch io.Error { reason: :busy, .. } { return }
-  for entry in io.list_names(@place()) {
-    @clear_up_entry(entry) catch e { complain_of(e) }
+  entries = io.list_names(@place())
+  for name in entries.filter(entry => older_launchers.is_workspace(@place(), entry)) {
+    @strip(name) catch e { complain_of(e) }
+  }
+
+  for entry in entries.filter(entry => is_own_name(entry)) {
+    name = entry.strip_suffix(ledger_suffix) else continue
+    @clear_up_by_ledger(name) catch e { complain_of(e) }
   }
 }
 
-fn Site.clear_up_entry(edit self, entry: Str) {
-  if predates_ledgers(@place(), entry) { return @strip(entry) }
-  if not is_own_name(entry) { return }
-  name = entry.strip_suffix(".ledger") else return
+fn Site.clear_up_by_ledger(edit self, name: Str) {
   if bytes.try_decode<Ledger>(io.read(@ledger_of(name))) is some(ledger) {
     return @clear_up(name, ledger)
   }
@@ -163,18 +168,8 @@ fn Site.clear_up_entry(edit self, entry: Str) {
 
 // Whether a workspace or a ledger could have this name.
 pub fn is_own_name(name: Str) -> Bool {
-  digits = name.trim_suffix(".ledger").strip_prefix(prefix) else return false
+  digits = name.trim_suffix(ledger_suffix).strip_prefix(prefix) else return false
   codec.from_hex(digits)?.size == random_bytes
-}
-
-// An older launcher's workspace is known by its folders of copies, which repeat its random name.
-fn predates_ledgers(place: Path, name: Str) -> Bool {
-  name.starts_with("tmp-")
-    and name.ends_with("~")
-    and (is_folder("{place}/{name}") catch _ { false })
-    and [trial_folder, spare_folder].any(
-      side => is_folder("{place}/{name}/{side}/{copies_name(name)}") catch _ { false }
-    )
 }
 
 // If anything stays, so does the ledger, and a later launch tries again.
