@@ -234,7 +234,7 @@ fn run(options: Options) -> session.Conclusion {
           not stage.lacks_neighbors()
         },
       )
-      io.print_error(recalled.news)
+      io.print_error(report.explain_basis(recalled.basis, recalled.earlier.trials.size))
       earlier = recalled.earlier
     }
 

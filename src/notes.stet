@@ -5,8 +5,7 @@ import sha256
 import ./holds { Holds }
 import ./older_launchers
 import ./records { Records }
-import ./reuse { Earlier }
-import ./runs
+import ./reuse { Basis, Earlier, Obstacle }
 import ./startup { Criteria }
 import ./trials { Trial }
 import ./versions { Versions }
@@ -49,12 +48,27 @@ pub fn save(records: Records, setup: Setup, versions: Versions, history: [Trial]
   records.save_notes(setup.file_name(), encode(notes))
 }
 
-// `news` tells the user which run is built on, or why none is.
-pub data Recalled { earlier: Earlier, news: Text }
+// Returns the latest run that has notes for this setup, and those notes. It fails with an
+// `Obstacle` if there are none to use.
+fn load(top: Path, setup: Setup) -> (Int, Notes) {
+  claim if succeeds { last decode returned some(noted) and result.1 == noted }
 
-fn nothing(reason: Str) -> Recalled {
-  Recalled { earlier: Earlier {}, news: "Nothing is reused, since {reason}." }
+  if setup.working_folder is none { fail Obstacle.no_working_folder }
+  (run, found) = records.latest_notes(top, setup.file_name()) else fail Obstacle.no_notes
+  file = found else fail Obstacle.unreadable_notes(run)
+  notes = decode(file) else fail Obstacle.damaged_notes(run)
+  (run, notes)
 }
+
+// A trial in the notes of `run`, with what those leave unsaid filled in.
+fn as_reused(top: Path, run: Int, trial: Trial) -> Trial {
+  origin = trial.run else run
+  had_neighbors =
+    trial.had_neighbors else older_launchers.had_neighbors(records.report_of(top, origin))
+  Trial { ..trial, run: origin, had_neighbors }
+}
+
+pub data Recalled { basis: Basis, earlier: Earlier }
 
 // Finds what a run can reuse from the records in `top`, and holds just the runs that have those
 // trials. `can_offer_neighbors` may be slow, so it's only asked if that matters.
@@ -72,44 +86,31 @@ pub fn recall(
     }
   }
 
-  if setup.working_folder is none { return nothing("the working folder has no path") }
-  (run, file) = records.latest_notes(top, setup.file_name())
-    else return nothing("no run with this program, these options and these folders has left notes")
-  notes = decode(file else return nothing("the notes of {runs.name_of(run)} can't be read"))
-    else return nothing("the notes of {runs.name_of(run)} are damaged")
+  (run, notes) = load(top, setup) catch Obstacle(obstacle) {
+    return Recalled { basis: :nothing(obstacle), earlier: Earlier {} }
+  }
 
   recorded = notes.trials
-    .map(trial => {
-      origin = trial.run else run
-      Trial {
-        ..trial,
-        run: origin,
-        had_neighbors: trial.had_neighbors
-          else older_launchers.had_neighbors(records.report_of(top, origin)),
-      }
-    })
+    .map(trial => as_reused(top, run, trial))
     .filter(trial => records.hold_record(top, trial, edit holds))
-  with_neighbors = recorded.filter(trial => trial.had_neighbors == true)
-  must_drop = with_neighbors.size < recorded.size and can_offer_neighbors()
-  earlier = reuse.carry_over(
-    if must_drop { with_neighbors } else { recorded },
-    notes.versions,
-    now,
-    candidates,
-  )
+  usable = drop_isolated(recorded, can_offer_neighbors)
+  earlier = reuse.carry_over(usable, notes.versions, now, candidates)
   holds.keep_only(earlier.trials.filter_map(trial => trial.run))
-  if earlier != Earlier {} {
-    count = earlier.trials.size.with_noun("trial", "trials")
-    Recalled { earlier, news: "Building on {runs.name_of(run)}, with {count} to reuse." }
-  } else if now.program is none {
-    nothing("the program or a watched path can't be checked for changes")
-  } else if not notes.versions.has_same_program(now) {
-    nothing("the program or a watched path isn't what {runs.name_of(run)} had")
-  } else if must_drop and with_neighbors.is_empty() {
-    nothing("{runs.name_of(run)} went without the add-on folder's neighbors, which this run has")
-  } else {
-    nothing(
-      "each trial of {runs.name_of(run)} has lost its record, or had an add-on that has changed or gone"
-    )
-  }
+  if earlier != Earlier {} { return Recalled { basis: :run(run), earlier } }
+
+  were_all_isolated = usable.is_empty() and not recorded.is_empty()
+  Recalled { basis: :nothing(why_useless(run, notes, now, were_all_isolated)), earlier }
+}
+
+// Leaves out the trials that went without the neighbors, unless this run has to as well.
+fn drop_isolated(trials: [Trial], can_offer_neighbors: fn() -> Bool) -> List<Trial> {
+  with_neighbors = trials.filter(trial => trial.had_neighbors == true)
+  if with_neighbors.size == trials.size or can_offer_neighbors() { with_neighbors } else { trials }
+}
+
+// Why notes that could be read gave nothing to build on.
+fn why_useless(run: Int, notes: Notes, now: Versions, were_all_isolated: Bool) -> Obstacle {
+  if now.program is none { return :unchecked_program }
+  if not notes.versions.has_same_program(now) { return :other_program(run) }
+  if were_all_isolated { :no_neighbors(run) } else { :no_trial_holds(run) }
 }

@@ -4,6 +4,7 @@ import printf { replace_control_chars }
 import system
 import unix
 import ./colors
+import ./reuse { Basis, Obstacle }
 import ./routes { max_surveyed_folders }
 import ./runs { name_of }
 import ./search { Omission, Plan }
@@ -88,6 +89,28 @@ fn cite(trial: Trial, contents: Str, history: [Trial]) -> Text {
 
 fn label(trial: Trial) -> Text {
   if trial.run is some(run) { "{trial.number} of {name_of(run)}" } else { "{trial.number}" }
+}
+
+pub fn explain_basis(basis: Basis, reused: Size) -> Text {
+  match basis {
+    :run(run) => "Building on {name_of(run)}, with {reused.with_noun("trial", "trials")} to reuse."
+    :nothing(obstacle) => "Nothing is reused, since {describe_obstacle(obstacle)}."
+  }
+}
+
+fn describe_obstacle(obstacle: Obstacle) -> Text {
+  match obstacle {
+    :no_working_folder => "the working folder has no path"
+    :no_notes => "no run with this program, these options and these folders has left notes"
+    :unreadable_notes(run) => "the notes of {name_of(run)} can't be read"
+    :damaged_notes(run) => "the notes of {name_of(run)} are damaged"
+    :unchecked_program => "the program or a watched path can't be checked for changes"
+    :other_program(run) => "the program or a watched path isn't what {name_of(run)} had"
+    :no_neighbors(run) =>
+      "{name_of(run)} went without the add-on folder's neighbors, which this run has"
+    :no_trial_holds(run) =>
+      "each trial of {name_of(run)} has lost its record, or had an add-on that has changed or gone"
+  }
 }
 
 pub fn mention_reuse(plan: Plan, history: [Trial]) -> Text {

@@ -6,6 +6,19 @@ import ./versions { Versions }
 // or have changed since. It's empty for a fresh search.
 pub data Earlier { trials: List<Trial> = [], changed: Addons = Set() }
 
+// The run that a search with --reuse builds on, or why there's none.
+pub type Basis = run(Int) | nothing(Obstacle)
+
+pub type Obstacle =
+  | no_working_folder
+  | no_notes
+  | unreadable_notes(run: Int)
+  | damaged_notes(run: Int)
+  | unchecked_program
+  | other_program(run: Int)
+  | no_neighbors(run: Int)
+  | no_trial_holds(run: Int)
+
 // The program and each of these add-ons had a version then, and has the same now.
 pub spec fn is_unchanged(addons: Addons, then: Versions, now: Versions) -> Bool {
   then.program is some(version) and now.program == version and every addon in addons {
