@@ -167,7 +167,7 @@ fn run(options: Options) -> session.Conclusion {
   claim never uses old_runs.clear except [session.run]
 
   // The versions are taken before anything is copied, and nothing is reused unless that's asked.
-  claim before Stage.new(_, _, _, _) { Tracker.new returned _ }
+  claim never uses Stage.new except [versions.track_and_copy]
   claim before notes.recall(_, _, now, _, _, _) { last Tracker.versions returned now }
   claim before session.run(_, _, _, _, _, _, given) {
     if options.reuse {
@@ -215,25 +215,17 @@ fn run(options: Options) -> session.Conclusion {
   folder = RecordsFolder.open(top, options.records?.text())
   workspaces.with_new(folder, (edit workspace) => {
     io.print_error("Making a temporary copy of the add-ons.")
-    var tracker = Tracker.new(sources, workspace.path())
-    var stage = Stage.new(installed, workspace.path(), top, job.ranked)
-    tracker.note_withheld(stage.withheld())
-    tracker.drop_swapped(program.file_of(job.invocation))
+    var (tracker, stage) =
+      versions.track_and_copy(sources, workspace.path(), () => program.file_of(job.invocation))
 
     var earlier = Earlier {}, holds = Holds.new()
     if options.reuse {
-      tracker.drop_changed()  // An update may have come during the copying.
-      recalled = notes.recall(
-        top,
-        setup,
-        tracker.versions(),
-        stage.candidates(job.ranked),
-        edit holds,
-        () => {
-          stage.survey_neighbors()
-          not stage.lacks_neighbors()
-        },
-      )
+      now = tracker.recheck()  // An update may have come during the copying.
+      recalled = notes.recall(top, setup, now, stage.candidates(job.ranked), edit holds, () => {
+        stage.survey_neighbors()
+        not stage.lacks_neighbors()
+      })
+
       io.print_error(report.explain_basis(recalled.basis, recalled.earlier.trials.size))
       earlier = recalled.earlier
     }

@@ -8,6 +8,7 @@ import ./fingerprints { Fingerprint }
 import ./paths
 import ./records { Territory }
 import ./routes
+import ./staging { Stage }
 import ./workspace_names { clock_file }
 
 // The digest of a fingerprint.
@@ -35,7 +36,12 @@ pub data Sources {
 }
 
 // Holds the versions that a run began with, for as long as its trials can be said to have had them.
-pub type Tracker { program: List<Tracked>?, addons: Map<Text, Tracked>, withheld: List<Text> = [] }
+pub type Tracker {
+  program: List<Tracked>?,
+  addons: Map<Text, Tracked>,
+  // The links that the trials' copies lack, by their paths in the installed folder.
+  withheld: List<Text> = [],
+}
 
 data Tracked { path: Path, skipped: Skipped, target: Stat, version: Version }
 
@@ -43,8 +49,24 @@ data Tracked { path: Path, skipped: Skipped, target: Stat, version: Version }
 // make.
 type Skipped = folders(List<Text>) | own_records(Territory)
 
-// This has to come before the add-ons are copied. Any later update then shows in the next run.
-pub fn Tracker.new(sources: Sources, workspace: Path) -> Tracker {
+// Takes the versions, and then copies the add-ons. In that order, any later update shows in the
+// next run, so this is the only way to get a tracker. `find_program` says where the program is by
+// then.
+pub fn track_and_copy(
+  sources: Sources,
+  workspace: Path,
+  find_program: fn() -> Path?,
+) -> (Tracker, Stage) {
+  claim before Stage.new(_, _, _, _) { Tracker.new returned _ }
+
+  var tracker = Tracker.new(sources, workspace)
+  stage = Stage.new(sources.installed, workspace, sources.records, sources.addons)
+  tracker.withheld = stage.withheld().keys().sorted()
+  tracker.drop_swapped(find_program())
+  (tracker, stage)
+}
+
+fn Tracker.new(sources: Sources, workspace: Path) -> Tracker {
   territory = Territory.of(sources.records)
   bounds = routes.Bounds {
     installed: io.real_path(sources.installed),
@@ -85,9 +107,6 @@ pub fn Tracker.versions(self) -> Versions {
   }
 }
 
-// These are the links that the trials' copies lack, by their paths in the installed folder.
-pub fn Tracker.note_withheld(edit self, links: Set<Text>) { @withheld = links.keys().sorted() }
-
 // An add-on that's tried without some of its links isn't the same as one that has them.
 fn Tracker.version_as_staged(self, name: Str, installed: Version) -> Version {
   lacking = @withheld.filter(link => paths.part_below(link, name) is not none)
@@ -109,8 +128,13 @@ pub fn Tracker.drop_swapped(edit self, program: Path?) {
   })
 }
 
-// Looks through everything again.
-pub fn Tracker.drop_changed(edit self) {
+// Looks through everything again, and returns the versions that still hold.
+pub fn Tracker.recheck(edit self) -> Versions {
+  @drop_changed()
+  @versions()
+}
+
+fn Tracker.drop_changed(edit self) {
   @retain(tracked => track(tracked.path, tracked.skipped)?.version == tracked.version)
 }
 
