@@ -7,147 +7,25 @@ import settings
 import sockets
 import system
 import tasks
-import ./attempts { Job }
-import ./favorites
 import ./holds { Holds }
-import ./notes { Setup }
+import ./notes
 import ./old_runs
-import ./paths
-import ./program { Invocation }
+import ./program
 import ./records { Records }
 import ./records_folder { RecordsFolder }
 import ./report
+import ./requests { Options, Refusal }
 import ./reuse { Earlier }
 import ./session
 import ./staging { Stage }
-import ./startup { Criteria }
-import ./versions { Sources, Tracker }
+import ./versions { Tracker }
 import ./workspaces
-
-// Starts PROGRAM with as many of its add-ons as work, and explains each one that's left out.
-// Write {addons} in an ARGUMENT where PROGRAM takes its add-on folder, or use --env.
-data Options {
-  addons: cli.File,            // the installed add-on folder, which is only read
-  ready: ReadyMessage,         // what the program prints once it has started
-  settle: Wait = 3s,           // how long the program then has to stay alive and silent
-  timeout: Wait = 60s,         // how long it may take to get ready and fall silent
-  env: cli.Setting?,           // a variable that tells the program where its add-ons are
-  favorites: cli.File?,        // a list of add-ons, one to a line, with the most wanted first
-  records: cli.File?,          // where to keep the records, in place of ~/.local/state/safe-mode
-  keep_runs: old_runs.Count?,  // once the program has started, remove all but the newest N runs
-  reuse: Bool,                 // build on the trials of the latest run like this one
-  watch: List<cli.File>,       // a file or folder that counts as part of the program, for --reuse
-  program: cli.Setting,
-  arguments: cli.Rest,
-}
-
-Options is cli.Cli {
-  addons as "--addons FOLDER"
-  ready as "--ready TEXT"
-  env as "--env NAME"
-  favorites as "--favorites FILE"
-  records as "--records FOLDER"
-  keep_runs as "--keep-runs N"
-  watch as "--watch PATH"
-  program as "PROGRAM"
-  arguments as "ARGUMENT"
-}
-
-type ReadyMessage = Text where not it.is_blank(), "can't be blank"
-type Wait = Duration where it > 0s, "has to be more than 0s"
 
 table Exit              | code: u8 {
   success               | 0
   fails_without_addons  | 1
   cannot_search         | 2
   failed_after_starting | 3
-}
-
-data Refusal { message: Text }
-
-fn records_path(options: Options) -> Path {
-  options.records?.path()
-    else settings.path("XDG_STATE_HOME/safe-mode")
-    else settings.path("HOME/.local/state/safe-mode")
-    else fail Refusal { message: "HOME isn't set, so --records is needed" }
-}
-
-fn invocation(options: Options) -> Invocation {
-  arguments = options.arguments.texts()
-  if options.env is none and not arguments.any(argument => argument.contains(program.placeholder)) {
-    fail Refusal {
-      message: "the program has to be told which add-ons to load: put {program.placeholder} in one of its arguments, or use --env",
-    }
-  }
-
-  if options.env is some(name) and (name.text().is_empty() or name.text().has('=')) {
-    fail Refusal { message: "--env takes just the name of a variable" }
-  }
-
-  Invocation { program: options.program.setting(), arguments, variable: options.env?.setting() }
-}
-
-fn ranked_addons(installed: Path, favorites_file: Path?) -> List<Text> {
-  // It has every installed add-on,
-  claim if succeeds {
-    any io.list_names returned listed { is_permutation(result, listed) }
-  }
-
-  // in the order that the favorites file gives.
-  claim if succeeds and favorites_file is not none {
-    any io.read returned file {
-      any io.list_names returned listed { result == favorites.rank(listed, favorites.parse(file)) }
-    }
-  }
-
-  names = io.list_names(installed)
-  wanted = favorites.parse(io.read(favorites_file else return names))
-
-  // An update may have removed a favorite, which is no reason not to start.
-  for name in wanted {
-    if not names.has(name) { Log.line("safe-mode: the favorite {name} isn't installed") }
-  }
-
-  favorites.rank(names, wanted)
-}
-
-fn overlaps(records_top: Path, installed: Path) -> Bool {
-  // `is_within` only reads, but the limits count it as a write to any path that they can trace, and
-  // `installed` has to stay off their `may edit` line.
-  real = system.any_path(io.real_path(installed))
-  io.is_within(records_top, real) or io.is_within(real, records_top)
-}
-
-// Returns none if the folder has been removed, or this user can't reach it.
-fn working_folder() -> Text? {
-  some(io.real_path(".")) catch io.Error { reason: :missing | :denied, .. } { none }
-}
-
-fn is_working_in(installed: Path) -> Bool {
-  paths.part_below(working_folder() else return false, io.real_path(installed)) is not none
-}
-
-// Returns each watched path once, in an order that doesn't depend on the command line's.
-fn watched_paths(options: Options) -> List<cli.File> {
-  var watched = options.watch.sorted_by(file => file.text())
-  watched.dedup_by(file => copy file.text())
-  for file in watched {
-    if io.stat(file.path()) is none { fail io.error(file.path(), :missing) }
-  }
-
-  watched
-}
-
-fn setup_of(options: Options, job: Job, watched: [cli.File]) -> Setup {
-  Setup {
-    installed: io.real_path(options.addons.path()),
-    working_folder: working_folder(),
-    program: options.program.text(),
-    arguments: job.invocation.arguments,
-    variable: options.env?.text(),
-    criteria: job.criteria,
-    watched: watched.map(file => copy file.text()),
-  }
 }
 
 fn run(options: Options) -> session.Conclusion {
@@ -159,7 +37,7 @@ fn run(options: Options) -> session.Conclusion {
   }
 
   claim before session.run(job, _, _, _, _, _, _) {
-    last ranked_addons returned ranked and job.ranked == ranked
+    last requests.ranked_addons returned ranked and job.ranked == ranked
   }
 
   // Old runs are only removed as the user asked.
@@ -177,74 +55,50 @@ fn run(options: Options) -> session.Conclusion {
     }
   }
 
-  installed = options.addons.path()
-  job = Job {
-    invocation: invocation(options),
-    criteria: Criteria { ready: options.ready, settle: options.settle, timeout: options.timeout },
-    ranked: ranked_addons(installed, options.favorites?.path()),
-    keep_runs: options.keep_runs,
-  }
-
-  // Copying the add-ons can take a while, so a mistyped program is reported first.
-  program.check_exists(job.invocation)
-  watched = watched_paths(options)
-
-  // Everything that the launcher writes is in this folder.
-  top = records_path(options)
-  if overlaps(top, installed) {
-    fail Refusal {
-      message: "the add-ons and the records need separate folders, so choose another --records",
-    }
-  }
-
-  if is_working_in(installed) {
-    fail Refusal {
-      message: "the program could leave files among the add-ons, so run this from another folder",
-    }
-  }
-
-  setup = setup_of(options, job, watched)
-  sources = Sources {
-    program: program.file_of(job.invocation),
-    watched: watched.map(file => file.path()),
-    installed,
-    addons: job.ranked,
-    records: top,
-  }
-
-  folder = RecordsFolder.open(top, options.records?.text())
+  request = requests.check(options)
+  folder = RecordsFolder.open(request.sources.records, options.records?.text())
   workspaces.with_new(folder, (edit workspace) => {
     io.print_error("Making a temporary copy of the add-ons.")
-    var (tracker, stage) =
-      versions.track_and_copy(sources, workspace.path(), () => program.file_of(job.invocation))
+    var (tracker, stage) = versions.track_and_copy(
+      request.sources,
+      workspace.path(),
+      () => program.file_of(request.job.invocation),
+    )
 
     var earlier = Earlier {}, holds = Holds.new()
-    if options.reuse {
+    if request.reuse {
       now = tracker.recheck()  // An update may have come during the copying.
-      recalled = notes.recall(top, setup, now, stage.candidates(job.ranked), edit holds, () => {
-        stage.survey_neighbors()
-        not stage.lacks_neighbors()
-      })
+      recalled = notes.recall(
+        folder.path,
+        request.setup,
+        now,
+        stage.candidates(request.job.ranked),
+        edit holds,
+        () => {
+          stage.survey_neighbors()
+          not stage.lacks_neighbors()
+        },
+      )
 
       io.print_error(report.explain_basis(recalled.basis, recalled.earlier.trials.size))
       earlier = recalled.earlier
     }
 
     own_records = Records.create(folder, holds)
-    session.run(job, edit workspace, stage, own_records, setup, tracker, earlier)
+    session.run(request.job, edit workspace, stage, own_records, request.setup, tracker, earlier)
   })
 }
 
-fn complain(exit: Exit, message: Str) -> u8 {
+fn exit_with(exit: Exit, message: Str) -> u8 {
   io.report(exit.code, "safe-mode: {system.unquoted_line(message)}")
 }
 
 fn run_and_report(options: Options) -> u8 {
   conclusion = run(options) catch failure {
     // A signal makes file calls fail too, which isn't worth reporting.
-    if tasks.is_canceled() { return complain(:cannot_search, "interrupted") }
+    if tasks.is_canceled() { return exit_with(:cannot_search, "interrupted") }
 
-    return complain(:cannot_search, match failure {
+    return exit_with(:cannot_search, match failure {
       Refusal(e) => e.message
       program.CannotRun(e) => "can't run {options.program.text()}: {e.reason}"
       program.Interrupted(_) => "interrupted"
@@ -256,7 +110,8 @@ fn run_and_report(options: Options) -> u8 {
   match conclusion {
     :fails_without_addons => Exit.fails_without_addons.code
     :ran(:exited(0)) => Exit.success.code
-    :ran(ending) => complain(:failed_after_starting, "the program {report.describe_ending(ending)}")
+    :ran(ending) =>
+      exit_with(:failed_after_starting, "the program {report.describe_ending(ending)}")
   }
 }
 
