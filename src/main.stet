@@ -7,11 +7,10 @@ import settings
 import sockets
 import system
 import tasks
-import ./holds { Holds }
+import ./launches
 import ./notes
 import ./old_runs
 import ./program
-import ./records { Records }
 import ./records_folder { RecordsFolder }
 import ./report
 import ./requests { Options, Refusal }
@@ -30,62 +29,36 @@ table Exit              | code: u8 {
 
 fn run(options: Options) -> session.Conclusion {
   // A start is judged by what the user asked for.
-  claim before session.run(job, _, _, _, _, _, _) {
-    job.criteria.ready == options.ready
-      and job.criteria.settle == options.settle
-      and job.criteria.timeout == options.timeout
+  claim before session.run(given, _) {
+    given.job.criteria.ready == options.ready
+      and given.job.criteria.settle == options.settle
+      and given.job.criteria.timeout == options.timeout
   }
 
-  claim before session.run(job, _, _, _, _, _, _) {
-    last requests.ranked_addons returned ranked and job.ranked == ranked
+  claim before session.run(given, _) {
+    last requests.ranked_addons returned ranked and given.job.ranked == ranked
   }
 
   // Old runs are only removed as the user asked.
-  claim before session.run(job, _, _, _, _, _, _) { job.keep_runs == options.keep_runs }
+  claim before session.run(given, _) { given.job.keep_runs == options.keep_runs }
   claim never uses old_runs.clear except [session.run]
 
   // The versions are taken before anything is copied, and nothing is reused unless that's asked.
   claim never uses Stage.new except [versions.track_and_copy]
   claim before notes.recall(_, _, now, _, _, _) { last Tracker.versions returned now }
-  claim before session.run(_, _, _, _, _, _, given) {
+  claim before session.run(given, _) {
     if options.reuse {
-      last notes.recall returned found and given == found.earlier
+      last notes.recall returned found and given.earlier == found.earlier
     } else {
-      given == Earlier {}
+      given.earlier == Earlier {}
     }
   }
 
   request = requests.check(options)
-  folder = RecordsFolder.open(request.sources.records, options.records?.text())
-  workspaces.with_new(folder, (edit workspace) => {
-    io.print_error("Making a temporary copy of the add-ons.")
-    var (tracker, stage) = versions.track_and_copy(
-      request.sources,
-      workspace.path(),
-      () => program.file_of(request.job.invocation),
-    )
-
-    var earlier = Earlier {}, holds = Holds.new()
-    if request.reuse {
-      now = tracker.recheck()  // An update may have come during the copying.
-      recalled = notes.recall(
-        folder.path,
-        request.setup,
-        now,
-        stage.candidates(request.job.ranked),
-        edit holds,
-        () => {
-          stage.survey_neighbors()
-          not stage.lacks_neighbors()
-        },
-      )
-
-      io.print_error(report.explain_basis(recalled.basis, recalled.earlier.trials.size))
-      earlier = recalled.earlier
-    }
-
-    own_records = Records.create(folder, holds)
-    session.run(request.job, edit workspace, stage, own_records, request.setup, tracker, earlier)
+  top = RecordsFolder.open(request.sources.records, options.records?.text())
+  workspaces.with_new(top, (edit workspace) => {
+    launch = launches.prepare(request, top, workspace.path())
+    session.run(launch, edit workspace)
   })
 }
 
