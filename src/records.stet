@@ -1,10 +1,12 @@
-// The folder where the launcher keeps its own files. Several launchers may use it at once.
+// The folder where the launcher keeps its own files. Several launchers may use it at once, and the
+// user may keep other things in it.
 //
 //     run-N/trial-M.txt     a trial's add-ons, outcome and output
 //     run-N/report.txt      what that run concluded
 //     run-N/notes-X         what a later run can reuse, if its options have the digest X
 //     rescued-N/trial-M/    the files that the program left in that trial's workspace
-//     temporary-addons/     a workspace for each run that's going on
+//     temporary-addons/     workspaces, in use or left behind, their ledgers, and any files that
+//                           the user keeps there (see workspaces.stet)
 import file_details
 import io
 import system

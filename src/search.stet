@@ -31,7 +31,7 @@ spec fn is_second_failure(trial: Trial, history: [Trial]) -> Bool {
   }
 }
 
-// Every installed add-on is either kept or explained, and each explanation cites the second of two
+// Every ranked add-on is either kept or explained, and each explanation cites the second of two
 // recorded failures with exactly the kept add-ons and that one.
 spec fn is_justified(
   omissions: [Omission],
@@ -86,9 +86,9 @@ spec fn has_started_bare(history: [Trial]) -> Bool {
   any trial in history { trial.addons.size == 0 and trial.outcome is :started }
 }
 
-// `ranked` has every installed add-on, with the user's favorite first. `history` has any trials
-// that are reused, and then this run's. `changed` has the add-ons that are new or have changed
-// since the run that's built on.
+// `ranked` has the add-ons that can be tried, with the user's favorite first. `history` has any
+// trials that are reused, and then this run's. `changed` has the add-ons that are new or have
+// changed since the run that's built on.
 pub fn next_step(ranked: [Text], history: [Trial], changed: Addons) -> Step {
   // The set that the user is left with started, in the latest trial, which was in this run.
   claim if result is :finish(plan) {

@@ -7,7 +7,8 @@
 // From before a program starts until its files are rescued, the ledger holds what a later launch
 // would need to do that. Otherwise it's empty.
 //
-// Anything else in temporary-addons is the user's.
+// A workspace outlasts its run if the launcher is killed, or if it's set aside with files that
+// couldn't be rescued. Anything else in temporary-addons is the user's.
 import bytes
 import codec
 import file_details
@@ -79,8 +80,9 @@ pub fn Workspace.begin_trial(edit self, ledger: Ledger) {
   @ledger = ledger
 }
 
-// Leaves nothing of the latest trial's in the workspace that has to be kept, and perhaps not even
-// the folder. Its program has to have ended.
+// Rescues the files that the latest trial left, so that the workspace can safely be reset. If some
+// can't be moved, the whole folder is set aside under a new name, and the caller has to make it
+// again. The trial's program has to have ended.
 pub fn Workspace.vacate(edit self) {
   claim if succeeds and old @ledger is some(latest) {
     is_all_rescued(latest) or io.rename_new(old @path(), _, _) returned _
