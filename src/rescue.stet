@@ -141,6 +141,9 @@ fn make_way(parent: Path, name: Str, mode: Int = 0o777) -> Text {
   })
 }
 
+// The build warns that it can't trace these paths to the `may edit` line in package.stet, since
+// they come from `at` and `make_destination`. That's harmless: both are in the records folder,
+// which is on that line, and the runtime still checks each one.
 fn move(from: Path, folder: Path, name: Str) {
   found = file_details.metadata(from, follow: false) else fail io.error(from, :missing)
 
