@@ -6,7 +6,7 @@
 2. No add-on is left out unless the program failed twice, on record, with it added to that very set.
 3. If the program fails with no add-ons, none is blamed.
 4. My installed add-on folder is never changed, even by way of its neighbors. Going into a neighbor
-   and up again, as in `../lib/../plugins`, is a path of the program's own, which this doesn't cover.
+   and up again, as in `../lib/../plugins`, is a path of the program's own, and isn't covered.
 5. When add-ons clash, I keep the ones that I like better.
 6. Nothing from one trial is still running, or left in the add-on folder, when the next begins.
 7. Where no add-on needs another, one chance failure, in any trial that has add-ons, doesn't change
@@ -129,7 +129,8 @@
 
 ### `--keep-runs`
 - Old runs are removed after the notes are saved and before the report is printed. Standard error
-  counts them, and names any that couldn't be removed. The report and the exit code don't change.
+  counts them, as in "1,200 old runs", and names any that couldn't be removed. The report and the
+  exit code don't change.
 - Only a folder named as a launcher would write it is removed or counted. That rules out run-007,
   and a number that has a sign or is beyond 64 bits.
 - The newest N include the launch's own run, and runs that failed. One that stays because it's in

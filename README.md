@@ -153,7 +153,7 @@ none, just if the program fails with no add-ons.
 
 **An add-on only gives way to ones that you like better.** So no better set would have started, even
 if one trial failed by chance. This assumes that adding add-ons never mends a set that fails, which
-may be false if one needs another.
+may be false if one needs another, or if the program fails by chance more than once.
 
 **`--reuse` keeps the same add-ons as a fresh search,** unless their trials disagree, as they can
 after a chance failure or an unseen change, or if one add-on needs another. A trial is only reused
